@@ -1,0 +1,234 @@
+// The snapshots of a plan, and how they're brought up to date after an amendment. The activities
+// stay wherever they're stored, and only the stretches that have to be replayed are read.
+import ./replay { Snapshot, activities_at, agree, full_replay, replay, resuming_is_exact }
+import ./rover { Activity, ActivityTime, Rover, State, Time, largest }
+
+pub type Interval = Int where 1 <= it <= largest, "must be from 1 to 10^18"
+
+// The plan as it was last published, or as it is with the amendment that's being made.
+pub type Version = published | amended
+
+pub data Unreadable { reason: Text }
+
+pub port Plan {
+  // Returns the activities after `start`, up to and including `end`, in order.
+  between(version: Version, start: Time, end: Time) readonly -> List<Activity> fails Unreadable
+}
+
+// There's a snapshot at the end of each interval that has ever been edited.
+pub type Timeline {
+  pub readonly rover: Rover,
+  pub readonly interval: Interval,
+  pub readonly snapshots: List<Snapshot> = [],
+}
+  claim every i in 1..@snapshots.size { @snapshots[i - 1].time <= @snapshots[i].time }
+
+// Some ticks that an amendment had to replay, and the state that each version had at their start.
+pub data Stretch { start: Time, end: Time, published: State, amended: State }
+
+// What the proofs assume of the store: each read of this version gave the activities of `plan`.
+pub spec fn reads_gave(version: Version, plan: [Activity]) -> Bool {
+  every Plan.between(asked, start, end) returned activities {
+    if asked == version { agree(activities, plan, start, end) }
+  }
+}
+
+spec fn differ_only_at(edited: [ActivityTime], one: [Activity], other: [Activity]) -> Bool {
+  every time: ActivityTime {
+    edited.has(time) or activities_at(one, time) == activities_at(other, time)
+  }
+}
+
+spec fn Stretch.is_affected(self, edited: [ActivityTime]) -> Bool {
+  @published != @amended or edited.any(time => @start < time <= @end)
+}
+
+pub spec fn Timeline.matches(self, plan: [Activity]) -> Bool {
+  every snapshot in @snapshots { snapshot.matches(@rover, plan) }
+}
+
+pub fn Timeline.new(rover: Rover, interval: Interval) -> Timeline {
+  claim result.matches([])
+
+  Timeline { rover, interval }
+}
+
+// Returns the last tick of the interval that `time` is in.
+pub fn interval_end(interval: Interval, time: ActivityTime) -> ActivityTime {
+  min(time.round_up(interval), largest)
+}
+
+fn Timeline.origin(self) -> Snapshot { Snapshot { time: 0, state: @rover.starting_state() } }
+
+// Returns the published plan's state, by replaying from the latest snapshot that isn't after it.
+pub fn Timeline.state_at(self, time: Time) -> State {
+  claim if succeeds {
+    every plan: List<Activity> {
+      if @matches(plan) and reads_gave(:published, plan) {
+        result == full_replay(@rover, plan, time)
+      }
+    }
+  }
+
+  earlier = @snapshots.partition_point(snapshot => snapshot.time <= time)
+  start = if earlier > 0 { @snapshots[earlier - 1] } else { @origin() }
+  replay_from(@rover, start, :published, time).state
+}
+
+fn replay_from(rover: Rover, start: Snapshot, version: Version, end: Time) -> Snapshot {
+  claim if succeeds { result.time == end }
+  claim if succeeds {
+    every plan: List<Activity> {
+      if start.matches(rover, plan) and reads_gave(version, plan) { result.matches(rover, plan) }
+    }
+  }
+
+  stretch = Plan.between(version, start.time, end)
+  snapshot = replay(rover, start, stretch, end)
+  prove every plan: List<Activity> {
+    if start.matches(rover, plan) and agree(stretch, plan, start.time, end) {
+      snapshot.matches(rover, plan)
+    }
+  } by {
+    resuming_is_exact(rover, start, stretch, plan, end)
+  }
+
+  snapshot
+}
+
+// Brings the snapshots up to date with an amendment whose edits are at the times in `edited`.
+// Returns the stretches that it replayed, in order. After a failure, the timeline is of no use.
+pub fn Timeline.amend(edit self, edited: [ActivityTime]) -> List<Stretch> {
+  require edited.is_sorted()
+
+  // Every snapshot, whether it was replayed or reused, equals a full replay of the amended plan.
+  claim if succeeds {
+    every published: List<Activity>, amended: List<Activity> {
+      if (old self).matches(published)
+          and differ_only_at(edited, published, amended)
+          and reads_gave(:published, published)
+          and reads_gave(:amended, amended) {
+        @matches(amended)
+      }
+    }
+  }
+
+  claim @rover == old @rover
+  claim if succeeds {
+    every stretch in result { stretch.is_affected(edited) }
+  }
+
+  @open_intervals(edited)
+  @reseal(edited)
+}
+
+// Gives each edited interval a snapshot of the published plan, for the amended one to rejoin.
+fn Timeline.open_intervals(edit self, edited: [ActivityTime]) {
+  claim if succeeds {
+    every plan: List<Activity> {
+      if (old self).matches(plan) and reads_gave(:published, plan) { @matches(plan) }
+    }
+  }
+
+  var ends = edited.map(time => interval_end(@interval, time)), opened = List<Snapshot>()
+  ends.dedup()
+  for end in ends {
+    invariant every plan: List<Activity> {
+      if @matches(plan) and reads_gave(:published, plan) {
+        every snapshot in opened { snapshot.matches(@rover, plan) }
+      }
+    }
+
+    if not @has_snapshot_at(end) { opened.push(Snapshot { time: end, state: @state_at(end) }) }
+  }
+
+  @snapshots.append(opened)
+  @snapshots.sort_by(snapshot => snapshot.time)
+}
+
+fn Timeline.has_snapshot_at(self, time: Time) -> Bool {
+  @snapshots.get(@snapshots.partition_point(snapshot => snapshot.time < time))?.time == time
+}
+
+fn Timeline.reseal(edit self, edited: [ActivityTime]) -> List<Stretch> {
+  require edited.is_sorted()
+  claim if succeeds {
+    every published: List<Activity>, amended: List<Activity> {
+      if (old self).matches(published)
+          and differ_only_at(edited, published, amended)
+          and reads_gave(:amended, amended) {
+        @matches(amended)
+      }
+    }
+  }
+
+  // It reads nothing but the stretches that it returns, and each of those had to be replayed.
+  claim if succeeds { Plan.between.calls.size == result.size }
+  claim if succeeds {
+    every stretch in result { stretch.is_affected(edited) }
+  }
+
+  // These are the previous snapshot, as it was saved and as it is now.
+  var saved = @origin(), current = @origin(), replayed = List<Stretch>()
+  for i in 0..@snapshots.size {
+    invariant @snapshots.size == old @snapshots.size and @rover == old @rover
+    invariant every later in i..@snapshots.size { @snapshots[later] == (old @snapshots)[later] }
+    invariant every j in 0..@snapshots.size { @snapshots[j].time == (old @snapshots)[j].time }
+    invariant current.time == saved.time == if i > 0 { @snapshots[i - 1].time } else { 0 }
+    invariant Plan.between.calls.size == replayed.size
+    invariant every stretch in replayed { stretch.is_affected(edited) }
+    invariant every published: List<Activity> {
+      if (old self).matches(published) { saved.matches(@rover, published) }
+    }
+
+    invariant every published: List<Activity>, amended: List<Activity> {
+      if (old self).matches(published)
+          and differ_only_at(edited, published, amended)
+          and reads_gave(:amended, amended) {
+        current.matches(@rover, amended)
+          and every done in 0..i { @snapshots[done].matches(@rover, amended) }
+      }
+    }
+
+    next = @snapshots[i]
+    if current != saved or has_edit(edited, saved.time, next.time) {
+      replayed.push(Stretch {
+        start: saved.time,
+        end: next.time,
+        published: saved.state,
+        amended: current.state,
+      })
+
+      @snapshots[i] = replay_from(@rover, current, :amended, next.time)
+    } else {
+      proof reuse_is_exact(@rover, edited, saved, next)
+    }
+
+    (saved, current) = (next, @snapshots[i])
+  }
+
+  replayed
+}
+
+fn has_edit(edited: [ActivityTime], start: Time, end: Time) -> Bool {
+  proved require edited.is_sorted()
+  claim result == edited.any(time => start < time <= end)
+
+  edited.get(edited.partition_point(time => time <= start)) is some(first) and first <= end
+}
+
+// A snapshot is still right if the one before it is, and nothing between them was edited.
+proof fn reuse_is_exact(rover: Rover, edited: [ActivityTime], previous: Snapshot, next: Snapshot) {
+  require previous.time <= next.time, not edited.any(time => previous.time < time <= next.time)
+  claim every published: List<Activity>, amended: List<Activity> {
+    if differ_only_at(edited, published, amended)
+        and previous.matches(rover, published)
+        and previous.matches(rover, amended)
+        and next.matches(rover, published) {
+      next.matches(rover, amended)
+    }
+  } by {
+    resuming_is_exact(rover, previous, published, published, next.time)
+    resuming_is_exact(rover, previous, published, amended, next.time)
+  }
+}
