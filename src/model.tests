@@ -1,5 +1,7 @@
 // Helpers for the tests of other modules.
-import ./rover { Activity, Time }
+import ./edits { Edit }
+import ./report { Outcome, Period, Report }
+import ./rover { Activity, Arm, Obstacle, Rover, State, Time }
 import ./timeline { Plan, Version }
 
 // Both versions of a plan, in memory.
@@ -10,4 +12,130 @@ pub ListedPlan is Plan {
     plan = if version is :published { @published } else { @amended }
     plan.filter(activity => start < activity.time <= end)
   }
+}
+
+// The rest of this file is a slow model of the rules. It uses the program's types, and none of its
+// functions. Its numbers are small, so that activities often collide and run out of room.
+
+type Tiny = Int where 0 <= it <= 3
+type Small = Int where 0 <= it <= 12
+type ShortInterval = Int where 1 <= it <= 12
+type EarlyTime = Int where 1 <= it <= 40
+type Label = a | b | c
+
+pub data Setup {
+  battery: Small,
+  memory: Small,
+  recharge: Tiny,
+  shortfall: Small,
+  interval: ShortInterval,
+}
+
+// Withdraws the activity at this position in the plan, or inserts one, in place of any that has
+// its time and name.
+pub type Step = withdraw(position: u8) | insert(Sample)
+
+pub data Sample {
+  time: EarlyTime,
+  label: Label,
+  energy: Small,
+  record: Tiny?,
+  send: Small?,
+  needs_arm: Arm?,
+  moves_arm: Arm?,
+}
+
+// By this tick, every activity is over and any battery that recharges is full.
+pub const horizon = 60
+
+// The state at each tick up to the horizon, and the outcome of each activity.
+pub data Trace { states: List<State>, outcomes: List<Outcome> }
+
+pub fn Setup.rover(self) -> Rover {
+  Rover {
+    battery: @battery,
+    memory: @memory,
+    recharge: @recharge,
+    starting_charge: max(@battery - @shortfall, 0),
+  }
+}
+
+// Takes the steps in `plan`, and returns the edits that do the same.
+pub fn take_steps(edit plan: List<Activity>, steps: [Step]) -> List<Edit> {
+  var edits = List<Edit>()
+  for step in steps {
+    match step {
+      :withdraw(position) => if not plan.is_empty() {
+        gone = plan.remove(Int(position) % plan.size)
+        edits.push(:withdraw(gone.time, gone.name))
+      }
+      :insert(sample) => {
+        activity = sample.activity()
+        if plan.find_where(had => had.time == activity.time and had.name == activity.name)
+            is some(at) {
+          plan.remove(at)
+          edits.push(:withdraw(activity.time, activity.name))
+        }
+
+        plan.push(activity)
+        edits.push(:insert(activity))
+      }
+    }
+  }
+
+  plan.sort_by(activity => (activity.time, activity.name[..]))
+  edits
+}
+
+fn Sample.activity(self) -> Activity {
+  Activity {
+    time: @time,
+    name: @label.name,
+    energy: @energy,
+    record: @record else 0,
+    send: @send else 0,
+    needs_arm: @needs_arm,
+    moves_arm: @moves_arm,
+  }
+}
+
+pub fn trace_of(rover: Rover, plan: [Activity]) -> Trace {
+  var state = State { charge: rover.starting_charge, stored: 0, arm: :stowed }
+  var found = Trace { states: [state], outcomes: [] }
+  for time in 1..=horizon {
+    state.charge = min(state.charge + rover.recharge, rover.battery)
+    for activity in plan.filter(activity => activity.time == time) {
+      var obstacle: Obstacle? = none
+      if activity.record > rover.memory - state.stored { obstacle = :memory }
+      if state.charge - activity.energy < 0 { obstacle = :charge }
+      if (activity.needs_arm else state.arm) != state.arm { obstacle = :arm }
+      found.outcomes.push(Outcome { activity, obstacle })
+      if obstacle is not none { continue }
+
+      state.charge -= activity.energy
+      state.stored += activity.record
+      state.stored -= min(activity.send, state.stored)
+      if activity.moves_arm is some(arm) { state.arm = arm }
+    }
+
+    found.states.push(state)
+  }
+
+  found
+}
+
+pub fn expected_report(before: Trace, after: Trace) -> Report {
+  var report = Report {}
+  for time in 0..=horizon {
+    if before.states[time] == after.states[time] { continue }
+    report.period = Period {
+      first: report.period?.first else time,
+      last: if time < horizon { time } else { none },
+    }
+  }
+
+  impossible = before.outcomes.filter(had => had.obstacle is not none).map(had => had.activity)
+  report.flipped =
+    after.outcomes.filter(now => impossible.has(now.activity) == (now.obstacle is none))
+  report
 }
