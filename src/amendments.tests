@@ -1,0 +1,46 @@
+import system { FakeDisk }
+import ./rover { Activity }
+
+with Fs, Disk, FileInfo, FileControl = FakeDisk.new()
+
+const first: List<Edit> = [
+  :insert(Activity { time: 10, name: "drill", energy: 4 }),
+  :insert(Activity { time: 31, name: "drive" }),
+]
+
+const second: List<Edit> = [:withdraw(10, "drill"), :insert(Activity { time: 11, name: "nap" })]
+
+// Writes both amendments to the file "log".
+fn write_log() -> Index {
+  var index = Index.new(10)
+  Fs.files["log"] = index.add_amendment(first) + index.add_amendment(second)
+  index
+}
+
+test "the log gives back each amendment, and the edits in any period" {
+  index = write_log()
+  log = io.open("log")
+  expect index.count == 2 and index.size == log.size()
+  expect index.history(log) == [first, second]
+  expect index.edits_between(log, 0, 10) == [first[0], second[0]]
+  expect index.edits_between(log, 10, 31) == [second[1], first[1]]
+  expect index.edits_between(log, 11, 30) == []
+}
+
+test "damage to any byte is found, and other intervals can still be read" {
+  index = write_log()
+  var damaged = io.read("log")
+  at = each(0..damaged.size)
+  damaged[at] ^= 1
+  Fs.files["log"] = damaged
+  log = io.open("log")
+  expect index.history(log) fails Unreadable { .. }
+
+  var readable = 0
+  for start in [0, 10, 30] {
+    _ = index.edits_between(log, start, start + 10) catch _ { continue }
+    readable += 1
+  }
+
+  expect readable == 2
+}
