@@ -1,5 +1,6 @@
 // The snapshots of a plan, and how they're brought up to date after an amendment. The activities
 // stay wherever they're stored, and only the stretches that have to be replayed are read.
+import bytes { Bytes }
 import ./replay { Snapshot, activities_at, agree, full_replay, replay, resuming_is_exact }
 import ./rover { Activity, ActivityTime, Rover, State, Time, largest }
 
@@ -22,6 +23,8 @@ pub type Timeline {
   pub readonly snapshots: List<Snapshot> = [],
 }
   claim every i in 1..@snapshots.size { @snapshots[i - 1].time <= @snapshots[i].time }
+
+pub Timeline is Bytes
 
 // Some ticks that an amendment had to replay, and the state that each version had at their start.
 pub data Stretch { start: Time, end: Time, published: State, amended: State }
@@ -99,7 +102,7 @@ fn replay_from(rover: Rover, start: Snapshot, version: Version, end: Time) -> Sn
 // Brings the snapshots up to date with an amendment whose edits are at the times in `edited`.
 // Returns the stretches that it replayed, in order. After a failure, the timeline is of no use.
 pub fn Timeline.amend(edit self, edited: [ActivityTime]) -> List<Stretch> {
-  require edited.is_sorted()
+  proved require edited.is_sorted()
 
   // Every snapshot, whether it was replayed or reused, equals a full replay of the amended plan.
   claim if succeeds {
@@ -151,7 +154,7 @@ fn Timeline.has_snapshot_at(self, time: Time) -> Bool {
 }
 
 fn Timeline.reseal(edit self, edited: [ActivityTime]) -> List<Stretch> {
-  require edited.is_sorted()
+  proved require edited.is_sorted()
   claim if succeeds {
     every published: List<Activity>, amended: List<Activity> {
       if (old self).matches(published)

@@ -1,0 +1,142 @@
+// A plan in a folder of two files. `amendments` is the log. `snapshots` holds the head: the
+// snapshots, and an index of the part of the log that they were computed from.
+//
+// An amendment is appended to the log and synced, and then the head is replaced in one step. That
+// step publishes the amendment and its snapshots together, since nobody reads past what the head
+// describes. For the same reason, readers need no lock.
+import bytes { Bytes }
+import crc
+import io
+import ./amendments { Index }
+import ./edits { Edit, activities_after }
+import ./report { Report }
+import ./rover { Activity, Rover, State, Time }
+import ./timeline { Interval, Plan, Stretch, Timeline, Unreadable, Version, interval_end }
+
+data Head { timeline: Timeline, index: Index }
+Head is Bytes { is_saved = true }
+
+// The plan as it was when it was opened, whatever is published later.
+pub type Store { head: Head, log: io.File }
+
+pub data Receipt { number: Size, report: Report, replayed: List<Stretch>, snapshot_count: Size }
+
+pub type FolderProblem = has_no_plan | has_plan
+
+// Replacing the head failed, which may have been after the new one took its place.
+pub data Unconfirmed { cause: io.Error }
+
+// Reads a plan from the log. `draft` has the edits that aren't published yet, in order of time.
+type LoggedPlan { index: read Index, log: read io.File, draft: [Edit] = [] }
+
+LoggedPlan is Plan {
+  fn between(self, version: Version, start: Time, end: Time) -> List<Activity> {
+    var edits = @index.edits_between(@log, start, end)
+    if version is :amended {
+      first = @draft.partition_point(change => change.time() <= start)
+      edits.extend(@draft[first..@draft.partition_point(change => change.time() <= end)])
+    }
+
+    activities_after(edits) catch e {
+      fail Unreadable { reason: "the log contradicts itself: {e.message()}" }
+    }
+  }
+}
+
+fn head_path(folder: Path) -> Path { "{folder}/snapshots" }
+
+fn log_path(folder: Path) -> Path { "{folder}/amendments" }
+
+pub fn create(folder: Path, rover: Rover, interval: Interval) {
+  io.make_folders(folder)
+  var log = io.open_appender(log_path(folder))
+
+  // A log that has lost its head mustn't be taken for an empty plan, which would erase it.
+  if log.size > 0 or io.exists(head_path(folder)) { fail FolderProblem.has_plan }
+  log.sync()
+  save_head(folder, Head { timeline: Timeline.new(rover, interval), index: Index.new(interval) })
+}
+
+pub fn open(folder: Path) -> Store {
+  require_plan(folder)
+  head = load_head(folder)
+  log = io.open(log_path(folder))
+  require_whole_log(head, log.size())
+  Store { head, log }
+}
+
+// Makes all of the edits, in order, or none of them.
+pub fn amend(folder: Path, take edits: List<Edit>) -> Receipt {
+  // The head is replaced only when its snapshots are up to date and its amendment is on the disk.
+  claim before save_head(_, _) { Timeline.amend returned _ and io.Appender.sync returned _ }
+  claim before io.Appender.sync(_) { io.Appender.add returned _ }
+  claim io.Appender.add.calls.size <= 1
+  claim if succeeds { save_head returned _ }
+
+  require_plan(folder)
+  var log = io.open_appender(log_path(folder))  // Other writers wait until this is dropped.
+  var head = load_head(folder)
+  require_whole_log(head, log.size)
+
+  // A run that was killed may not have synced its head, and a retry is about to be told that its
+  // activity is already planned.
+  io.sync_parent(head_path(folder))
+
+  edits.sort_by(change => change.time())
+  refuse_conflicts(head, log.file, edits)
+  (replayed, changes) = with Plan = LoggedPlan { index: head.index, log: log.file, draft: edits } {
+    stretches = head.timeline.amend(edits.map(change => change.time()))
+    (stretches, report.compare(head.timeline.rover, stretches))
+  }
+
+  log.cut_to(head.index.size)  // A run that was killed may have left an unpublished amendment.
+  log.add(head.index.add_amendment(edits))
+  log.sync()
+  save_head(folder, head)
+  Receipt {
+    number: head.index.count,
+    report: changes,
+    replayed,
+    snapshot_count: head.timeline.snapshots.size,
+  }
+}
+
+// Fails with a Conflict unless every edit applies. They are in order of time.
+fn refuse_conflicts(head: Head, log: io.File, edits: [Edit]) {
+  for group in edits.chunks_by(change => interval_end(head.timeline.interval, change.time())) {
+    earlier = head.index.edits_between(log, group[0].time() - 1, group[group.size - 1].time())
+    _ = activities_after(earlier + group)
+  }
+}
+
+pub fn Store.state_at(self, time: Time) -> State {
+  with Plan = LoggedPlan { index: @head.index, log: @log } { @head.timeline.state_at(time) }
+}
+
+fn require_plan(folder: Path) {
+  if not io.exists(head_path(folder)) { fail FolderProblem.has_no_plan }
+}
+
+fn require_whole_log(head: Head, size: Size) {
+  if size < head.index.size {
+    fail Unreadable { reason: "the log has only {size} of its {head.index.size} bytes" }
+  }
+}
+
+// The head is sealed by a checksum, which comes first.
+fn save_head(folder: Path, head: Head) {
+  body = bytes.encode(head)
+  io.save(head_path(folder), concat([crc.crc32c(0, body).le_bytes(), body])) catch cause {
+    fail Unconfirmed { cause }
+  }
+}
+
+fn load_head(folder: Path) -> Head {
+  saved = io.read(head_path(folder))
+  if saved.size < 4 or saved.le32(0) != crc.crc32c(0, saved[4..]) {
+    fail Unreadable { reason: "the snapshots are damaged" }
+  }
+
+  bytes.try_decode<Head>(saved[4..])
+    else fail Unreadable { reason: "the snapshots are in a format that this version can't read" }
+}

@@ -1,0 +1,85 @@
+import system { FakeDisk }
+import ./edits { Conflict }
+import ./model { Setup, Step, expected_report, horizon, take_steps, trace_of }
+
+with Fs, Disk, FileInfo, FileControl = FakeDisk.new()
+
+const small = Rover { battery: 100, memory: 50, recharge: 1, starting_charge: 100 }
+const drill = Activity { time: 5, name: "drill", energy: 30 }
+const drive = Activity { time: 45, name: "drive", energy: 10 }
+
+fn create_with_drill() {
+  create("plan", small, 10)
+  _ = amend("plan", [:insert(drill)])
+}
+
+test "after each amendment, the saved plan is the model's" (
+  setup: Setup,
+  amendments: List<List<Step>>,
+) {
+  rover = setup.rover()
+  create("plan", rover, setup.interval)
+  var plan = List<Activity>()
+  for earlier, steps in amendments {
+    before = trace_of(rover, plan)
+    receipt = amend("plan", take_steps(edit plan, steps))
+    after = trace_of(rover, plan)
+    expect receipt.number == earlier + 1 and receipt.report == expected_report(before, after)
+
+    store = open("plan")
+    for time in 0..=horizon { expect store.state_at(time) == after.states[time] }
+  }
+}
+
+test "an amendment with one bad edit changes nothing" {
+  create_with_drill()
+  before = copy Fs.files
+  expect amend("plan", [:insert(drive), :insert(drill)]) fails Conflict.already_planned(5, "drill")
+  expect amend("plan", [:insert(drive), :withdraw(6, "drill")]) fails Conflict.not_planned(
+    6,
+    "drill",
+  )
+  expect Fs.files == before
+}
+
+test "a reader keeps the plan that it opened" {
+  create_with_drill()
+  store = open("plan")
+  _ = amend("plan", [:withdraw(5, "drill")])
+  expect store.state_at(5).charge == 70 and open("plan").state_at(5).charge == 100
+}
+
+test "an amendment that's in the log without its snapshots was never published" {
+  create_with_drill()
+  head = io.read("plan/snapshots")
+  _ = amend("plan", [:withdraw(5, "drill")])
+  Fs.files["plan/snapshots"] = head
+  expect open("plan").state_at(5).charge == 70
+
+  expect amend("plan", [:insert(drive)]).number == 2
+  store = open("plan")
+  expect store.state_at(5).charge == 70 and store.state_at(45).charge == 90
+}
+
+test "damage to any byte of the snapshots is found" {
+  create_with_drill()
+  var head = io.read("plan/snapshots")
+  at = each(0..head.size)
+  if each(false, true) { head.truncate(at) } else { head[at] ^= 1 }
+  Fs.files["plan/snapshots"] = head
+  expect open("plan") fails Unreadable { reason: "the snapshots are damaged" }
+}
+
+test "a log that has been cut short is refused" {
+  create_with_drill()
+  Fs.files["plan/amendments"] = []
+  expect open("plan") fails Unreadable { .. }
+  expect amend("plan", [:insert(drive)]) fails Unreadable { .. }
+}
+
+test "a plan is never created over another, even one that has lost its snapshots" {
+  create_with_drill()
+  expect create("plan", small, 10) fails FolderProblem.has_plan
+  io.remove("plan/snapshots")
+  expect create("plan", small, 10) fails FolderProblem.has_plan
+}
