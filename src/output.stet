@@ -1,0 +1,30 @@
+// What the commands print.
+import ./report { Outcome, Period }
+import ./rover { State }
+import ./store { Receipt }
+
+pub fn state(state: State) -> Text {
+  "charge={state.charge} stored={state.stored} arm={state.arm.name}\n"
+}
+
+pub fn receipt(receipt: Receipt) -> Text {
+  var text = "saved amendment {receipt.number}\n"
+  text.add(
+    "replayed: {receipt.replayed.size} of {receipt.snapshot_count.with_noun("snapshot", "snapshots")}\n"
+  )
+  text.add("changed: {period_text(receipt.report.period)}\n")
+  for outcome in receipt.report.flipped { text.add(flip_line(outcome)) }
+  text
+}
+
+fn period_text(changed: Period?) -> Text {
+  period = changed else return "nothing"
+  last = period.last else return "from tick {period.first} on"
+  if period.first == last { "tick {last}" } else { "ticks {period.first} to {last}" }
+}
+
+fn flip_line(outcome: Outcome) -> Text {
+  activity = "{outcome.activity.time} {outcome.activity.name}"
+  obstacle = outcome.obstacle else return "possible again: {activity}\n"
+  "now impossible: {activity} ({obstacle.message})\n"
+}
