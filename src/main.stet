@@ -4,7 +4,7 @@ import io
 import system
 import ./edits { Conflict, Edit }
 import ./output
-import ./rover { ActivityTime, Name, Rover, Time, Units }
+import ./rover { ActivityTime, Name, Rover, Time, Units, largest }
 import ./store { FolderProblem, Unconfirmed }
 import ./syntax { Mistake }
 import ./timeline { Interval, Unreadable }
@@ -20,6 +20,9 @@ type Command =
   | withdraw(time: ActivityTime, name: Name)  // remove an activity
   | amend(file: cli.FileOrDash)  // make all of a file's insertions and withdrawals, or none
   | state(time: Time)  // print the rover's state, after that tick's activities
+  | list(Range)  // print the activities, and mark those that are impossible
+  | history  // print every amendment
+  | verify  // check every snapshot against a full replay
 
 data Setup {
   battery: Units = 1000,     // the most charge that the battery holds
@@ -29,8 +32,14 @@ data Setup {
   interval: Interval = 100,  // the ticks between snapshots
 } where (charge else 0) <= battery, "--charge is above --battery"
 
+data Range {
+  from: ActivityTime = 1,  // the first tick
+  to: ActivityTime?,       // the last tick
+} where from <= (to else from), "--from is after --to"
+
 Options is cli.Cli { folder as "FOLDER", command as "COMMAND" }
 Setup is cli.Cli
+Range is cli.Cli
 
 table Exit    | code: u8 {
   refused     | 1
@@ -74,6 +83,10 @@ fn run(folder: Path, command: Command) -> Text {
     :withdraw(time, name) => amend(folder, [:withdraw(time, name)])
     :amend(file) => amend(folder, read_edits(file))
     :state(time) => output.state(store.open(folder).state_at(time))
+    :list(range) =>
+      output.activities(store.open(folder).outcomes(range.from, range.to else largest))
+    :history => output.history(store.open(folder).history())
+    :verify => output.verified(store.open(folder).verify())
   }
 }
 

@@ -69,6 +69,26 @@ test "one amendment moves an activity" with scenarios {
   })
 }
 
+test "list marks what's impossible, and history keeps what was withdrawn" with scenarios {
+  with_plan(() => {
+    _ = printed("plan insert 130 drill energy=40")
+    _ = printed("plan withdraw 450 drive")
+    expect printed("plan list --from 150 --to 260") == [
+      "150 drive energy=90 needs-arm=stowed (impossible: not enough charge)",
+      "260 downlink energy=10 send=50",
+    ]
+
+    history = printed("plan history")
+    expect history[5..]
+      == ["# amendment 2", "insert 130 drill energy=40", "# amendment 3", "withdraw 450 drive"]
+    expect printed("plan verify") == ["ok: amendments=3 activities=4 snapshots=4"]
+
+    _ = printed("copy init --battery 100 --memory 50 --interval 7")
+    _ = printed("copy amend -", input: history.join("\n"))
+    expect printed("copy list") == printed("plan list")
+  })
+}
+
 test "a rover can start with a battery that isn't full" with scenarios {
   with_plan(() => {
     _ = printed("other init --charge 7 --recharge 3")
@@ -91,6 +111,7 @@ test "each kind of failure has its exit code, and saves nothing" with scenarios 
     for arguments in [
       "plan insert 0 a",
       "plan state -1",
+      "plan list --from 2 --to 1",
       "x init --interval 0",
       "x init --charge 1001",
     ] {

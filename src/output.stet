@@ -1,7 +1,9 @@
 // What the commands print.
+import ./edits { Edit }
 import ./report { Outcome, Period }
 import ./rover { State }
-import ./store { Receipt }
+import ./store { Receipt, Totals }
+import ./syntax { activity_text, edit_text }
 
 pub fn state(state: State) -> Text {
   "charge={state.charge} stored={state.stored} arm={state.arm.name}\n"
@@ -27,4 +29,30 @@ fn flip_line(outcome: Outcome) -> Text {
   activity = "{outcome.activity.time} {outcome.activity.name}"
   obstacle = outcome.obstacle else return "possible again: {activity}\n"
   "now impossible: {activity} ({obstacle.message})\n"
+}
+
+pub fn activities(outcomes: [Outcome]) -> Text {
+  var text = ""
+  for outcome in outcomes {
+    text.add(activity_text(outcome.activity))
+    if outcome.obstacle is some(obstacle) { text.add(" (impossible: {obstacle.message})") }
+    text.push('\n')
+  }
+
+  text
+}
+
+// `amend` can read this, to make the same activities in another plan.
+pub fn history(amendments: [List<Edit>]) -> Text {
+  var text = ""
+  for earlier, edits in amendments {
+    text.add("# amendment {earlier + 1}\n")
+    for change in edits { text.add("{edit_text(change)}\n") }
+  }
+
+  text
+}
+
+pub fn verified(totals: Totals) -> Text {
+  "ok: amendments={totals.amendments} activities={totals.activities} snapshots={totals.snapshots}\n"
 }

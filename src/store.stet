@@ -9,8 +9,9 @@ import crc
 import io
 import ./amendments { Index }
 import ./edits { Edit, activities_after }
-import ./report { Report }
-import ./rover { Activity, Rover, State, Time }
+import ./replay { Snapshot }
+import ./report { Outcome, Report }
+import ./rover { Activity, ActivityTime, Rover, State, Time }
 import ./timeline { Interval, Plan, Stretch, Timeline, Unreadable, Version, interval_end }
 
 data Head { timeline: Timeline, index: Index }
@@ -20,6 +21,8 @@ Head is Bytes { is_saved = true }
 pub type Store { head: Head, log: io.File }
 
 pub data Receipt { number: Size, report: Report, replayed: List<Stretch>, snapshot_count: Size }
+
+pub data Totals { amendments: Size, activities: Size, snapshots: Size }
 
 pub type FolderProblem = has_no_plan | has_plan
 
@@ -37,9 +40,14 @@ LoggedPlan is Plan {
       edits.extend(@draft[first..@draft.partition_point(change => change.time() <= end)])
     }
 
-    activities_after(edits) catch e {
-      fail Unreadable { reason: "the log contradicts itself: {e.message()}" }
-    }
+    logged_activities(edits)
+  }
+}
+
+// An edit is checked before it's logged, so a conflict here isn't the planner's mistake.
+fn logged_activities(take edits: List<Edit>) -> List<Activity> {
+  activities_after(edits) catch e {
+    fail Unreadable { reason: "the log contradicts itself: {e.message()}" }
   }
 }
 
@@ -111,6 +119,43 @@ fn refuse_conflicts(head: Head, log: io.File, edits: [Edit]) {
 
 pub fn Store.state_at(self, time: Time) -> State {
   with Plan = LoggedPlan { index: @head.index, log: @log } { @head.timeline.state_at(time) }
+}
+
+// Returns the activities from `first` to `last`, and whether each is possible.
+pub fn Store.outcomes(self, first: ActivityTime, last: Time) -> List<Outcome> {
+  start = Snapshot { time: first - 1, state: @state_at(first - 1) }
+  stretch = with Plan = LoggedPlan { index: @head.index, log: @log } {
+    Plan.between(:published, start.time, last)
+  }
+
+  report.outcomes(@head.timeline.rover, start, stretch)
+}
+
+// Returns each amendment's edits, oldest first.
+pub fn Store.history(self) -> List<List<Edit>> { @head.index.history(@log) }
+
+// Replays the whole log from tick 0, and fails unless every snapshot matches.
+pub fn Store.verify(self) -> Totals {
+  var edits = List<Edit>()
+  for amendment in take @history() { edits.append(amendment) }
+  plan = logged_activities(edits)
+
+  timeline = @head.timeline
+  var now = timeline.origin(), remaining = plan[..]
+  for snapshot in timeline.snapshots {
+    count = remaining.partition_point(activity => activity.time <= snapshot.time)
+    now = replay.replay(timeline.rover, now, remaining[..count], snapshot.time)
+    remaining = remaining[count..]
+    if now != snapshot {
+      fail Unreadable { reason: "the snapshot at tick {snapshot.time} doesn't match a full replay" }
+    }
+  }
+
+  Totals {
+    amendments: @head.index.count,
+    activities: plan.size,
+    snapshots: timeline.snapshots.size,
+  }
 }
 
 fn require_plan(folder: Path) {

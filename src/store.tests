@@ -28,6 +28,10 @@ test "after each amendment, the saved plan is the model's" (
 
     store = open("plan")
     for time in 0..=horizon { expect store.state_at(time) == after.states[time] }
+    expect store.outcomes(1, horizon) == after.outcomes
+    expect store.outcomes(7, 23)
+      == after.outcomes.filter(outcome => 7 <= outcome.activity.time <= 23)
+    expect store.verify().activities == plan.size
   }
 }
 
@@ -82,4 +86,14 @@ test "a plan is never created over another, even one that has lost its snapshots
   expect create("plan", small, 10) fails FolderProblem.has_plan
   io.remove("plan/snapshots")
   expect create("plan", small, 10) fails FolderProblem.has_plan
+}
+
+test "verify finds a snapshot that's sealed but stale" {
+  create_with_drill()
+  stale = load_head("plan").timeline
+  _ = amend("plan", [:withdraw(5, "drill")])
+  save_head("plan", Head { ..load_head("plan"), timeline: stale })
+  expect open("plan").verify() fails Unreadable {
+    reason: "the snapshot at tick 10 doesn't match a full replay",
+  }
 }

@@ -61,7 +61,7 @@ pub fn interval_end(interval: Interval, time: ActivityTime) -> ActivityTime {
   min(time.round_up(interval), largest)
 }
 
-fn Timeline.origin(self) -> Snapshot { Snapshot { time: 0, state: @rover.starting_state() } }
+pub fn Timeline.origin(self) -> Snapshot { Snapshot { time: 0, state: @rover.starting_state() } }
 
 // Returns the published plan's state, by replaying from the latest snapshot that isn't after it.
 pub fn Timeline.state_at(self, time: Time) -> State {
