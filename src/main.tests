@@ -1,5 +1,8 @@
 // These tests run the real main on a simulated machine.
-import server/scenarios { CommandResult, run_command, start_command }
+import tasks
+import server/scenarios {
+  CommandResult, check_all_or_nothing, check_concurrent, run_command, start_command,
+}
 
 const sols = """
   # Two drives, with a downlink between them.
@@ -128,5 +131,55 @@ test "an amendment stands even if its report is lost" with scenarios {
     process.close_output()
     expect process.wait_for_exit(1m) == 4
     expect printed("plan state 5") == ["charge=99 stored=0 arm=stowed"]
+  })
+}
+
+// Between them, these show the log, the snapshots and whether the two agree.
+const reads: List<Text> = ["plan history", "plan verify", "plan state 200", "plan state 500"]
+
+table Amendment | arguments: Str | input: Str = "" {
+  rejoins       | "plan insert 130 drill energy=40 record=25"
+  never_rejoins | "plan insert 20 unstow moves-arm=raised"
+  withdraws     | "plan withdraw 150 drive"
+  moves         | "plan amend -" | "withdraw 150 drive\ninsert 490 drive energy=90\ninsert 900 nap"
+}
+
+test "after a kill, a power cut or a disk error, an amendment and its snapshots are all there or all missing"
+    with scenarios {
+  amendment = each(Amendment.all)
+  with_plan(() => check_all_or_nothing(amendment.arguments, input: amendment.input, reads: reads))
+}
+
+test "whatever fails in init, it leaves an empty plan or can be run again" with scenarios {
+  scenarios.run(main, autostart: false, () => check_all_or_nothing("plan init", reads: [
+    "plan verify",
+  ]))
+}
+
+table Concurrent | arguments: Str {
+  insert         | "plan insert 130 drill energy=40 record=25"
+  withdraw       | "plan withdraw 150 drive"
+  list           | "plan list --from 140"
+  verify         | "plan verify"
+}
+
+test "two commands at once act as if one ran after the other" (
+  first: Concurrent,
+  second: Concurrent,
+) with scenarios {
+  with_plan(() => check_concurrent(first.arguments, second.arguments, reads: reads))
+}
+
+test "of two plans created at once in one folder, one is refused" with scenarios {
+  scenarios.run(main, autostart: false, () => {
+    check_concurrent("plan init --battery 1", "plan init --battery 2", reads: ["plan state 0"])
+  })
+}
+
+test "several planners edit at once, and no edit is lost" with scenarios {
+  with_plan(() => {
+    _ = tasks.map_index(6, i => printed("plan insert {100 + 20 * i} image record=1"))
+    expect printed("plan verify") == ["ok: amendments=7 activities=10 snapshots=5"]
+    expect printed("plan state 200") == ["charge=60 stored=6 arm=stowed"]
   })
 }
