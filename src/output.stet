@@ -10,10 +10,9 @@ pub fn state(state: State) -> Text {
 }
 
 pub fn receipt(receipt: Receipt) -> Text {
+  snapshots = receipt.snapshot_count.with_noun("snapshot", "snapshots")
   var text = "saved amendment {receipt.number}\n"
-  text.add(
-    "replayed: {receipt.replayed.size} of {receipt.snapshot_count.with_noun("snapshot", "snapshots")}\n"
-  )
+  text.add("replayed: {receipt.replayed.size.with_commas()} of {snapshots}\n")
   text.add("changed: {period_text(receipt.report.period)}\n")
   for outcome in receipt.report.flipped { text.add(flip_line(outcome)) }
   text

@@ -1,0 +1,40 @@
+#!/bin/sh
+# Edits a plan of a million activities in its past, and kills the program as it does so.
+set -eu
+
+# Each interval of 100 ticks has four activities, which leave 30 units of charge to spare.
+awk 'BEGIN {
+  for (t = 0; t < 25000000; t += 100) {
+    print "insert", t + 10, "unstow energy=5 moves-arm=placed"
+    print "insert", t + 20, "drill energy=40 record=25 needs-arm=placed"
+    print "insert", t + 30, "stow energy=5 moves-arm=stowed"
+    print "insert", t + 70, "downlink energy=20 send=40"
+  }
+}' > edits
+
+"$PROGRAM" plan init
+"$PROGRAM" plan amend edits > /dev/null
+
+# The battery is back where it would have been within ten intervals.
+"$PROGRAM" plan insert 5005 climb energy=300 > out
+"$PROGRAM" plan state 12000020 >> out
+diff - out <<END
+saved amendment 2
+replayed: 11 of 250,000 snapshots
+changed: ticks 5005 to 6004
+charge=960 stored=25 arm=placed
+END
+
+# This amendment changes every snapshot. Wherever the kill lands, the plan has all of it or none.
+awk 'BEGIN { for (t = 99; t < 25000000; t += 100) print "insert", t, "ping record=1" }' > pings
+for delay in 0.05 0.4 0.6 0.7 0.8 0.9 1.1; do
+  rm -rf killed
+  cp -R plan killed
+  timeout -s KILL "$delay" "$PROGRAM" killed amend pings > /dev/null || [ $? = 137 ]
+  found="$("$PROGRAM" killed verify), $("$PROGRAM" killed state 25000000)"
+  case "$found" in
+    "ok: amendments=2 activities=1000001 snapshots=250000, charge=1000 stored=0 arm=stowed") ;;
+    "ok: amendments=3 activities=1250001 snapshots=250000, charge=1000 stored=1 arm=stowed") ;;
+    *) echo "after a kill at $delay s: $found"; exit 1 ;;
+  esac
+done
