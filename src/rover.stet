@@ -63,6 +63,11 @@ pub fn Rover.after_idling(self, state: State, ticks: Time) -> State {
 
 // Returns none if the activity is possible in this state.
 pub fn Rover.obstacle(self, state: State, activity: Activity) -> Obstacle? {
+  claim (result is none)
+    == ((activity.needs_arm else state.arm) == state.arm
+      and state.charge - activity.energy >= 0
+      and activity.record <= @memory - state.stored)
+
   if activity.needs_arm is some(arm) and arm != state.arm { return :arm }
   if activity.energy > state.charge { return :charge }
   if state.stored + activity.record > @memory { return :memory }

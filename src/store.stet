@@ -80,6 +80,7 @@ pub fn amend(folder: Path, take edits: List<Edit>) -> Receipt {
   claim before io.Appender.sync(_) { io.Appender.add returned _ }
   claim io.Appender.add.calls.size <= 1
   claim if succeeds { save_head returned _ }
+  claim before refuse_conflicts(_, _, _) { io.sync_parent returned _ }
 
   require_plan(folder)
   var log = io.open_appender(log_path(folder))  // Other writers wait until this is dropped.

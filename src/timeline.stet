@@ -42,6 +42,11 @@ spec fn differ_only_at(edited: [ActivityTime], one: [Activity], other: [Activity
   }
 }
 
+spec fn Stretch.matches(self, rover: Rover, published: [Activity], amended: [Activity]) -> Bool {
+  @published == full_replay(rover, published, @start)
+    and @amended == full_replay(rover, amended, @start)
+}
+
 spec fn Stretch.is_affected(self, edited: [ActivityTime]) -> Bool {
   @published != @amended or edited.any(time => @start < time <= @end)
 }
@@ -112,11 +117,15 @@ pub fn Timeline.amend(edit self, edited: [ActivityTime]) -> List<Stretch> {
           and reads_gave(:published, published)
           and reads_gave(:amended, amended) {
         @matches(amended)
+          and every stretch in result { stretch.matches(@rover, published, amended) }
       }
     }
   }
 
   claim @rover == old @rover
+
+  // A stretch is replayed only if it has an edit, or the two plans have different states at its
+  // start.
   claim if succeeds {
     every stretch in result { stretch.is_affected(edited) }
   }
@@ -161,6 +170,7 @@ fn Timeline.reseal(edit self, edited: [ActivityTime]) -> List<Stretch> {
           and differ_only_at(edited, published, amended)
           and reads_gave(:amended, amended) {
         @matches(amended)
+          and every stretch in result { stretch.matches(@rover, published, amended) }
       }
     }
   }
@@ -190,6 +200,7 @@ fn Timeline.reseal(edit self, edited: [ActivityTime]) -> List<Stretch> {
           and reads_gave(:amended, amended) {
         current.matches(@rover, amended)
           and every done in 0..i { @snapshots[done].matches(@rover, amended) }
+          and every stretch in replayed { stretch.matches(@rover, published, amended) }
       }
     }
 
