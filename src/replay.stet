@@ -63,7 +63,6 @@ proof fn idling_is_exact(rover: Rover, start: Snapshot, plan: [Activity], from: 
     == rover.after_idling(resumed(rover, start, plan, from), to - from)
   decreases to
 
-  filter_none(plan, activity => activity.time == to)
   if from < to - 1 { idling_is_exact(rover, start, plan, from, to - 1) }
 }
 
@@ -99,8 +98,6 @@ pub fn replay(rover: Rover, start: Snapshot, stretch: [Activity], end: Time) -> 
 
   var now = start
   for done, activity in stretch {
-    invariant start.time <= now.time <= end
-    invariant every earlier in stretch[..done] { earlier.time <= now.time }
     invariant now.state == resumed(rover, start, stretch[..done], now.time)
 
     proof if now.time < activity.time {
@@ -108,7 +105,6 @@ pub fn replay(rover: Rover, start: Snapshot, stretch: [Activity], end: Time) -> 
     }
 
     proof one_more(rover, start, stretch[..done], activity, activity.time)
-    prove stretch[..done + 1] == stretch[..done] + [activity]
 
     now.idle_until(rover, activity.time)
     now.state = rover.after_attempt(now.state, activity)

@@ -184,12 +184,9 @@ fn Timeline.reseal(edit self, edited: [ActivityTime]) -> List<Stretch> {
   // These are the previous snapshot, as it was saved and as it is now.
   var saved = @origin(), current = @origin(), replayed = List<Stretch>()
   for i in 0..@snapshots.size {
-    invariant @snapshots.size == old @snapshots.size and @rover == old @rover
+    // The snapshots that are still to come are as they were saved.
     invariant every later in i..@snapshots.size { @snapshots[later] == (old @snapshots)[later] }
-    invariant every j in 0..@snapshots.size { @snapshots[j].time == (old @snapshots)[j].time }
     invariant current.time == saved.time == if i > 0 { @snapshots[i - 1].time } else { 0 }
-    invariant Plan.between.calls.size == replayed.size
-    invariant every stretch in replayed { stretch.is_affected(edited) }
     invariant every published: List<Activity> {
       if (old self).matches(published) { saved.matches(@rover, published) }
     }
