@@ -20,3 +20,23 @@ SPEC.md is a short brief. These are the choices that its owner may want to chang
 5. The report names exactly the period in which the state changed, and every activity that became
    impossible.
 6. The rover never spends charge that it doesn't have, or holds more charge or data than fits.
+
+## Other rules
+- The rover starts with an empty memory and a stowed arm. Its settings can't change after `init`.
+- An activity records before it sends, and `send=N` sends less if less is stored.
+- If several things make an activity impossible, the arm is named first, then charge, then memory.
+- A name is ASCII letters, digits, `-`, `_` and `.`.
+- Inserting a time and name that's already planned is refused, and so is withdrawing one that isn't.
+  To change an activity, withdraw and insert it in one amendment. If that changes its effects, the
+  report counts it as new.
+- A new activity that's impossible is reported as "now impossible".
+- The changed period runs from the first tick whose state changed to the last. With several edits in
+  one amendment, there may be unchanged ticks inside it.
+- `amend` skips blank lines and lines that start with `#`, and refuses a file that has no edits.
+- `history` prints an amendment's edits in order of time, which may not be the order they were given.
+- Only an interval that has ever been edited has a snapshot, which is at its last tick.
+- Bytes of the log that `snapshots` doesn't describe were never published, and the next amendment
+  removes them. So restoring an older `snapshots` takes the plan back to that amendment.
+- Damage is reported and never repaired. `init` refuses a folder whose log has anything in it.
+- "The change may or may not be saved" means that the disk failed as `snapshots` was being replaced.
+  The plan is whole either way, and `history` shows which happened.
