@@ -47,6 +47,7 @@ pub spec fn Rover.can_hold(self, state: State) -> Bool {
 }
 
 pub fn Rover.starting_state(self) -> State {
+  claim result.charge == @starting_charge and result.stored == 0 and result.arm == :stowed
   claim @can_hold(result)
 
   State { charge: @starting_charge, stored: 0, arm: :stowed }
@@ -68,6 +69,10 @@ pub fn Rover.obstacle(self, state: State, activity: Activity) -> Obstacle? {
       and state.charge - activity.energy >= 0
       and activity.record <= @memory - state.stored)
 
+  // The arm is named first, then the charge, and then the memory.
+  claim (result is :arm) == ((activity.needs_arm else state.arm) != state.arm)
+  claim (result is :charge) == (result is not :arm and state.charge < activity.energy)
+
   if activity.needs_arm is some(arm) and arm != state.arm { return :arm }
   if activity.energy > state.charge { return :charge }
   if state.stored + activity.record > @memory { return :memory }
@@ -76,17 +81,20 @@ pub fn Rover.obstacle(self, state: State, activity: Activity) -> Obstacle? {
 
 // Returns the state after the activity, which records before it sends.
 pub fn Rover.after_attempt(self, state: State, activity: Activity) -> State {
-  // An impossible activity changes nothing, and a possible one is paid for in full.
+  // An impossible activity changes nothing, and a possible one has all of its effects.
   claim if @obstacle(state, activity) is none {
+    recorded = state.stored + activity.record
     result.charge == state.charge - activity.energy
+      and result.stored == recorded - min(activity.send, recorded)
+      and result.arm == (activity.moves_arm else state.arm)
   } else {
     result == state
   }
 
   claim if @can_hold(state) { @can_hold(result) }
 
-  // Data leaves the memory only by being sent.
-  claim result.stored >= state.stored - activity.send
+  // Data leaves the memory only by being sent, and enters it only by being recorded.
+  claim state.stored - activity.send <= result.stored <= state.stored + activity.record
 
   if @obstacle(state, activity) is not none { return state }
   State {
