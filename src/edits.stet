@@ -1,5 +1,8 @@
 // Insertions and withdrawals, and the plan that a series of them leaves.
-import ./rover { Activity, ActivityTime, Name }
+part proofs/edits
+
+import ./proofs/sorting { ties_stay_in_order }
+import ./rover { Activity, ActivityTime, Name, is_in_order }
 
 // An activity is identified by its time and its name.
 pub type Edit = insert(Activity) | withdraw(time: ActivityTime, name: Name)
@@ -29,16 +32,57 @@ pub fn Conflict.message(self) -> Text {
   }
 }
 
+// The definition of the plan that some edits leave. It has an activity just if the last edit of
+// that time and name inserted it.
+pub spec fn is_plan_of(plan: [Activity], edits: [Edit]) -> Bool {
+  is_in_order(plan) and every activity: Activity { plan.has(activity) == leaves(edits, activity) }
+}
+
+spec fn leaves(edits: [Edit], activity: Activity) -> Bool {
+  edits_of(edits, activity.time, activity.name).last() is some(:insert(last)) and last == activity
+}
+
+// Whether the edits of each time and name go insert, withdraw, insert and so on.
+pub spec fn all_apply(edits: [Edit]) -> Bool {
+  every time: ActivityTime, name: Name { take_turns(edits_of(edits, time, name)) }
+}
+
+spec fn take_turns(edits: [Edit]) -> Bool {
+  every i, change in edits { (change is :insert(_)) == (i % 2 == 0) }
+}
+
+spec fn edits_of(edits: [Edit], time: Int, name: Str) -> [Edit] {
+  edits.filter(change => change.time() == time and change.name() == name)
+}
+
 // Returns the activities that are left when `edits` are made to an empty plan, oldest first. They
 // are in the order that they run: by time, and then by name.
 pub fn activities_after(take edits: List<Edit>) -> List<Activity> {
+  claim succeeds == all_apply(old edits)
+  claim if succeeds { is_plan_of(result, old edits) }
+
   // The sort is stable, so it brings each activity's edits together and keeps them oldest first.
   edits.sort_by(change => (change.time(), change.name()))
+  spec sorted = edits
+  proof sorting_keeps_edits_of(sorted, old edits)
 
   var plan = List<Activity>()
-  for change in take edits {
+  for done, change in take edits {
+    invariant is_plan_of(plan, sorted[..done])
+    invariant all_apply(sorted[..done])
+    invariant every activity in plan, later in done..sorted.size {
+      not ((sorted[later].time(), sorted[later].name()) < (activity.time, activity.name[..]))
+    }
+
+    proof one_more_edit(sorted, done)
+
     is_planned =
       plan.last() is some(last) and last.time == change.time() and last.name == change.name()
+    proof planned_after_odd_count(plan, sorted[..done], change)
+    prove if (change is :insert(_)) == is_planned {
+      not take_turns(edits_of(sorted, change.time(), change.name()))
+    }
+
     match take change {
       :insert(activity) => {
         if is_planned { fail Conflict.already_planned(activity.time, activity.name) }

@@ -42,6 +42,15 @@ fn is_name(text: Str) -> Bool {
   text.size > 0 and text.bytes.all(b => b.is_letter() or b.is_digit() or b is '-' | '_' | '.')
 }
 
+// Activities run by time, and then by name. No two have both the same.
+pub spec fn is_in_order(plan: [Activity]) -> Bool {
+  every j in 0..plan.size {
+    every i in 0..j {
+      plan[i].time < plan[j].time or (plan[i].time == plan[j].time and plan[i].name < plan[j].name)
+    }
+  }
+}
+
 pub spec fn Rover.can_hold(self, state: State) -> Bool {
   0 <= state.charge <= @battery and 0 <= state.stored <= @memory
 }

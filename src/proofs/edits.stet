@@ -1,0 +1,60 @@
+part of edits
+
+// Sorting by time and name leaves each activity's own edits as they were.
+proof fn sorting_keeps_edits_of(sorted: [Edit], edits: [Edit]) {
+  require sorted.sorted((a, b) => (a.time(), a.name()) < (b.time(), b.name()))
+  require keeps_ties(sorted, edits, (a, b) => (a.time(), a.name()) < (b.time(), b.name()))
+  claim every time: ActivityTime, name: Name {
+    edits_of(sorted, time, name) == edits_of(edits, time, name)
+  } by {
+    ties_stay_in_order(
+      sorted,
+      edits,
+      (a, b) => (a.time(), a.name()) < (b.time(), b.name()),
+      change => change.time() == time and change.name() == name,
+    )
+  }
+}
+
+// What one more edit does to each activity's own edits.
+proof fn one_more_edit(edits: [Edit], at: Int) {
+  require 0 <= at < edits.size
+
+  spec next = edits[at]
+  claim every time: ActivityTime, name: Name {
+    earlier = edits_of(edits[..at], time, name)
+    if next.time() == time and next.name() == name {
+      edits_of(edits[..at + 1], time, name) == earlier + [next]
+        and edits_of(edits, time, name).get(earlier.size) == next
+    } else {
+      edits_of(edits[..at + 1], time, name) == earlier
+    }
+  } by {
+    prove edits == edits[..at + 1] + edits[at + 1..]
+    filter_join(
+      edits[..at + 1],
+      edits[at + 1..],
+      change => change.time() == time and change.name() == name,
+    )
+  }
+}
+
+// Only the plan's last activity can be the one that the next edit names. It is, just if that has
+// been edited an odd number of times.
+proof fn planned_after_odd_count(plan: [Activity], done: [Edit], next: Edit) {
+  require is_plan_of(plan, done), all_apply(done)
+  require every activity in plan {
+    not ((next.time(), next.name()) < (activity.time, activity.name[..]))
+  }
+
+  spec earlier = edits_of(done, next.time(), next.name())
+  claim (plan.last() is some(last) and last.time == next.time() and last.name == next.name())
+    == (earlier.size % 2 == 1)
+
+  prove take_turns(earlier)
+  if plan.last() is some(last) { prove leaves(done, last) }
+  if earlier.last() is some(:insert(activity)) {
+    prove activity.time == next.time() and activity.name == next.name()
+    prove plan.has(activity)
+  }
+}
