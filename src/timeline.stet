@@ -1,5 +1,7 @@
 // The snapshots of a plan, and how they're brought up to date after an amendment. The activities
 // stay wherever they're stored, and only the stretches that have to be replayed are read.
+part proofs/timeline
+
 import bytes { Bytes }
 import ./replay { Snapshot, activities_at, agree, full_replay, replay, resuming_is_exact }
 import ./rover { Activity, ActivityTime, Rover, State, Time, largest }
@@ -42,7 +44,12 @@ spec fn differ_only_at(edited: [ActivityTime], one: [Activity], other: [Activity
   }
 }
 
-spec fn Stretch.matches(self, rover: Rover, published: [Activity], amended: [Activity]) -> Bool {
+pub spec fn Stretch.matches(
+  self,
+  rover: Rover,
+  published: [Activity],
+  amended: [Activity],
+) -> Bool {
   @published == full_replay(rover, published, @start)
     and @amended == full_replay(rover, amended, @start)
 }
@@ -51,18 +58,58 @@ spec fn Stretch.is_affected(self, edited: [ActivityTime]) -> Bool {
   @published != @amended or edited.any(time => @start < time <= @end)
 }
 
+// Whether nothing new happens at a tick. Either both plans only recharge, or they attempt the same
+// activities from the same state.
+pub spec fn is_quiet(rover: Rover, published: [Activity], amended: [Activity], time: Int) -> Bool {
+  activities_at(published, time) == activities_at(amended, time)
+    and (activities_at(amended, time).is_empty()
+      or full_replay(rover, published, time - 1) == full_replay(rover, amended, time - 1))
+}
+
+spec fn includes(stretches: [Stretch], time: Int) -> Bool {
+  any stretch in stretches { stretch.start < time <= stretch.end }
+}
+
+// Whether every tick up to `end` that's outside the stretches is quiet.
+pub spec fn cover_changes(
+  stretches: [Stretch],
+  rover: Rover,
+  published: [Activity],
+  amended: [Activity],
+  end: Int,
+) -> Bool {
+  every time in 1..=end {
+    includes(stretches, time) or is_quiet(rover, published, amended, time)
+  }
+}
+
+pub spec fn are_in_order(stretches: [Stretch]) -> Bool {
+  every j, stretch in stretches {
+    stretch.start <= stretch.end and every i in 0..j { stretches[i].end <= stretch.start }
+  }
+}
+
 pub spec fn Timeline.matches(self, plan: [Activity]) -> Bool {
   every snapshot in @snapshots { snapshot.matches(@rover, plan) }
 }
 
+// A replay stops at the last snapshot, so it would miss an activity after that.
+pub spec fn Timeline.reaches_end_of(self, plan: [Activity]) -> Bool {
+  every activity in plan { activity.time <= @end() }
+}
+
+spec fn Timeline.end(self) -> Time { @snapshots.last()?.time else 0 }
+
 pub fn Timeline.new(rover: Rover, interval: Interval) -> Timeline {
-  claim result.matches([])
+  claim result.matches([]) and result.reaches_end_of([])
 
   Timeline { rover, interval }
 }
 
 // Returns the last tick of the interval that `time` is in.
 pub fn interval_end(interval: Interval, time: ActivityTime) -> ActivityTime {
+  claim time <= result < time + interval
+
   min(time.round_up(interval), largest)
 }
 
@@ -130,8 +177,43 @@ pub fn Timeline.amend(edit self, edited: [ActivityTime]) -> List<Stretch> {
     every stretch in result { stretch.is_affected(edited) }
   }
 
+  // No stretch runs past a snapshot, where it might have stopped.
+  claim if succeeds {
+    every stretch in result, snapshot in @snapshots {
+      not (stretch.start < snapshot.time < stretch.end)
+    }
+  }
+
+  // The stretches include every edit, and every tick at which an activity may turn out differently.
+  claim if succeeds {
+    are_in_order(result) and every time in edited { includes(result, time) }
+  }
+
+  claim if succeeds {
+    every published: List<Activity>, amended: List<Activity> {
+      if (old self).matches(published)
+          and (old self).reaches_end_of(published)
+          and differ_only_at(edited, published, amended)
+          and reads_gave(:published, published)
+          and reads_gave(:amended, amended) {
+        @reaches_end_of(amended) and cover_changes(result, @rover, published, amended, largest)
+      }
+    }
+  }
+
   @open_intervals(edited)
-  @reseal(edited)
+  replayed = @reseal(edited)
+  prove every published: List<Activity>, amended: List<Activity> {
+    if (old self).reaches_end_of(published)
+        and differ_only_at(edited, published, amended)
+        and cover_changes(replayed, @rover, published, amended, @end()) {
+      @reaches_end_of(amended) and cover_changes(replayed, @rover, published, amended, largest)
+    }
+  } by {
+    nothing_after(edited, published, amended, @end())
+  }
+
+  replayed
 }
 
 // Gives each edited interval a snapshot of the published plan, for the amended one to rejoin.
@@ -142,9 +224,19 @@ fn Timeline.open_intervals(edit self, edited: [ActivityTime]) {
     }
   }
 
+  claim if succeeds {
+    (old self).end() <= @end() and every time in edited { time <= @end() }
+  }
+
   var ends = edited.map(time => interval_end(@interval, time)), opened = List<Snapshot>()
   ends.dedup()
-  for end in ends {
+  prove every time in edited { ends.has(interval_end(@interval, time)) }
+  for done, end in ends {
+    invariant every earlier in ends[..done] {
+      (any snapshot in @snapshots { snapshot.time == earlier })
+        or any snapshot in opened { snapshot.time == earlier }
+    }
+
     invariant every plan: List<Activity> {
       if @matches(plan) and reads_gave(:published, plan) {
         every snapshot in opened { snapshot.matches(@rover, plan) }
@@ -155,7 +247,13 @@ fn Timeline.open_intervals(edit self, edited: [ActivityTime]) {
   }
 
   @snapshots.append(opened)
+  spec unsorted = @snapshots
+  prove every end in ends {
+    any snapshot in unsorted { snapshot.time == end }
+  }
+
   @snapshots.sort_by(snapshot => snapshot.time)
+  prove every snapshot in unsorted { snapshot.time <= @end() }
 }
 
 fn Timeline.has_snapshot_at(self, time: Time) -> Bool {
@@ -170,13 +268,31 @@ fn Timeline.reseal(edit self, edited: [ActivityTime]) -> List<Stretch> {
           and differ_only_at(edited, published, amended)
           and reads_gave(:amended, amended) {
         @matches(amended)
+          and cover_changes(result, @rover, published, amended, @end())
           and every stretch in result { stretch.matches(@rover, published, amended) }
       }
     }
   }
 
+  claim if succeeds { @end() == (old self).end() and are_in_order(result) }
+  claim if succeeds {
+    every time in edited { time > @end() or includes(result, time) }
+  }
+
+  claim if succeeds {
+    every stretch in result, snapshot in @snapshots {
+      not (stretch.start < snapshot.time < stretch.end)
+    }
+  }
+
   // It reads nothing but the stretches that it returns, and each of those had to be replayed.
   claim if succeeds { Plan.between.calls.size == result.size }
+  claim if succeeds {
+    every Plan.between(_, start, end) returned _ {
+      any stretch in result { stretch.start == start and stretch.end == end }
+    }
+  }
+
   claim if succeeds {
     every stretch in result { stretch.is_affected(edited) }
   }
@@ -201,6 +317,25 @@ fn Timeline.reseal(edit self, edited: [ActivityTime]) -> List<Stretch> {
       }
     }
 
+    invariant every published: List<Activity>, amended: List<Activity> {
+      if (old self).matches(published)
+          and differ_only_at(edited, published, amended)
+          and reads_gave(:amended, amended) {
+        cover_changes(replayed, @rover, published, amended, saved.time)
+      }
+    }
+
+    invariant every k, snapshot in @snapshots { snapshot.time == (old @snapshots)[k].time }
+    invariant are_in_order(replayed) and every stretch in replayed { stretch.end <= saved.time }
+    invariant every time in edited { time > saved.time or includes(replayed, time) }
+    invariant every stretch in replayed, snapshot in old @snapshots {
+      not (stretch.start < snapshot.time < stretch.end)
+    }
+
+    invariant every Plan.between(_, start, end) returned _ {
+      any stretch in replayed { stretch.start == start and stretch.end == end }
+    }
+
     next = @snapshots[i]
     if current != saved or has_edit(edited, saved.time, next.time) {
       replayed.push(Stretch {
@@ -213,6 +348,7 @@ fn Timeline.reseal(edit self, edited: [ActivityTime]) -> List<Stretch> {
       @snapshots[i] = replay_from(@rover, current, :amended, next.time)
     } else {
       proof reuse_is_exact(@rover, edited, saved, next)
+      proof reuse_is_quiet(@rover, edited, saved, next.time)
     }
 
     (saved, current) = (next, @snapshots[i])
@@ -226,20 +362,4 @@ fn has_edit(edited: [ActivityTime], start: Time, end: Time) -> Bool {
   claim result == edited.any(time => start < time <= end)
 
   edited.get(edited.partition_point(time => time <= start)) is some(first) and first <= end
-}
-
-// A snapshot is still right if the one before it is, and nothing between them was edited.
-proof fn reuse_is_exact(rover: Rover, edited: [ActivityTime], previous: Snapshot, next: Snapshot) {
-  require previous.time <= next.time, not edited.any(time => previous.time < time <= next.time)
-  claim every published: List<Activity>, amended: List<Activity> {
-    if differ_only_at(edited, published, amended)
-        and previous.matches(rover, published)
-        and previous.matches(rover, amended)
-        and next.matches(rover, published) {
-      next.matches(rover, amended)
-    }
-  } by {
-    resuming_is_exact(rover, previous, published, published, next.time)
-    resuming_is_exact(rover, previous, published, amended, next.time)
-  }
 }
