@@ -58,6 +58,10 @@ pub fn Index.add_amendment(edit self, edits: [Edit]) -> List<u8> {
 // Returns the edits whose times are after `start`, up to and including `end`. Those that have the
 // same time are oldest first.
 pub fn Index.edits_between(self, log: io.File, start: Time, end: Time) -> List<Edit> {
+  claim if succeeds {
+    every change in result { start < change.time() <= end }
+  }
+
   var edits = List<Edit>()
   for chain in @chains[@chains.partition_point(chain => chain.end <= start)..] {
     if chain.end - @interval >= end { break }

@@ -32,6 +32,8 @@ pub fn Conflict.message(self) -> Text {
   }
 }
 
+pub spec fn is_by_time(edits: [Edit]) -> Bool { edits.sorted((a, b) => a.time() < b.time()) }
+
 // The definition of the plan that some edits leave. It has an activity just if the last edit of
 // that time and name inserted it.
 pub spec fn is_plan_of(plan: [Activity], edits: [Edit]) -> Bool {
@@ -60,6 +62,9 @@ spec fn edits_of(edits: [Edit], time: Int, name: Str) -> [Edit] {
 pub fn activities_after(take edits: List<Edit>) -> List<Activity> {
   claim succeeds == all_apply(old edits)
   claim if succeeds { is_plan_of(result, old edits) }
+  claim if succeeds {
+    every activity in result { (old edits).has(:insert(activity)) }
+  }
 
   // The sort is stable, so it brings each activity's edits together and keeps them oldest first.
   edits.sort_by(change => (change.time(), change.name()))

@@ -1,5 +1,5 @@
 // What a full replay of a plan is, and how to replay just one stretch of it from a snapshot.
-import ./rover { Activity, Rover, State, Time }
+import ./rover { Activity, Rover, State, Time, is_in_order }
 
 // The state at `time`, after that tick's activities.
 pub data Snapshot { time: Time, state: State }
@@ -13,7 +13,7 @@ pub spec fn full_replay(rover: Rover, plan: [Activity], time: Int) -> State {
   next_tick(rover, full_replay(rover, plan, time - 1), activities_at(plan, time))
 }
 
-spec fn next_tick(rover: Rover, state: State, activities: [Activity]) -> State {
+pub spec fn next_tick(rover: Rover, state: State, activities: [Activity]) -> State {
   claim if rover.can_hold(state) { rover.can_hold(result) }
 
   last = activities.last() else return rover.after_idling(state, 1)
@@ -31,6 +31,11 @@ pub spec fn Snapshot.matches(self, rover: Rover, plan: [Activity]) -> Bool {
 // Whether two plans have the same activities at each tick after `start`, up to and including `end`.
 pub spec fn agree(one: [Activity], other: [Activity], start: Int, end: Int) -> Bool {
   every time in start + 1..=end { activities_at(one, time) == activities_at(other, time) }
+}
+
+// Whether the activities are in order, and all after `start`, up to and including `end`.
+pub spec fn is_stretch(activities: [Activity], start: Int, end: Int) -> Bool {
+  is_in_order(activities) and every activity in activities { start < activity.time <= end }
 }
 
 // The same ticks as `full_replay`, but from a snapshot.

@@ -8,7 +8,7 @@ import bytes { Bytes }
 import crc
 import io
 import ./amendments { Index }
-import ./edits { Edit, activities_after }
+import ./edits { Edit, activities_after, is_by_time }
 import ./replay { Snapshot }
 import ./report { Outcome, Report }
 import ./rover { Activity, ActivityTime, Rover, State, Time }
@@ -31,6 +31,7 @@ pub data Unconfirmed { cause: io.Error }
 
 // Reads a plan from the log. `draft` has the edits that aren't published yet, in order of time.
 type LoggedPlan { index: read Index, log: read io.File, draft: [Edit] = [] }
+  claim is_by_time(@draft)
 
 LoggedPlan is Plan {
   fn between(self, version: Version, start: Time, end: Time) -> List<Activity> {

@@ -3,7 +3,9 @@
 part proofs/timeline
 
 import bytes { Bytes }
-import ./replay { Snapshot, activities_at, agree, full_replay, replay, resuming_is_exact }
+import ./replay {
+  Snapshot, activities_at, agree, full_replay, is_stretch, replay, resuming_is_exact,
+}
 import ./rover { Activity, ActivityTime, Rover, State, Time, largest }
 
 pub type Interval = Int where 1 <= it <= largest, "must be from 1 to 10^18"
@@ -16,6 +18,7 @@ pub data Unreadable { reason: Text }
 pub port Plan {
   // Returns the activities after `start`, up to and including `end`, in order.
   between(version: Version, start: Time, end: Time) readonly -> List<Activity> fails Unreadable
+    claim if succeeds { is_stretch(result, start, end) }
 }
 
 // There's a snapshot at the end of each interval that has ever been edited.
