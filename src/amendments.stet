@@ -1,10 +1,12 @@
 // The log of amendments, which only grows. An amendment has one record for each interval that it
 // edits, and each record links to that interval's previous one. So an edit is written once, and an
 // interval is read without reading any other.
+part proofs/amendments
+
 import bytes { Bytes }
 import crc
 import io
-import ./edits { Edit }
+import ./edits { Edit, edits_at, is_by_time }
 import ./rover { ActivityTime, Time }
 import ./timeline { Interval, Unreadable, interval_end }
 
@@ -28,48 +30,223 @@ pub type Index {
 
 pub Index is Bytes
 
-pub fn Index.new(interval: Interval) -> Index { Index { count: 0, size: 0, interval, chains: [] } }
+// Whether the published part of `log` holds the edits in `history`, which are oldest first, and no
+// others.
+pub spec fn Index.describes(self, log: [u8], history: [Edit]) -> Bool {
+  opaque
+  @size <= log.size
+    and @chains.strictly_sorted((a, b) => a.end < b.end)
+    and chains_hold(@chains, @interval, log[..@size], history)
+}
 
-// Returns the bytes to append to the log for an amendment, whose edits are in order of time.
+spec fn chains_hold(chains: [Chain], interval: Interval, log: [u8], history: [Edit]) -> Bool {
+  (every change in history { has_chain(chains, interval_end(interval, change.time())) })
+    and every chain in chains {
+      chain_holds(log, chain.latest, in_interval(history, interval, chain.end))
+    }
+}
+
+spec fn has_chain(chains: [Chain], end: Int) -> Bool {
+  any chain in chains { chain.end == end }
+}
+
+spec fn in_interval(edits: [Edit], interval: Interval, end: Int) -> [Edit] {
+  edits.filter(change => interval_end(interval, change.time()) == end)
+}
+
+// Whether following the links back from `latest` finds just these edits.
+spec fn chain_holds(log: [u8], latest: Link?, edits: [Edit]) -> Bool {
+  decreases edits.size
+
+  link = latest else return edits.is_empty()
+  any record: Record {
+    earlier = edits.size - record.edits.size
+    holds_record(log, link, record)
+      and 0 <= earlier < edits.size
+      and edits[earlier..] == record.edits
+      and chain_holds(log, record.previous, edits[..earlier])
+  }
+}
+
+spec fn holds_record(log: [u8], link: Link, record: Record) -> Bool {
+  if link.offset + link.size > log.size { return false }
+  saved = log[link.offset..link.offset + link.size]
+  bytes.spells(saved, record) and crc.crc32c_of(0, saved) == link.checksum
+}
+
+pub fn Index.new(interval: Interval) -> Index {
+  claim result.count == 0 and result.describes([], [])
+
+  Index { count: 0, size: 0, interval, chains: [] }
+}
+
+// Returns the bytes to append to the log for an amendment.
 pub fn Index.add_amendment(edit self, edits: [Edit]) -> List<u8> {
+  proved require is_by_time(edits)
+  claim @count == old @count + 1 and @size == old @size + result.size
+  claim every log: List<u8>, history: List<Edit> {
+    if (old self).describes(log, history) {
+      old @size <= log.size and @describes(log[..old @size] + result, history + edits)
+    }
+  }
+
   @count += 1
   var appended = List<u8>(), opened = List<Chain>()
-  for group in edits.chunks_by(change => interval_end(@interval, change.time())) {
+  groups = edits.chunks_by(change => interval_end(@interval, change.time()))
+  proof one_group_for_each_interval(edits, @interval)
+  for done, group in groups {
+    invariant @chains.size == old @chains.size
+      and every i, chain in @chains { chain.end == (old @chains)[i].end }
+    invariant every chain in opened, later in done..groups.size {
+      chain.end < end_of(@interval, groups[later])
+    }
+
+    invariant opened.strictly_sorted((a, b) => a.end < b.end)
+    invariant if (old @chains).strictly_sorted((a, b) => a.end < b.end) {
+      every chain in opened { not has_chain(old @chains, chain.end) }
+    }
+
+    invariant every log: List<u8>, history: List<Edit> {
+      if (old self).describes(log, history) {
+        @size <= log.size
+          and chains_hold(
+            @chains + opened,
+            @interval,
+            log[..@size] + appended,
+            history + groups[..done].flat_map(edited => edited),
+          )
+      }
+    }
+
+    spec before = @chains + opened
+    spec written = appended
     end = interval_end(@interval, group[0].time())
     at = @chains.partition_point(chain => chain.end < end)
     previous = if @chains.get(at)?.end == end { some(@chains[at].latest) } else { none }
-    record = bytes.encode(Record { amendment: @count, previous, edits: copy group })
-    latest = Link {
-      offset: @size + appended.size,
-      size: record.size,
-      checksum: crc.crc32c(0, record),
-    }
-
+    record = Record { amendment: @count, previous, edits: copy group }
+    latest = append_record(edit appended, @size, record)
     if previous is none { opened.push(Chain { end, latest }) } else { @chains[at].latest = latest }
-    appended.append(record)
+    prove every log: List<u8>, history: List<Edit> {
+      if (old self).describes(log, history) {
+        @size <= log.size
+          and chains_hold(
+            @chains + opened,
+            @interval,
+            log[..@size] + appended,
+            history + groups[..done].flat_map(edited => edited) + group,
+          )
+      }
+    } by {
+      one_more_record(
+        before,
+        @chains + opened,
+        @interval,
+        log[..@size] + written,
+        log[..@size] + appended,
+        history + groups[..done].flat_map(edited => edited),
+        Chain { end, latest },
+        record,
+      )
+    }
   }
 
   @chains.append(opened)
+  spec unsorted = @chains
   @chains.sort_by(chain => chain.end)
+  prove if (old @chains).strictly_sorted((a, b) => a.end < b.end) {
+    @chains.strictly_sorted((a, b) => a.end < b.end)
+  } by {
+    prove unsorted.all_distinct(chain => chain.end)
+    permutation_distinct(@chains, unsorted, chain => chain.end)
+  }
+
+  prove every log: List<u8>, history: List<Edit> {
+    if (old self).describes(log, history) {
+      @size <= log.size
+        and chains_hold(@chains, @interval, log[..@size] + appended, history + edits)
+    }
+  } by {
+    order_is_ignored(unsorted, @chains, @interval, log[..@size] + appended, history + edits)
+  }
+
   @size += appended.size
   appended
+}
+
+// Returns a link to the record, for when `appended` follows the first `size` bytes of the log.
+fn append_record(edit appended: List<u8>, size: Size, record: Record) -> Link {
+  claim (old appended).is_prefix_of(appended)
+  claim every log: List<u8> {
+    if size <= log.size { holds_record(log[..size] + appended, result, record) }
+  }
+
+  saved = bytes.encode(record)
+  link = Link { offset: size + appended.size, size: saved.size, checksum: crc.crc32c(0, saved) }
+  appended.append(saved)
+  link
 }
 
 // Returns the edits whose times are after `start`, up to and including `end`. Those that have the
 // same time are oldest first.
 pub fn Index.edits_between(self, log: io.File, start: Time, end: Time) -> List<Edit> {
+  claim never uses files except [files.read]
   claim if succeeds {
     every change in result { start < change.time() <= end }
   }
 
-  var edits = List<Edit>()
-  for chain in @chains[@chains.partition_point(chain => chain.end <= start)..] {
-    if chain.end - @interval >= end { break }
-    for record in take read_chain(log, chain) { edits.append(take record.edits) }
+  claim if succeeds {
+    every contents: List<u8>, history: List<Edit> {
+      if @describes(contents, history) and io.holds(log.name, contents) {
+        every time in start + 1..=end { edits_at(result, time) == edits_at(history, time) }
+      }
+    }
   }
 
+  var edits = List<Edit>()
+  later = @chains[@chains.partition_point(chain => chain.end <= start)..]
+  chains = later[..later.partition_point(chain => chain.end - @interval < end)]
+  for done, chain in chains {
+    invariant every contents: List<u8>, history: List<Edit> {
+      if @describes(contents, history) and io.holds(log.name, contents) {
+        has_read(edits, chains[..done], @interval, history)
+      }
+    }
+
+    spec earlier = edits
+    append_edits(edit edits, read_chain(log, chain))
+    prove every contents: List<u8>, history: List<Edit> {
+      if @describes(contents, history) and io.holds(log.name, contents) {
+        has_read(edits, chains[..done] + [chain], @interval, history)
+      }
+    } by {
+      held = in_interval(history, @interval, chain.end)
+      chain_survives(contents[..@size], contents, chain.latest, held)
+      prove edits == earlier + held
+      one_more_chain(earlier, chains[..done], chain, @interval, history)
+    }
+  }
+
+  spec found = edits
   edits.retain(change => start < change.time() <= end)
+  prove every contents: List<u8>, history: List<Edit> {
+    if @describes(contents, history) and has_read(found, chains, @interval, history) {
+      every time in start + 1..=end { edits_at(edits, time) == edits_at(history, time) }
+    }
+  } by {
+    skipped_chains_have_nothing(self, contents, history, found, chains, start, end)
+  }
+
   edits
+}
+
+fn append_edits(edit edits: List<Edit>, take records: List<Record>) {
+  claim edits == old edits + (old records).flat_map(record => record.edits)
+
+  for done, record in take records {
+    invariant edits == old edits + (old records)[..done].flat_map(earlier => earlier.edits)
+
+    edits.append(take record.edits)
+  }
 }
 
 // Returns each amendment's edits, oldest first. This reads the whole log.
@@ -86,8 +263,24 @@ pub fn Index.history(self, log: io.File) -> List<List<Edit>> {
 
 // Returns a chain's records, oldest first.
 fn read_chain(log: io.File, chain: Chain) -> List<Record> {
+  claim if succeeds {
+    every contents: List<u8>, edits: List<Edit> {
+      if chain_holds(contents, chain.latest, edits) and io.holds(log.name, contents) {
+        result.flat_map(record => record.edits) == edits
+      }
+    }
+  }
+
   var records = List<Record>(), next = some(chain.latest)
   while next is some(link) {
+    invariant every contents: List<u8>, edits: List<Edit> {
+      if chain_holds(contents, chain.latest, edits) and io.holds(log.name, contents) {
+        found = records.reversed().flat_map(newer => newer.edits)
+        left = edits.size - found.size
+        left >= 0 and edits[left..] == found and chain_holds(contents, next, edits[..left])
+      }
+    }
+
     record = read_record(log, link)
     next = record.previous
     records.push(record)
@@ -98,6 +291,12 @@ fn read_chain(log: io.File, chain: Chain) -> List<Record> {
 }
 
 fn read_record(log: io.File, link: Link) -> Record {
+  claim every contents: List<u8>, record: Record {
+    if holds_record(contents, link, record) and io.holds(log.name, contents) {
+      if succeeds { result == record } else { io.File.read_exact failed _ }
+    }
+  }
+
   saved = log.read_exact(link.offset, link.size) catch e { fail Unreadable { reason: "{e}" } }
   if saved is some(whole)
       and crc.crc32c(0, whole) == link.checksum

@@ -34,6 +34,10 @@ pub fn Conflict.message(self) -> Text {
 
 pub spec fn is_by_time(edits: [Edit]) -> Bool { edits.sorted((a, b) => a.time() < b.time()) }
 
+pub spec fn edits_at(edits: [Edit], time: Int) -> [Edit] {
+  edits.filter(change => change.time() == time)
+}
+
 // The definition of the plan that some edits leave. It has an activity just if the last edit of
 // that time and name inserted it.
 pub spec fn is_plan_of(plan: [Activity], edits: [Edit]) -> Bool {
