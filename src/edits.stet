@@ -2,6 +2,7 @@
 part proofs/edits
 
 import ./proofs/sorting { ties_stay_in_order }
+import ./replay { activities_at, tick_is_in_order }
 import ./rover { Activity, ActivityTime, Name, is_in_order }
 
 // An activity is identified by its time and its name.

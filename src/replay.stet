@@ -61,6 +61,14 @@ pub proof fn resuming_is_exact(
   if start.time < end { resuming_is_exact(rover, start, stretch, plan, end - 1) }
 }
 
+// A tick's activities are in order, so none comes twice.
+pub proof fn tick_is_in_order(plan: [Activity], time: Int) {
+  require is_in_order(plan)
+  claim is_in_order(activities_at(plan, time))
+
+  if not plan.is_empty() { tick_is_in_order(plan[..plan.size - 1], time) }
+}
+
 // Ticks that have no activities can be taken all at once.
 proof fn idling_is_exact(rover: Rover, start: Snapshot, plan: [Activity], from: Time, to: Time) {
   require start.time <= from < to, every activity in plan { activity.time <= from }

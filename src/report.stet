@@ -2,7 +2,9 @@
 // stretches that it replayed.
 part proofs/report
 
-import ./replay { Snapshot, activities_at, agree, full_replay, is_stretch, next_tick }
+import ./replay {
+  Snapshot, activities_at, agree, full_replay, is_stretch, next_tick, tick_is_in_order,
+}
 import ./rover { Activity, ActivityTime, Obstacle, Rover, State, Time, is_in_order, largest }
 import ./timeline { Plan, Stretch, are_in_order, cover_changes, is_quiet, reads_gave }
 
@@ -74,6 +76,14 @@ spec fn is_flipped(before: [Outcome], now: Outcome) -> Bool {
     != before.any(had => had.activity == now.activity and had.obstacle is not none)
 }
 
+// What a full replay does with each activity after `start`, up to and including `end`.
+pub spec fn outcomes_between(rover: Rover, plan: [Activity], start: Int, end: Int) -> [Outcome] {
+  decreases end - start
+
+  if end <= start { return [] }
+  outcomes_between(rover, plan, start, end - 1) + outcomes_at(rover, plan, end)
+}
+
 // What a full replay does with each of a tick's activities.
 spec fn outcomes_at(rover: Rover, plan: [Activity], time: Int) -> [Outcome] {
   tick_outcomes(rover, full_replay(rover, plan, time - 1), activities_at(plan, time))
@@ -122,15 +132,50 @@ pub fn compare(rover: Rover, stretches: [Stretch]) -> Report {
   report
 }
 
+spec fn is_stretch_of(
+  plan: [Activity],
+  rover: Rover,
+  start: Snapshot,
+  stretch: [Activity],
+  end: Time,
+) -> Bool {
+  start.time <= end
+    and start.matches(rover, plan)
+    and is_stretch(stretch, start.time, end)
+    and agree(stretch, plan, start.time, end)
+}
+
 // Returns what happens to each activity in a stretch that begins at `start`.
 pub fn outcomes(rover: Rover, start: Snapshot, stretch: [Activity]) -> List<Outcome> {
   proved require is_stretch(stretch, start.time, largest)
+  claim every plan: List<Activity>, end: Time {
+    if is_stretch_of(plan, rover, start, stretch, end) {
+      result == outcomes_between(rover, plan, start.time, end)
+    }
+  }
 
   var run = Run { now: start, remaining: stretch }, found = List<Outcome>()
   while run.next_time() is some(time) {
-    invariant is_stretch(run.remaining, run.now.time, largest)
+    invariant start.time <= run.now.time and is_stretch(run.remaining, run.now.time, largest)
+    invariant every plan: List<Activity>, end: Time {
+      if is_stretch_of(plan, rover, start, stretch, end) {
+        run.now.time <= end
+          and is_stretch(run.remaining, run.now.time, end)
+          and run.follows(rover, plan, end)
+          and found == outcomes_between(rover, plan, start.time, run.now.time)
+      }
+    }
 
+    proof empty_ticks_have_no_outcomes(rover, start.time, run.now.time, time - 1)
     found.append(run.run_tick(rover, time))
+  }
+
+  prove every plan: List<Activity>, end: Time {
+    if is_stretch_of(plan, rover, start, stretch, end) {
+      found == outcomes_between(rover, plan, start.time, end)
+    }
+  } by {
+    empty_ticks_have_no_outcomes(rover, start.time, run.now.time, end)
   }
 
   found

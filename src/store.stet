@@ -4,15 +4,19 @@
 // An amendment is appended to the log and synced, and then the head is replaced in one step. That
 // step publishes the amendment and its snapshots together, since nobody reads past what the head
 // describes. For the same reason, readers need no lock.
+part proofs/store
+
 import bytes { Bytes }
 import crc
 import io
 import ./amendments { Index }
-import ./edits { Edit, activities_after, is_by_time }
-import ./replay { Snapshot }
-import ./report { Outcome, Report }
+import ./edits { Edit, activities_after, edits_at, is_by_time, is_plan_of, same_edits_same_tick }
+import ./replay { Snapshot, activities_at, agree, full_replay }
+import ./report { Outcome, Report, outcomes_between }
 import ./rover { Activity, ActivityTime, Rover, State, Time }
-import ./timeline { Interval, Plan, Stretch, Timeline, Unreadable, Version, interval_end }
+import ./timeline {
+  Interval, Plan, Stretch, Timeline, Unreadable, Version, interval_end, reads_gave,
+}
 
 data Head { timeline: Timeline, index: Index }
 Head is Bytes { is_saved = true }
@@ -33,15 +37,53 @@ pub data Unconfirmed { cause: io.Error }
 type LoggedPlan { index: read Index, log: read io.File, draft: [Edit] = [] }
   claim is_by_time(@draft)
 
+// What `create` establishes and every amendment keeps: the log holds the edits in `history`, those
+// leave `plan`, and the snapshots equal a full replay of it.
+spec fn Head.is_right(self, log: [u8], history: [Edit], plan: [Activity]) -> Bool {
+  @index.describes(log, history)
+    and is_plan_of(plan, history)
+    and @timeline.matches(plan)
+    and @timeline.reaches_end_of(plan)
+}
+
 LoggedPlan is Plan {
   fn between(self, version: Version, start: Time, end: Time) -> List<Activity> {
+    spec added = if version is :amended { @draft } else { [] }
+    claim if succeeds {
+      every contents: List<u8>, history: List<Edit>, plan: List<Activity> {
+        if @index.describes(contents, history)
+            and io.holds(@log.name, contents)
+            and is_plan_of(plan, history + added) {
+          agree(result, plan, start, end)
+        }
+      }
+    }
+
     var edits = @index.edits_between(@log, start, end)
     if version is :amended {
       first = @draft.partition_point(change => change.time() <= start)
-      edits.extend(@draft[first..@draft.partition_point(change => change.time() <= end)])
+      after = @draft.partition_point(change => change.time() <= end)
+      edits.extend(@draft[first..after])
+      proof period_is_a_slice(@draft, first, after, start, end)
     }
 
-    logged_activities(edits)
+    spec found = edits
+    activities = logged_activities(edits)
+    prove every contents: List<u8>, history: List<Edit>, plan: List<Activity> {
+      if @index.describes(contents, history)
+          and io.holds(@log.name, contents)
+          and is_plan_of(plan, history + added) {
+        agree(activities, plan, start, end)
+      }
+    } by {
+      prove every time in start + 1..=end {
+        activities_at(activities, time) == activities_at(plan, time)
+      } by {
+        same_edits_same_tick(activities, found, plan, history + added, time)
+      }
+    }
+
+    activities
   }
 }
 
@@ -120,11 +162,29 @@ fn refuse_conflicts(head: Head, log: io.File, edits: [Edit]) {
 }
 
 pub fn Store.state_at(self, time: Time) -> State {
+  claim never uses files except [files.read]
+  claim if succeeds {
+    every contents: List<u8>, history: List<Edit>, plan: List<Activity> {
+      if @head.is_right(contents, history, plan) and io.holds(@log.name, contents) {
+        result == full_replay(@head.timeline.rover, plan, time)
+      }
+    }
+  }
+
   with Plan = LoggedPlan { index: @head.index, log: @log } { @head.timeline.state_at(time) }
 }
 
 // Returns the activities from `first` to `last`, and whether each is possible.
 pub fn Store.outcomes(self, first: ActivityTime, last: Time) -> List<Outcome> {
+  claim never uses files except [files.read]
+  claim if succeeds and first <= last {
+    every contents: List<u8>, history: List<Edit>, plan: List<Activity> {
+      if @head.is_right(contents, history, plan) and io.holds(@log.name, contents) {
+        result == outcomes_between(@head.timeline.rover, plan, first - 1, last)
+      }
+    }
+  }
+
   start = Snapshot { time: first - 1, state: @state_at(first - 1) }
   stretch = with Plan = LoggedPlan { index: @head.index, log: @log } {
     Plan.between(:published, start.time, last)

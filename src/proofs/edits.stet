@@ -58,3 +58,35 @@ proof fn planned_after_odd_count(plan: [Activity], done: [Edit], next: Edit) {
     prove plan.has(activity)
   }
 }
+
+proof fn edits_of_one_tick(edits: [Edit], time: Int, name: Str) {
+  claim edits_of(edits, time, name) == edits_of(edits_at(edits, time), time, name)
+}
+
+// A tick's activities depend only on that tick's edits.
+pub proof fn same_edits_same_tick(
+  one: [Activity],
+  one_edits: [Edit],
+  other: [Activity],
+  other_edits: [Edit],
+  time: Int,
+) {
+  require is_plan_of(one, one_edits), is_plan_of(other, other_edits)
+  require edits_at(one_edits, time) == edits_at(other_edits, time)
+  claim activities_at(one, time) == activities_at(other, time)
+
+  prove every activity: Activity {
+    if activity.time == time { one.has(activity) == other.has(activity) }
+  } by {
+    edits_of_one_tick(one_edits, time, activity.name)
+    edits_of_one_tick(other_edits, time, activity.name)
+  }
+
+  tick_is_in_order(one, time)
+  tick_is_in_order(other, time)
+  same_members_sorted(
+    activities_at(one, time),
+    activities_at(other, time),
+    (a, b) => a.name < b.name,
+  )
+}

@@ -71,14 +71,6 @@ proof fn quiet_tick_keeps_period(
   }
 }
 
-// A tick's activities are in order, so none comes twice.
-proof fn tick_is_in_order(plan: [Activity], time: Int) {
-  require is_in_order(plan)
-  claim is_in_order(activities_at(plan, time))
-
-  if not plan.is_empty() { tick_is_in_order(plan[..plan.size - 1], time) }
-}
-
 proof fn quiet_tick_flips_nothing(
   rover: Rover,
   published: [Activity],
@@ -256,4 +248,16 @@ proof fn past_is_settled(
       would_differ(rover, published, amended, now, now - 1)
     }
   }
+}
+
+proof fn empty_ticks_have_no_outcomes(rover: Rover, start: Time, from: Time, to: Time) {
+  claim every plan: List<Activity> {
+    if from <= to and every time in from + 1..=to { activities_at(plan, time).is_empty() } {
+      outcomes_between(rover, plan, start, to) == outcomes_between(rover, plan, start, from)
+    }
+  }
+
+  decreases to
+
+  if from < to { empty_ticks_have_no_outcomes(rover, start, from, to - 1) }
 }
