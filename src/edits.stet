@@ -42,6 +42,7 @@ pub spec fn edits_at(edits: [Edit], time: Int) -> [Edit] {
 // The definition of the plan that some edits leave. It has an activity just if the last edit of
 // that time and name inserted it.
 pub spec fn is_plan_of(plan: [Activity], edits: [Edit]) -> Bool {
+  opaque
   is_in_order(plan) and every activity: Activity { plan.has(activity) == leaves(edits, activity) }
 }
 
@@ -60,6 +61,21 @@ spec fn take_turns(edits: [Edit]) -> Bool {
 
 spec fn edits_of(edits: [Edit], time: Int, name: Str) -> [Edit] {
   edits.filter(change => change.time() == time and change.name() == name)
+}
+
+// Edits that have the same time stay in the order they were given.
+pub fn sort_by_time(edit edits: List<Edit>) {
+  claim is_by_time(edits)
+  claim every time: ActivityTime { edits_at(edits, time) == edits_at(old edits, time) } by {
+    ties_stay_in_order(
+      edits,
+      old edits,
+      (a, b) => a.time() < b.time(),
+      change => change.time() == time,
+    )
+  }
+
+  edits.sort_by(change => change.time())
 }
 
 // Returns the activities that are left when `edits` are made to an empty plan, oldest first. They

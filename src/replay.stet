@@ -30,6 +30,7 @@ pub spec fn Snapshot.matches(self, rover: Rover, plan: [Activity]) -> Bool {
 
 // Whether two plans have the same activities at each tick after `start`, up to and including `end`.
 pub spec fn agree(one: [Activity], other: [Activity], start: Int, end: Int) -> Bool {
+  opaque
   every time in start + 1..=end { activities_at(one, time) == activities_at(other, time) }
 }
 

@@ -10,12 +10,16 @@ import bytes { Bytes }
 import crc
 import io
 import ./amendments { Index }
-import ./edits { Edit, activities_after, edits_at, is_by_time, is_plan_of, same_edits_same_tick }
+import ./edits {
+  Edit, activities_after, edits_at, is_by_time, is_plan_of, same_edits_same_tick, sort_by_time,
+  same_ticks_same_plan,
+}
 import ./replay { Snapshot, activities_at, agree, full_replay }
 import ./report { Outcome, Report, outcomes_between }
-import ./rover { Activity, ActivityTime, Rover, State, Time }
+import ./rover { Activity, ActivityTime, Rover, State, Time, largest }
 import ./timeline {
-  Interval, Plan, Stretch, Timeline, Unreadable, Version, interval_end, reads_gave,
+  Interval, Plan, Stretch, Timeline, Unreadable, Version, are_in_order, cover_changes,
+  differ_only_at, interval_end, reads_gave,
 }
 
 data Head { timeline: Timeline, index: Index }
@@ -25,6 +29,9 @@ Head is Bytes { is_saved = true }
 pub type Store { head: Head, log: io.File }
 
 pub data Receipt { number: Size, report: Report, replayed: List<Stretch>, snapshot_count: Size }
+
+// An amendment that has been worked out, and the bytes that it adds to the log.
+data Prepared { appended: List<u8>, receipt: Receipt }
 
 pub data Totals { amendments: Size, activities: Size, snapshots: Size }
 
@@ -46,15 +53,30 @@ spec fn Head.is_right(self, log: [u8], history: [Edit], plan: [Activity]) -> Boo
     and @timeline.reaches_end_of(plan)
 }
 
+// Whether these are the two versions of the plan, if the log's bytes are `contents`.
+spec fn LoggedPlan.has(
+  self,
+  contents: [u8],
+  history: [Edit],
+  published: [Activity],
+  amended: [Activity],
+) -> Bool {
+  opaque
+  @index.describes(contents, history)
+    and is_plan_of(published, history)
+    and is_plan_of(amended, history + @draft)
+}
+
 LoggedPlan is Plan {
   fn between(self, version: Version, start: Time, end: Time) -> List<Activity> {
-    spec added = if version is :amended { @draft } else { [] }
     claim if succeeds {
-      every contents: List<u8>, history: List<Edit>, plan: List<Activity> {
-        if @index.describes(contents, history)
-            and io.holds(@log.name, contents)
-            and is_plan_of(plan, history + added) {
-          agree(result, plan, start, end)
+      every contents: List<u8>, history: List<Edit>, published: List<Activity>, amended: List<Activity> {
+        if @has(contents, history, published, amended) and io.holds(@log.name, contents) {
+          if version is :published {
+            agree(result, published, start, end)
+          } else {
+            agree(result, amended, start, end)
+          }
         }
       }
     }
@@ -68,6 +90,7 @@ LoggedPlan is Plan {
     }
 
     spec found = edits
+    spec added = if version is :amended { @draft } else { [] }
     activities = logged_activities(edits)
     prove every contents: List<u8>, history: List<Edit>, plan: List<Activity> {
       if @index.describes(contents, history)
@@ -85,6 +108,50 @@ LoggedPlan is Plan {
 
     activities
   }
+}
+
+fn LoggedPlan.amend_timeline(
+  self,
+  edit timeline: Timeline,
+  edited: [ActivityTime],
+) -> List<Stretch> {
+  proved require edited.is_sorted()
+  claim if succeeds {
+    every contents: List<u8>, history: List<Edit>, published: List<Activity>, amended: List<Activity> {
+      if @has(contents, history, published, amended)
+          and io.holds(@log.name, contents)
+          and (old timeline).matches(published)
+          and (old timeline).reaches_end_of(published)
+          and differ_only_at(edited, published, amended) {
+        timeline.matches(amended)
+          and timeline.reaches_end_of(amended)
+          and cover_changes(result, timeline.rover, published, amended, largest)
+          and every stretch in result { stretch.matches(timeline.rover, published, amended) }
+      }
+    }
+  }
+
+  claim if succeeds {
+    are_in_order(result) and timeline.rover == old timeline.rover
+  }
+
+  with Plan = self { timeline.amend(edited) }
+}
+
+fn LoggedPlan.compare(self, rover: Rover, stretches: [Stretch]) -> Report {
+  proved require are_in_order(stretches)
+  claim if succeeds {
+    every contents: List<u8>, history: List<Edit>, published: List<Activity>, amended: List<Activity> {
+      if @has(contents, history, published, amended)
+          and io.holds(@log.name, contents)
+          and cover_changes(stretches, rover, published, amended, largest)
+          and every stretch in stretches { stretch.matches(rover, published, amended) } {
+        result.is_exact(rover, published, amended)
+      }
+    }
+  }
+
+  with Plan = self { report.compare(rover, stretches) }
 }
 
 // An edit is checked before it's logged, so a conflict here isn't the planner's mistake.
@@ -134,23 +201,54 @@ pub fn amend(folder: Path, take edits: List<Edit>) -> Receipt {
   // activity is already planned.
   io.sync_parent(head_path(folder))
 
-  edits.sort_by(change => change.time())
-  refuse_conflicts(head, log.file, edits)
-  (replayed, changes) = with Plan = LoggedPlan { index: head.index, log: log.file, draft: edits } {
-    stretches = head.timeline.amend(edits.map(change => change.time()))
-    (stretches, report.compare(head.timeline.rover, stretches))
-  }
+  published_size = head.index.size
+  prepared = head.amend(log.file, edit edits)
 
-  log.cut_to(head.index.size)  // A run that was killed may have left an unpublished amendment.
-  log.add(head.index.add_amendment(edits))
+  log.cut_to(published_size)  // A run that was killed may have left an unpublished amendment.
+  log.add(prepared.appended)
   log.sync()
   save_head(folder, head)
-  Receipt {
-    number: head.index.count,
+  prepared.receipt
+}
+
+// Works out an amendment without writing anything, and leaves the edits in the order they're
+// logged.
+fn Head.amend(edit self, log: io.File, edit edits: List<Edit>) -> Prepared {
+  claim never uses files except [files.read]
+  claim if succeeds {
+    every contents: List<u8>, history: List<Edit>, published: List<Activity>, amended: List<Activity> {
+      if (old self).is_right(contents, history, published)
+          and io.holds(log.name, contents)
+          and is_plan_of(amended, history + old edits) {
+        old @index.size <= contents.size
+          and @is_right(contents[..old @index.size] + result.appended, history + edits, amended)
+          and result.receipt.report.is_exact(@timeline.rover, published, amended)
+      }
+    }
+  }
+
+  claim if succeeds {
+    @timeline.rover == old @timeline.rover
+      and @index.size == old @index.size + result.appended.size
+      and result.receipt.number == @index.count == old @index.count + 1
+  }
+
+  sort_by_time(edit edits)
+  refuse_conflicts(self, log, edits)
+  edited = edits.map(change => change.time())
+  proof plans_differ_only_where_edited(old edits, edits, edited)
+  plan = LoggedPlan { index: @index, log, draft: edits }
+  replayed = plan.amend_timeline(edit @timeline, edited)
+  changes = plan.compare(@timeline.rover, replayed)
+  appended = @index.add_amendment(edits)
+  receipt = Receipt {
+    number: @index.count,
     report: changes,
     replayed,
-    snapshot_count: head.timeline.snapshots.size,
+    snapshot_count: @timeline.snapshots.size,
   }
+
+  Prepared { appended, receipt }
 }
 
 // Fails with a Conflict unless every edit applies. They are in order of time.

@@ -34,14 +34,15 @@ pub Timeline is Bytes
 // Some ticks that an amendment had to replay, and the state that each version had at their start.
 pub data Stretch { start: Time, end: Time, published: State, amended: State }
 
-// What the proofs assume of the store: each read of this version gave the activities of `plan`.
+// Whether each read of this version gave the activities of `plan`. LoggedPlan is proved to do that.
 pub spec fn reads_gave(version: Version, plan: [Activity]) -> Bool {
   every Plan.between(asked, start, end) returned activities {
     if asked == version { agree(activities, plan, start, end) }
   }
 }
 
-spec fn differ_only_at(edited: [ActivityTime], one: [Activity], other: [Activity]) -> Bool {
+pub spec fn differ_only_at(edited: [ActivityTime], one: [Activity], other: [Activity]) -> Bool {
+  opaque
   every time: ActivityTime {
     edited.has(time) or activities_at(one, time) == activities_at(other, time)
   }
@@ -81,6 +82,7 @@ pub spec fn cover_changes(
   amended: [Activity],
   end: Int,
 ) -> Bool {
+  opaque
   every time in 1..=end {
     includes(stretches, time) or is_quiet(rover, published, amended, time)
   }
@@ -93,6 +95,7 @@ pub spec fn are_in_order(stretches: [Stretch]) -> Bool {
 }
 
 pub spec fn Timeline.matches(self, plan: [Activity]) -> Bool {
+  opaque
   every snapshot in @snapshots { snapshot.matches(@rover, plan) }
 }
 

@@ -90,3 +90,15 @@ pub proof fn same_edits_same_tick(
     (a, b) => a.name < b.name,
   )
 }
+
+// The order of edits doesn't matter unless they have the same time.
+pub proof fn same_ticks_same_plan(plan: [Activity], one: [Edit], other: [Edit]) {
+  require is_plan_of(plan, one)
+  require every time: ActivityTime { edits_at(one, time) == edits_at(other, time) }
+  claim is_plan_of(plan, other)
+
+  prove every activity: Activity { leaves(one, activity) == leaves(other, activity) } by {
+    edits_of_one_tick(one, activity.time, activity.name)
+    edits_of_one_tick(other, activity.time, activity.name)
+  }
+}
