@@ -9,6 +9,9 @@ import ./store { FolderProblem, Unconfirmed }
 import ./syntax { Mistake }
 import ./timeline { Interval, Unreadable }
 
+// No command changes a file in any other way, so the claims on these two cover all that's saved.
+claim never uses files except [files.read, store.create, store.amend]
+
 // Keeps a rover's plan in a folder, and edits it at any point in its timeline.
 data Options { folder: cli.File, command: Command }
 

@@ -166,6 +166,25 @@ fn head_path(folder: Path) -> Path { "{folder}/snapshots" }
 fn log_path(folder: Path) -> Path { "{folder}/amendments" }
 
 pub fn create(folder: Path, rover: Rover, interval: Interval) {
+  // It starts an empty plan, and never over another one.
+  claim before save_head(to, head) {
+    to.display() == folder.display()
+      and head.is_right([], [], [])
+      and head.timeline.rover == rover
+      and (any io.open_appender(_, _, _, _) returned log { log.size == 0 })
+      and last io.exists returned false
+      and io.Appender.sync returned _
+  }
+
+  claim if succeeds { save_head returned _ }
+  claim never uses files except [
+    files.read,
+    io.make_folders,
+    io.open_appender,
+    io.Appender.sync,
+    save_head,
+  ]
+
   io.make_folders(folder)
   var log = io.open_appender(log_path(folder))
 
@@ -176,6 +195,8 @@ pub fn create(folder: Path, rover: Rover, interval: Interval) {
 }
 
 pub fn open(folder: Path) -> Store {
+  claim if succeeds { last load_head returned loaded and result.head == loaded }
+
   require_plan(folder)
   head = load_head(folder)
   log = io.open(log_path(folder))
@@ -191,6 +212,50 @@ pub fn amend(folder: Path, take edits: List<Edit>) -> Receipt {
   claim io.Appender.add.calls.size <= 1
   claim if succeeds { save_head returned _ }
   claim before refuse_conflicts(_, _, _) { io.sync_parent returned _ }
+
+  // It amends the published head with the given edits, once it's this writer's turn.
+  claim before load_head(_) { io.open_appender returned _ }
+  claim load_head.calls.size <= 1 and Head.amend.calls.size <= 1
+  claim before Head.amend(head, file, given) {
+    (last load_head returned loaded and head == loaded)
+      and given == edits
+      and (any io.open_appender(_, _, _, _) returned log { log.file.name == file.name })
+      and not (io.Appender.cut_to called or io.Appender.add called)
+  }
+
+  // The log is never cut below its published size, and the amendment's bytes go just after that.
+  claim before io.Appender.cut_to(_, size) {
+    (last load_head returned loaded and size == loaded.index.size) and not io.Appender.add called
+  }
+
+  claim before io.Appender.add(log, data) {
+    (last load_head returned loaded and log.size == loaded.index.size)
+      and (last Head.amend returned prepared and data == prepared.appended)
+  }
+
+  // The head that's saved is the amended one, and the log that was synced has just its bytes.
+  claim before save_head(to, head) {
+    to.display() == folder.display()
+      and any Head.amend(amended, _, _) returned prepared {
+        head == amended and any io.Appender.sync(log) returned _ {
+          log.added == prepared.appended and log.synced_size == head.index.size
+        }
+      }
+  }
+
+  claim if succeeds {
+    last Head.amend returned prepared and result == prepared.receipt
+  }
+
+  claim never uses files except [
+    files.read,
+    io.open_appender,
+    io.sync_parent,
+    io.Appender.cut_to,
+    io.Appender.add,
+    io.Appender.sync,
+    save_head,
+  ]
 
   require_plan(folder)
   var log = io.open_appender(log_path(folder))  // Other writers wait until this is dropped.
@@ -329,7 +394,18 @@ fn require_whole_log(head: Head, size: Size) {
 }
 
 // The head is sealed by a checksum, which comes first.
+spec fn is_sealed(saved: [u8], head: Head) -> Bool {
+  saved.size >= 4
+    and little_endian(saved[..4]) == crc.crc32c_of(0, saved[4..])
+    and bytes.spells(saved[4..], head)
+}
+
 fn save_head(folder: Path, head: Head) {
+  // The file is replaced in one step, which survives a power cut.
+  claim before io.save(_, saved, durable) { durable and is_sealed(saved, head) }
+  claim if succeeds { io.save returned _ }
+  claim never uses files except [io.save]
+
   body = bytes.encode(head)
   io.save(head_path(folder), concat([crc.crc32c(0, body).le_bytes(), body])) catch cause {
     fail Unconfirmed { cause }
@@ -337,6 +413,19 @@ fn save_head(folder: Path, head: Head) {
 }
 
 fn load_head(folder: Path) -> Head {
+  // It gives back the head that was saved, and nothing whose checksum is wrong.
+  claim every io.read(_, _) returned saved {
+    every head: Head {
+      if is_sealed(saved, head) { succeeds and result == head }
+    }
+  }
+
+  claim if succeeds {
+    any io.read(_, _) returned saved {
+      saved.size >= 4 and little_endian(saved[..4]) == crc.crc32c_of(0, saved[4..])
+    }
+  }
+
   saved = io.read(head_path(folder))
   if saved.size < 4 or saved.le32(0) != crc.crc32c(0, saved[4..]) {
     fail Unreadable { reason: "the snapshots are damaged" }
