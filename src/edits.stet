@@ -52,6 +52,7 @@ spec fn leaves(edits: [Edit], activity: Activity) -> Bool {
 
 // Whether the edits of each time and name go insert, withdraw, insert and so on.
 pub spec fn all_apply(edits: [Edit]) -> Bool {
+  opaque
   every time: ActivityTime, name: Name { take_turns(edits_of(edits, time, name)) }
 }
 
@@ -60,7 +61,14 @@ spec fn take_turns(edits: [Edit]) -> Bool {
 }
 
 spec fn edits_of(edits: [Edit], time: Int, name: Str) -> [Edit] {
-  edits.filter(change => change.time() == time and change.name() == name)
+  edits.filter(change => change.is_of(time, name))
+}
+
+spec fn Edit.is_of(self, time: Int, name: Str) -> Bool {
+  match self {
+    :insert(activity) => activity.time == time and activity.name == name
+    :withdraw(its_time, its_name) => its_time == time and its_name == name
+  }
 }
 
 // Edits that have the same time stay in the order they were given.

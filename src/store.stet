@@ -9,10 +9,10 @@ part proofs/store
 import bytes { Bytes }
 import crc
 import io
-import ./amendments { Index }
+import ./amendments { Index, one_group_for_each_interval }
 import ./edits {
-  Edit, activities_after, edits_at, is_by_time, is_plan_of, same_edits_same_tick, sort_by_time,
-  same_ticks_same_plan,
+  Conflict, Edit, activities_after, all_apply, apply_at, apply_tick_by_tick, edits_at, is_by_time,
+  is_plan_of, same_edits_same_tick, same_ticks_same_plan, sort_by_time,
 }
 import ./replay { Snapshot, activities_at, agree, full_replay }
 import ./report { Outcome, Report, outcomes_between }
@@ -48,6 +48,7 @@ type LoggedPlan { index: read Index, log: read io.File, draft: [Edit] = [] }
 // leave `plan`, and the snapshots equal a full replay of it.
 spec fn Head.is_right(self, log: [u8], history: [Edit], plan: [Activity]) -> Bool {
   @index.describes(log, history)
+    and all_apply(history)
     and is_plan_of(plan, history)
     and @timeline.matches(plan)
     and @timeline.reaches_end_of(plan)
@@ -298,7 +299,15 @@ fn Head.amend(edit self, log: io.File, edit edits: List<Edit>) -> Prepared {
       and result.receipt.number == @index.count == old @index.count + 1
   }
 
+  // An edit that doesn't apply is refused, and no other is taken for a conflict.
+  claim every contents: List<u8>, history: List<Edit>, published: List<Activity> {
+    if (old self).is_right(contents, history, published) and io.holds(log.name, contents) {
+      if all_apply(history + old edits) { never fails Conflict } else { fails }
+    }
+  }
+
   sort_by_time(edit edits)
+  proof sorting_keeps_conflicts(old edits, edits)
   refuse_conflicts(self, log, edits)
   edited = edits.map(change => change.time())
   proof plans_differ_only_where_edited(old edits, edits, edited)
@@ -318,9 +327,49 @@ fn Head.amend(edit self, log: io.File, edit edits: List<Edit>) -> Prepared {
 
 // Fails with a Conflict unless every edit applies. They are in order of time.
 fn refuse_conflicts(head: Head, log: io.File, edits: [Edit]) {
-  for group in edits.chunks_by(change => interval_end(head.timeline.interval, change.time())) {
+  proved require is_by_time(edits)
+  claim every contents: List<u8>, history: List<Edit> {
+    if head.index.describes(contents, history)
+        and io.holds(log.name, contents)
+        and all_apply(history) {
+      if all_apply(history + edits) { never fails Conflict } else { fails }
+    }
+  }
+
+  groups = edits.chunks_by(change => interval_end(head.timeline.interval, change.time()))
+  proof one_group_for_each_interval(edits, head.timeline.interval)
+  for done, group in groups {
+    invariant every contents: List<u8>, history: List<Edit> {
+      if head.index.describes(contents, history)
+          and io.holds(log.name, contents)
+          and all_apply(history) {
+        are_checked(groups[..done].flat_map(checked => checked), history + edits)
+      }
+    }
+
     earlier = head.index.edits_between(log, group[0].time() - 1, group[group.size - 1].time())
+    prove every contents: List<u8>, history: List<Edit> {
+      if head.index.describes(contents, history)
+          and io.holds(log.name, contents)
+          and all_apply(history) {
+        if all_apply(earlier + group) {
+          are_checked(group, history + edits)
+        } else {
+          not all_apply(history + edits)
+        }
+      }
+    } by {
+      group_is_a_period(edits, head.timeline.interval, done)
+      period_settles_its_ticks(history, edits, earlier, group)
+    }
+
     _ = activities_after(earlier + group)
+  }
+
+  prove every history: List<Edit> {
+    if all_apply(history) and are_checked(edits, history + edits) { all_apply(history + edits) }
+  } by {
+    checked_edits_apply(history, edits)
   }
 }
 

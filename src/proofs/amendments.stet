@@ -78,7 +78,7 @@ spec fn end_of(interval: Interval, group: [Edit]) -> Int {
 }
 
 // Edits that are in order of time fall into one group for each interval.
-proof fn one_group_for_each_interval(edits: [Edit], interval: Interval) {
+pub proof fn one_group_for_each_interval(edits: [Edit], interval: Interval) {
   require is_by_time(edits)
 
   spec groups = edits.chunks_by(change => interval_end(interval, change.time()))

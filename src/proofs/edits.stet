@@ -11,7 +11,7 @@ proof fn sorting_keeps_edits_of(sorted: [Edit], edits: [Edit]) {
       sorted,
       edits,
       (a, b) => (a.time(), a.name()) < (b.time(), b.name()),
-      change => change.time() == time and change.name() == name,
+      change => change.is_of(time, name),
     )
   }
 }
@@ -31,11 +31,7 @@ proof fn one_more_edit(edits: [Edit], at: Int) {
     }
   } by {
     prove edits == edits[..at + 1] + edits[at + 1..]
-    filter_join(
-      edits[..at + 1],
-      edits[at + 1..],
-      change => change.time() == time and change.name() == name,
-    )
+    filter_join(edits[..at + 1], edits[at + 1..], change => change.is_of(time, name))
   }
 }
 
@@ -100,5 +96,22 @@ pub proof fn same_ticks_same_plan(plan: [Activity], one: [Edit], other: [Edit]) 
   prove every activity: Activity { leaves(one, activity) == leaves(other, activity) } by {
     edits_of_one_tick(one, activity.time, activity.name)
     edits_of_one_tick(other, activity.time, activity.name)
+  }
+}
+
+pub spec fn apply_at(edits: [Edit], time: Int) -> Bool {
+  opaque
+  every name: Name { take_turns(edits_of(edits, time, name)) }
+}
+
+// Whether edits apply can be settled a tick at a time.
+pub proof fn apply_tick_by_tick(edits: [Edit]) {
+  claim all_apply(edits) == every time: ActivityTime { apply_at(edits_at(edits, time), time) }
+  claim every time: ActivityTime { apply_at([], time) }
+
+  prove every time: ActivityTime, name: Name {
+    edits_of(edits, time, name) == edits_of(edits_at(edits, time), time, name)
+  } by {
+    edits_of_one_tick(edits, time, name)
   }
 }
