@@ -6,6 +6,13 @@ import ./timeline { Plan, Version }
 
 // Both versions of a plan, in memory.
 pub data ListedPlan { published: List<Activity>, amended: List<Activity> }
+  where is_ordered(published) and is_ordered(amended)
+
+fn is_ordered(plan: [Activity]) -> Bool {
+  every i in 1..plan.size {
+    (plan[i - 1].time, plan[i - 1].name[..]) < (plan[i].time, plan[i].name[..])
+  }
+}
 
 pub ListedPlan is Plan {
   fn between(self, version: Version, start: Time, end: Time) -> List<Activity> {

@@ -54,6 +54,13 @@ spec fn Head.is_right(self, log: [u8], history: [Edit], plan: [Activity]) -> Boo
     and @timeline.reaches_end_of(plan)
 }
 
+// Whatever a killed run leaves after the published part of the log, the published head stays right.
+claim every head: Head, log: List<u8>, left: List<u8>, history: List<Edit>, plan: List<Activity> {
+  if head.is_right(log, history, plan) {
+    head.index.size <= log.size and head.is_right(log[..head.index.size] + left, history, plan)
+  }
+}
+
 // Whether these are the two versions of the plan, if the log's bytes are `contents`.
 spec fn LoggedPlan.has(
   self,

@@ -106,6 +106,10 @@ pub spec fn Timeline.reaches_end_of(self, plan: [Activity]) -> Bool {
 
 spec fn Timeline.end(self) -> Time { @snapshots.last()?.time else 0 }
 
+spec fn Timeline.is_sealed_at(self, time: Time) -> Bool {
+  any snapshot in @snapshots { snapshot.time == time }
+}
+
 pub fn Timeline.new(rover: Rover, interval: Interval) -> Timeline {
   claim result.matches([]) and result.reaches_end_of([])
 
@@ -115,6 +119,7 @@ pub fn Timeline.new(rover: Rover, interval: Interval) -> Timeline {
 // Returns the last tick of the interval that `time` is in.
 pub fn interval_end(interval: Interval, time: ActivityTime) -> ActivityTime {
   claim time <= result < time + interval
+  claim result % interval == 0 or result == largest
 
   min(time.round_up(interval), largest)
 }
@@ -183,7 +188,15 @@ pub fn Timeline.amend(edit self, edited: [ActivityTime]) -> List<Stretch> {
     every stretch in result { stretch.is_affected(edited) }
   }
 
-  // No stretch runs past a snapshot, where it might have stopped.
+  // Each edited interval has a snapshot to stop at, and no stretch runs past a snapshot.
+  claim if succeeds {
+    every time in edited { @is_sealed_at(interval_end(@interval, time)) }
+  }
+
+  claim if succeeds {
+    every snapshot in old @snapshots { @is_sealed_at(snapshot.time) }
+  }
+
   claim if succeeds {
     every stretch in result, snapshot in @snapshots {
       not (stretch.start < snapshot.time < stretch.end)
@@ -234,6 +247,14 @@ fn Timeline.open_intervals(edit self, edited: [ActivityTime]) {
     (old self).end() <= @end() and every time in edited { time <= @end() }
   }
 
+  claim if succeeds {
+    every time in edited { @is_sealed_at(interval_end(@interval, time)) }
+  }
+
+  claim if succeeds {
+    every snapshot in old @snapshots { @is_sealed_at(snapshot.time) }
+  }
+
   var ends = edited.map(time => interval_end(@interval, time)), opened = List<Snapshot>()
   ends.dedup()
   prove every time in edited { ends.has(interval_end(@interval, time)) }
@@ -259,7 +280,8 @@ fn Timeline.open_intervals(edit self, edited: [ActivityTime]) {
   }
 
   @snapshots.sort_by(snapshot => snapshot.time)
-  prove every snapshot in unsorted { snapshot.time <= @end() }
+  prove every snapshot in unsorted { snapshot.time <= @end() and @is_sealed_at(snapshot.time) }
+  prove every end in ends { @is_sealed_at(end) }
 }
 
 fn Timeline.has_snapshot_at(self, time: Time) -> Bool {
@@ -290,6 +312,9 @@ fn Timeline.reseal(edit self, edited: [ActivityTime]) -> List<Stretch> {
       not (stretch.start < snapshot.time < stretch.end)
     }
   }
+
+  claim @snapshots.size == old @snapshots.size
+    and every i, snapshot in old @snapshots { @snapshots[i].time == snapshot.time }
 
   // It reads nothing but the stretches that it returns, and each of those had to be replayed.
   claim if succeeds { Plan.between.calls.size == result.size }

@@ -9,7 +9,7 @@ const drives: List<Activity> =
 fn timeline_of(plan: [Activity]) -> Timeline {
   var timeline = Timeline.new(small, 10)
   with Plan = ListedPlan { published: [], amended: plan } {
-    _ = timeline.amend(plan.map(activity => activity.time))
+    _ = timeline.amend(plan.map(activity => activity.time).sorted())
   }
 
   timeline
