@@ -37,6 +37,7 @@ SPEC.md is a short brief. These are the choices that its owner may want to chang
 - Only an interval that has ever been edited has a snapshot, which is at its last tick.
 - Bytes of the log that `snapshots` doesn't describe were never published, and the next amendment
   removes them. So restoring an older `snapshots` takes the plan back to that amendment.
+- `verify` also reports damage if an activity comes after the last snapshot.
 - Damage is reported and never repaired. `init` refuses a folder whose log has anything in it.
 - "The change may or may not be saved" means that the disk failed as `snapshots` was being replaced.
   The plan is whole either way, and `history` shows which happened.

@@ -415,7 +415,8 @@ pub fn Store.outcomes(self, first: ActivityTime, last: Time) -> List<Outcome> {
 // Returns each amendment's edits, oldest first.
 pub fn Store.history(self) -> List<List<Edit>> { @head.index.history(@log) }
 
-// Replays the whole log from tick 0, and fails unless every snapshot matches.
+// Replays the whole log from tick 0, and fails unless every snapshot matches and the last one
+// reaches the end of the plan.
 pub fn Store.verify(self) -> Totals {
   var edits = List<Edit>()
   for amendment in take @history() { edits.append(amendment) }
@@ -430,6 +431,10 @@ pub fn Store.verify(self) -> Totals {
     if now != snapshot {
       fail Unreadable { reason: "the snapshot at tick {snapshot.time} doesn't match a full replay" }
     }
+  }
+
+  if remaining.first() is some(activity) {
+    fail Unreadable { reason: "the snapshots end before the activity at tick {activity.time}" }
   }
 
   Totals {

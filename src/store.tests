@@ -7,6 +7,7 @@ with Fs, Disk, FileInfo, FileControl = FakeDisk.new()
 const small = Rover { battery: 100, memory: 50, recharge: 1, starting_charge: 100 }
 const drill = Activity { time: 5, name: "drill", energy: 30 }
 const drive = Activity { time: 45, name: "drive", energy: 10 }
+const nap = Activity { time: 45, name: "nap" }
 
 fn create_with_drill() {
   create("plan", small, 10)
@@ -95,5 +96,27 @@ test "verify finds a snapshot that's sealed but stale" {
   save_head("plan", Head { ..load_head("plan"), timeline: stale })
   expect open("plan").verify() fails Unreadable {
     reason: "the snapshot at tick 10 doesn't match a full replay",
+  }
+}
+
+test "verify finds a stale snapshot after some that are right" {
+  create_with_drill()
+  late = each(drive, Activity { ..nap, record: 1 }, Activity { ..nap, moves_arm: :raised })
+  _ = amend("plan", [:insert(late)])
+  stale = load_head("plan").timeline
+  _ = amend("plan", [:withdraw(late.time, late.name)])
+  save_head("plan", Head { ..load_head("plan"), timeline: stale })
+  expect open("plan").verify() fails Unreadable {
+    reason: "the snapshot at tick 50 doesn't match a full replay",
+  }
+}
+
+test "verify finds snapshots that end before the plan does" {
+  create_with_drill()
+  stale = load_head("plan").timeline
+  _ = amend("plan", [:insert(drive)])
+  save_head("plan", Head { ..load_head("plan"), timeline: stale })
+  expect open("plan").verify() fails Unreadable {
+    reason: "the snapshots end before the activity at tick 45",
   }
 }
