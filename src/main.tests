@@ -1,7 +1,8 @@
 // These tests run the real main on a simulated machine.
 import tasks
 import server/scenarios {
-  CommandResult, check_all_or_nothing, check_concurrent, run_command, start_command,
+  CommandResult, check_all_or_nothing, check_concurrent, read_file_bytes, run_command,
+  start_command, write_file,
 }
 
 const sols = """
@@ -148,6 +149,16 @@ test "after a kill, a power cut or a disk error, an amendment and its snapshots 
     with scenarios {
   amendment = each(Amendment.all)
   with_plan(() => check_all_or_nothing(amendment.arguments, input: amendment.input, reads: reads))
+}
+
+test "the same holds while an amendment cuts off a longer one that was never published"
+    with scenarios {
+  with_plan(() => {
+    head = read_file_bytes("plan/snapshots") else panic("the plan has snapshots")
+    _ = printed(Amendment.moves.arguments, input: Amendment.moves.input)
+    write_file("plan/snapshots", head)
+    check_all_or_nothing(Amendment.withdraws.arguments, reads: reads)
+  })
 }
 
 test "whatever fails in init, it leaves an empty plan or can be run again" with scenarios {

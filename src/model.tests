@@ -146,3 +146,31 @@ pub fn expected_report(before: Trace, after: Trace) -> Report {
     after.outcomes.filter(now => impossible.has(now.activity) == (now.obstacle is none))
   report
 }
+
+// Returns the start and end of each stretch that the last amendment in `history` has to replay.
+pub fn expected_replays(
+  interval: ShortInterval,
+  history: [List<Edit>],
+  before: Trace,
+  after: Trace,
+) -> List<(Time, Time)> {
+  var stretches = List<(Time, Time)>(), start: Time = 0
+  for end in 1..=horizon {
+    has_snapshot = end % interval == 0 and history.any(edits => touch(edits, end - interval, end))
+    if not has_snapshot { continue }
+    if before.states[start] != after.states[start] or touch(history[history.size - 1], start, end) {
+      stretches.push((start, end))
+    }
+
+    start = end
+  }
+
+  stretches
+}
+
+fn touch(edits: [Edit], start: Int, end: Int) -> Bool {
+  edits.any(change => match change {
+    :insert(activity) => start < activity.time <= end
+    :withdraw(time, _) => start < time <= end
+  })
+}

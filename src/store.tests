@@ -1,6 +1,6 @@
 import system { FakeDisk }
 import ./edits { Conflict }
-import ./model { Setup, Step, expected_report, horizon, take_steps, trace_of }
+import ./model { Setup, Step, expected_replays, expected_report, horizon, take_steps, trace_of }
 
 with Fs, Disk, FileInfo, FileControl = FakeDisk.new()
 
@@ -20,20 +20,70 @@ test "after each amendment, the saved plan is the model's" (
 ) {
   rover = setup.rover()
   create("plan", rover, setup.interval)
-  var plan = List<Activity>()
+  var plan = List<Activity>(), history = List<List<Edit>>()
   for earlier, steps in amendments {
     before = trace_of(rover, plan)
-    receipt = amend("plan", take_steps(edit plan, steps))
+    made = take_steps(edit plan, steps)
+    history.push(made.sorted_by(change => change.time()))
+    receipt = amend("plan", made)
     after = trace_of(rover, plan)
     expect receipt.number == earlier + 1 and receipt.report == expected_report(before, after)
 
+    expect receipt.replayed.map(stretch => (stretch.start, stretch.end))
+      == expected_replays(setup.interval, history, before, after)
+
     store = open("plan")
+    expect store.history() == history
     for time in 0..=horizon { expect store.state_at(time) == after.states[time] }
     expect store.outcomes(1, horizon) == after.outcomes
     expect store.outcomes(7, 23)
       == after.outcomes.filter(outcome => 7 <= outcome.activity.time <= 23)
     expect store.verify().activities == plan.size
   }
+}
+
+test "an edit reads no record outside the stretches that it replays" {
+  create("plan", small, 10)
+  _ = amend("plan", [10, 21].map(time => Edit.insert(Activity { time, name: "nap" })))
+  Fs.files["plan/amendments"] = io.read("plan/amendments").map(_ => u8(0))
+  expect amend("plan", [:insert(Activity { time: 11, name: "ping", energy: 9 })]).replayed.size == 1
+
+  // This one doesn't rejoin at tick 20, so it needs a damaged record, and nothing is written.
+  before = copy Fs.files
+  expect amend("plan", [:insert(Activity { time: 12, name: "ping", energy: 1 })]) fails Unreadable {
+    ..,
+  }
+
+  expect Fs.files == before
+}
+
+test "the first and the last tick can be edited, whatever the interval" {
+  rover = Rover { battery: largest, memory: largest, recharge: 1, starting_charge: largest }
+  create("plan", rover, each(1, 7, largest - 1, largest))
+  last = Activity { time: largest, name: "last", energy: largest, record: largest }
+  _ = amend("plan", [:insert(last)])
+
+  // The battery is one tick short of full when the timeline ends.
+  changes = amend("plan", [:insert(Activity { time: 1, name: "first", energy: largest })]).report
+  expect changes.period == report.Period { first: 1, last: none }
+  expect changes.flipped == [Outcome { activity: last, obstacle: :charge }]
+
+  store = open("plan")
+  expect store.state_at(largest) == State { charge: largest - 1, stored: 0, arm: :stowed }
+  expect store.outcomes(largest, largest) == changes.flipped
+  expect store.verify().activities == 2
+}
+
+// The program's first version wrote these files. Don't make them again.
+const first_version = embed "golden/"
+
+test "a plan that the first version saved can be read and amended" {
+  for (name, saved) in first_version { Fs.files["plan/{name}"] = saved }
+  store = open("plan")
+  expect store.verify() == Totals { amendments: 3, activities: 1, snapshots: 2 }
+  expect store.state_at(5) == State { charge: 70, stored: 5, arm: :placed }
+  expect store.history()[1..] == [[:insert(drive)], [:withdraw(45, "drive")]]
+  expect amend("plan", [:insert(drive)]).number == 4
 }
 
 test "an amendment with one bad edit changes nothing" {
@@ -73,6 +123,14 @@ test "damage to any byte of the snapshots is found" {
   if each(false, true) { head.truncate(at) } else { head[at] ^= 1 }
   Fs.files["plan/snapshots"] = head
   expect open("plan") fails Unreadable { reason: "the snapshots are damaged" }
+}
+
+test "snapshots in another format are refused, even under a right checksum" {
+  create_with_drill()
+  Fs.files["plan/snapshots"] = concat([crc.crc32c(0, "other").le_bytes(), "other"])
+  expect open("plan") fails Unreadable {
+    reason: "the snapshots are in a format that this version can't read",
+  }
 }
 
 test "a log that has been cut short is refused" {

@@ -13,3 +13,15 @@ changed: ticks 130 to 239
 now impossible: 150 drive (not enough charge)
 charge=80 stored=0 arm=stowed
 END
+
+# Real processes take turns, so none of their edits is lost.
+for i in 1 2 3 4 5 6 7 8; do
+  "$PROGRAM" plan insert "$((i * 50))" image record=1 > /dev/null &
+done
+wait
+"$PROGRAM" plan verify > out
+"$PROGRAM" plan state 400 >> out
+diff - out <<END
+ok: amendments=10 activities=10 snapshots=4
+charge=100 stored=8 arm=stowed
+END
