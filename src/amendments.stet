@@ -242,11 +242,7 @@ pub fn Index.edits_between(self, log: io.File, start: Time, end: Time) -> List<E
 fn append_edits(edit edits: List<Edit>, take records: List<Record>) {
   claim edits == old edits + (old records).flat_map(record => record.edits)
 
-  for done, record in take records {
-    invariant edits == old edits + (old records)[..done].flat_map(earlier => earlier.edits)
-
-    edits.append(take record.edits)
-  }
+  for record in take records { edits.append(take record.edits) }
 }
 
 // Returns each amendment's edits, oldest first. This reads the whole log.

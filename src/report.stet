@@ -201,8 +201,6 @@ fn Run.run_tick(edit self, rover: Rover, time: Time) -> List<Outcome> {
   spec charged = @now.state
   var found = List<Outcome>()
   while @remaining.first() is some(activity) and activity.time == time {
-    invariant @now.time == time and found.size <= start.remaining.size
-    invariant @remaining == start.remaining[found.size..]
     invariant every i, outcome in found {
       outcome.activity == start.remaining[i] and outcome.activity.time == time
     }

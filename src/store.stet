@@ -19,7 +19,7 @@ import ./report { Outcome, Report, outcomes_between }
 import ./rover { Activity, ActivityTime, Rover, State, Time, largest }
 import ./timeline {
   Interval, Plan, Stretch, Timeline, Unreadable, Version, are_in_order, cover_changes,
-  differ_only_at, interval_end, reads_gave,
+  differ_only_at, interval_end,
 }
 
 data Head { timeline: Timeline, index: Index }

@@ -16,8 +16,6 @@ proof fn chain_survives(log: [u8], longer: [u8], latest: Link?, edits: [Edit]) {
           and chain_holds(longer, record.previous, edits[..earlier])
       }
     } by {
-      prove longer[link.offset..link.offset + link.size]
-        == log[link.offset..link.offset + link.size]
       chain_survives(log, longer, record.previous, edits[..edits.size - record.edits.size])
     }
   }
@@ -181,7 +179,6 @@ proof fn skipped_chains_have_nothing(
     tick_is_kept(edits, start, end, time)
     if not has_chain(chains, interval_end(index.interval, time)) {
       prove not has_chain(index.chains, interval_end(index.interval, time))
-      filter_none(history, change => change.time() == time)
     }
   }
 }

@@ -29,9 +29,6 @@ proof fn one_more_edit(edits: [Edit], at: Int) {
     } else {
       edits_of(edits[..at + 1], time, name) == earlier
     }
-  } by {
-    prove edits == edits[..at + 1] + edits[at + 1..]
-    filter_join(edits[..at + 1], edits[at + 1..], change => change.is_of(time, name))
   }
 }
 
@@ -78,6 +75,7 @@ pub proof fn same_edits_same_tick(
     edits_of_one_tick(other_edits, time, activity.name)
   }
 
+  // Both ticks are in order of name, and there's only one such order.
   tick_is_in_order(one, time)
   tick_is_in_order(other, time)
   same_members_sorted(
@@ -95,7 +93,6 @@ pub proof fn same_ticks_same_plan(plan: [Activity], one: [Edit], other: [Edit]) 
 
   prove every activity: Activity { leaves(one, activity) == leaves(other, activity) } by {
     edits_of_one_tick(one, activity.time, activity.name)
-    edits_of_one_tick(other, activity.time, activity.name)
   }
 }
 

@@ -83,7 +83,6 @@ proof fn quiet_tick_flips_nothing(
 
   tick_is_in_order(published, now)
   before = outcomes_at(rover, published, now)
-  prove before == outcomes_at(rover, amended, now)
   filter_none(before, outcome => is_flipped(before, outcome))
 }
 
@@ -138,12 +137,10 @@ proof fn next_tick_is_exact(
     == rover.after_idling(full_replay(rover, plan, time - 1), 1)
 
   (tick, rest) = (run.remaining[..count], run.remaining[count..])
-  prove run.remaining == tick + rest
   prove every at in run.now.time + 1..=end {
     activities_at(plan, at) == activities_at(tick, at) + activities_at(rest, at)
   }
 
-  prove every idle in run.now.time + 1..time { activities_at(plan, idle).is_empty() }
   empty_ticks_only_recharge(rover, plan, run.now.time, time)
 }
 
@@ -192,8 +189,6 @@ proof fn gap_adds_nothing(report: Report, stretches: [Stretch], count: Int, rove
       report.is_right_at(rover, published, amended, to)
     }
   } by {
-    prove report.is_right_at(rover, published, amended, from)
-    prove every stretch in stretches { stretch.end <= from or to <= stretch.start }
     quiet_ticks_add_nothing(report, rover, published, amended, from, to)
   }
 }
@@ -202,11 +197,6 @@ proof fn right_at_the_end_is_exact(report: Report, rover: Rover) {
   claim every published: List<Activity>, amended: List<Activity> {
     if report.is_right_at(rover, published, amended, largest) {
       report.is_exact(rover, published, amended)
-    }
-  } by {
-    prove every time: Time {
-      would_differ(rover, published, amended, largest, time)
-        == differs(rover, published, amended, time)
     }
   }
 }

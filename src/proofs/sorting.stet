@@ -60,11 +60,6 @@ proof fn insertion_loses_nothing<T: Exact>(items: [T], before: fn(T, T) -> Bool)
   if items.last() is some(last) {
     earlier = items[..items.size - 1]
     insertion_loses_nothing(earlier, before)
-    done = sources(earlier, before)
-    at = slot(insertion_sort(earlier, before), last, before)
-    prove done == done[..at] + done[at..]
-    prove done.count_of(items.size - 1) == 0
-    prove every source in 0..items.size { sources(items, before).count_of(source) == 1 }
   }
 }
 

@@ -9,7 +9,6 @@ proof fn period_is_a_slice(draft: [Edit], first: Int, after: Int, start: Time, e
     edits_at(draft[first..after], time) == edits_at(draft, time)
   } by {
     prove draft == draft[..first] + draft[first..after] + draft[after..]
-    prove edits_at(draft[..first], time).is_empty() and edits_at(draft[after..], time).is_empty()
   }
 }
 
@@ -27,7 +26,6 @@ proof fn plans_differ_only_where_edited(given: [Edit], sorted: [Edit], edited: [
         activities_at(published, time) == activities_at(amended, time)
       }
     } by {
-      prove edits_at(sorted, time).is_empty()
       same_edits_same_tick(published, history, amended, history + sorted, time)
     }
   }
@@ -53,23 +51,8 @@ proof fn slice_is_a_period(edits: [Edit], earlier: [Edit], group: [Edit], later:
 
   claim is_period_of(group, edits)
 
-  prove group[0] == edits[earlier.size]
-    and group[group.size - 1] == edits[earlier.size + group.size - 1]
-  prove every i, change in earlier { change == edits[i] and change.time() < first }
-  prove every i, change in group {
-    change == edits[earlier.size + i] and first <= change.time() <= last
-  }
-
   prove every i, change in later {
     change == edits[earlier.size + group.size + i] and change.time() > last
-  }
-
-  prove every time: ActivityTime {
-    if first <= time <= last {
-      edits_at(earlier, time).is_empty() and edits_at(later, time).is_empty()
-    } else {
-      edits_at(group, time).is_empty()
-    }
   }
 }
 
@@ -110,8 +93,6 @@ proof fn period_settles_its_ticks(history: [Edit], edits: [Edit], earlier: [Edit
     edits_at(earlier + group, time)
       == if first <= time <= last { edits_at(history + edits, time) } else { [] }
   }
-
-  prove every change in group { edits_at(group, change.time()).has(change) }
 }
 
 spec fn are_checked(checked: [Edit], edits: [Edit]) -> Bool {
@@ -123,12 +104,7 @@ proof fn checked_edits_apply(history: [Edit], edits: [Edit]) {
   claim all_apply(history + edits)
 
   apply_tick_by_tick(history)
-  apply_tick_by_tick(history + edits)
-  prove every time: ActivityTime { apply_at(edits_at(history + edits, time), time) } by {
-    if edits.first_where(change => change.time() == time) is none {
-      prove edits_at(edits, time).is_empty()
-    }
-  }
+  prove every time: ActivityTime { apply_at(edits_at(history + edits, time), time) }
 }
 
 proof fn sorting_keeps_conflicts(given: [Edit], sorted: [Edit]) {
@@ -136,8 +112,5 @@ proof fn sorting_keeps_conflicts(given: [Edit], sorted: [Edit]) {
   claim every history: List<Edit> { all_apply(history + sorted) == all_apply(history + given) } by {
     apply_tick_by_tick(history + sorted)
     apply_tick_by_tick(history + given)
-    prove every time: ActivityTime {
-      edits_at(history + sorted, time) == edits_at(history + given, time)
-    }
   }
 }

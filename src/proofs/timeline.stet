@@ -42,9 +42,7 @@ proof fn nothing_after(
 ) {
   require differ_only_at(edited, published, amended)
   require every activity in published { activity.time <= end }, every time in edited { time <= end }
-  claim every activity in amended { activity.time <= end } by {
-    prove activities_at(amended, activity.time).has(activity)
-  }
+  claim every activity in amended { activity.time <= end }
 
   claim every time in end + 1..=largest {
     activities_at(published, time).is_empty() and activities_at(amended, time).is_empty()
