@@ -70,26 +70,52 @@ takes about a second.
 
 ## What's proved
 
-A full replay is defined tick by tick, as `full_replay` in src/replay.stet. The first three lines
-assume that the files give back the plan's activities, and the snapshots as they were saved. That,
-and working out the activities from the edits, is only tested.
+The proofs are against these definitions, so read them as part of the claims. The lemmas are in
+src/proofs/.
 
-- The state that's computed for any time equals a full replay, if the snapshots do.
-- The snapshots equal a full replay in a new plan, and each amendment keeps that true of every one of
-  them, whether it's replayed or reused.
-- The stretch between two snapshots is replayed only if it has an edit, or the old and the amended
-  plan have different states at its start.
-- In a full replay, charge and data stay between zero and their capacities. A possible activity pays
-  for all of its energy, and an impossible one changes nothing.
-- An amendment replaces `snapshots` only after the timeline has been amended, and the log has been
-  appended to and synced. It succeeds only if that file was saved.
+| Definition | Says |
+|-|-|
+| `is_plan_of` in src/edits.stet | A plan has an activity just if the last edit of its time and name inserted it. Activities run by time, and then by name. |
+| `full_replay` in src/replay.stet | A plan's state, tick by tick. |
+| `Report.is_exact` in src/report.stet | The changed period, and the activities that became impossible or possible, from a full replay of each plan. |
+| `Head.is_right` in src/store.stet | The two files agree: the log's bytes hold the edits where the index says, every edit applies, and the snapshots equal a full replay and reach the last activity. |
 
-## What's only tested
+**The rover.** A possible activity changes the charge, the data and the arm by exactly its effects,
+and an impossible one changes nothing. It's impossible just for the three reasons above. Charge and
+data stay between zero and their capacities.
 
-- The changed period, the activities that became impossible or possible, and the states that come
-  back from the files are compared with a slow model, on generated amendments.
-- That a failure leaves the old plan or the new one: a simulated kill, power cut or disk error at each
-  file operation, and real kills on a plan of a million activities.
-- Commands that run at once, damaged files, the syntax of edits and all that's printed.
+**The answers.** These assume that the log gives back the bytes that were written to it.
+- The two files agree in a new plan, and each amendment that succeeds keeps that true. So every
+  snapshot equals a full replay of the amended plan, whether it was replayed or reused.
+- The state that's computed for any time equals a full replay, and so do the outcomes for `list`.
+- The report has exactly the changed period, and the activities that became impossible or possible.
+- An amendment is refused if one of its edits doesn't apply, and otherwise it's never refused as a
+  conflict.
+- The replayed stretches include every edit, and every activity that may turn out differently. None
+  runs past a snapshot, and each has an edit or starts from a state that has changed. That doesn't
+  count the replay that gives an interval its first snapshot.
 
-Checksums are checked at run time, on whatever a command reads.
+**The writes.**
+- Only `init` and an amendment change a file. `init` saves a plan only if it found an empty log and
+  no `snapshots`.
+- An amendment never cuts the log below its published size, and adds its bytes just after that.
+  Whatever a killed run leaves there, the two files still agree.
+- It replaces `snapshots` only after those bytes have been synced, and succeeds only if that file was
+  saved. What it saves is the amended snapshots and the index of those bytes, and they read back as
+  they were written.
+
+## Where the proofs stop
+
+They cover what a command works out and the file calls that it makes, and not what a disk does with
+those in a crash. They don't say that a command succeeds. So these are only tested:
+
+- That valid commands succeed and use the right files, and what `history` returns. Generated
+  amendments are compared with a slow model.
+- That a failure leaves the old plan or the new one, and a saved amendment is never lost: a simulated
+  kill, power cut or disk error at each file operation, and real kills on a million activities.
+- Commands that run at once, and that an edit reads only the intervals that it needs.
+- `verify`, damaged files, and files that the first version wrote.
+- The command line, the syntax of edits, and all that's printed, including the text of a state or a
+  report and which conflict is named.
+
+Checksums and the log's size are checked at run time, on whatever a command reads.

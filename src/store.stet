@@ -288,6 +288,8 @@ pub fn amend(folder: Path, take edits: List<Edit>) -> Receipt {
 // logged.
 fn Head.amend(edit self, log: io.File, edit edits: List<Edit>) -> Prepared {
   claim never uses files except [files.read]
+
+  // A head that's right stays right once the bytes are appended, and the report is exact.
   claim if succeeds {
     every contents: List<u8>, history: List<Edit>, published: List<Activity>, amended: List<Activity> {
       if (old self).is_right(contents, history, published)
