@@ -133,6 +133,17 @@ test "snapshots in another format are refused, even under a right checksum" {
   }
 }
 
+test "a log that contradicts itself gives no state" {
+  create_with_drill()
+  var head = load_head("plan")
+  Fs.files["plan/amendments"] =
+    io.read("plan/amendments") + head.index.add_amendment([:insert(drill)])
+  save_head("plan", head)
+  expect open("plan").state_at(5) fails Unreadable {
+    reason: "the log contradicts itself: drill is already planned at 5",
+  }
+}
+
 test "a log that has been cut short is refused" {
   create_with_drill()
   Fs.files["plan/amendments"] = []

@@ -26,5 +26,6 @@ test "a mistake says what's wrong and where" {
   expect mistake_in("insert 5 nap moves-arm=up")
     == "line 1: moves-arm must be stowed, raised or placed"
   expect mistake_in("insert 5 nap send=1 send=1") == "line 1: send is given twice"
+  expect mistake_in("insert 5 nap energy").starts_with("line 1: 'energy' isn't energy=N")
   expect mistake_in("insert 5 nap speed=1").starts_with("line 1: 'speed=1' isn't energy=N")
 }
