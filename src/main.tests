@@ -29,6 +29,10 @@ fn printed(arguments: Str, input: Str = "") -> List<Text> {
   result.stdout.lines().map(line => "{line}")
 }
 
+fn saved_snapshots() -> List<u8> {
+  read_file_bytes("plan/snapshots") else panic("the plan has snapshots")
+}
+
 fn refusal(exit_code: Int, message: Str) -> CommandResult {
   CommandResult { exit_code, stderr: "replan: {message}\n" }
 }
@@ -135,6 +139,26 @@ test "an amendment stands even if its report is lost" with scenarios {
   })
 }
 
+test "snapshots from a history that was abandoned are refused, and erase nothing" with scenarios {
+  with_plan(() => {
+    first = saved_snapshots()
+    _ = printed("plan insert 510 drill record=25")
+    abandoned = saved_snapshots()
+
+    // The planner goes back to the first amendment, and plans something else.
+    write_file("plan/snapshots", first)
+    _ = printed("plan insert 510 drill record=30")
+    _ = printed("plan insert 520 image record=1")
+    latest = saved_snapshots()
+
+    write_file("plan/snapshots", abandoned)
+    expect run_command(each("plan state 600", "plan insert 700 nap")).exit_code == 3
+
+    write_file("plan/snapshots", latest)
+    expect printed("plan verify") == ["ok: amendments=3 activities=6 snapshots=5"]
+  })
+}
+
 // Between them, these show the log, the snapshots and whether the two agree.
 const reads: List<Text> = ["plan history", "plan verify", "plan state 200", "plan state 500"]
 
@@ -154,7 +178,7 @@ test "after a kill, a power cut or a disk error, an amendment and its snapshots 
 test "the same holds while an amendment cuts off a longer one that was never published"
     with scenarios {
   with_plan(() => {
-    head = read_file_bytes("plan/snapshots") else panic("the plan has snapshots")
+    head = saved_snapshots()
     _ = printed(Amendment.moves.arguments, input: Amendment.moves.input)
     write_file("plan/snapshots", head)
     check_all_or_nothing(Amendment.withdraws.arguments, reads: reads)
