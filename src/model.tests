@@ -28,7 +28,7 @@ type Tiny = Int where 0 <= it <= 3
 type Small = Int where 0 <= it <= 12
 type ShortInterval = Int where 1 <= it <= 12
 type EarlyTime = Int where 1 <= it <= 40
-type Label = a | b | c
+pub type Label = a | b | c
 
 pub data Setup {
   battery: Small,

@@ -1,6 +1,8 @@
 import system { FakeDisk }
 import ./edits { Conflict }
-import ./model { Setup, Step, expected_replays, expected_report, horizon, take_steps, trace_of }
+import ./model {
+  Sample, Setup, Step, expected_replays, expected_report, horizon, take_steps, trace_of,
+}
 
 with Fs, Disk, FileInfo, FileControl = FakeDisk.new()
 
@@ -114,6 +116,51 @@ test "an amendment that's in the log without its snapshots was never published" 
   expect amend("plan", [:insert(drive)]).number == 2
   store = open("plan")
   expect store.state_at(5).charge == 70 and store.state_at(45).charge == 90
+}
+
+// A folder's two files, and the activities that they held.
+data Backup { head: List<u8>, log: List<u8>, plan: List<Activity> }
+
+// Makes a plan with an amendment for each sample, and returns a backup from after each one.
+fn backups_of(folder: Path, setup: Setup, samples: [Sample]) -> List<Backup> {
+  create(folder, setup.rover(), setup.interval)
+  var plan = List<Activity>(), backups = List<Backup>()
+  for sample in samples {
+    _ = amend(folder, take_steps(edit plan, [:insert(sample)]))
+    backups.push(Backup { head: io.read(head_path(folder)), log: io.read(log_path(folder)), plan })
+  }
+
+  backups
+}
+
+type FewSamples = List<Sample> where it.size <= 4
+
+// The histories differ in one amendment. If that's only by a name, their records have the same
+// sizes, and the later ones may be the same in every byte.
+test "snapshots are used just if the log starts with the one that they were saved with" (
+  setup: Setup,
+  earlier: FewSamples,
+  ours: Sample,
+  theirs: Sample?,
+  later: FewSamples,
+) {
+  renamed = Sample { ..ours, label: if ours.label is :a { :b } else { :a } }
+  own = backups_of("ours", setup, earlier + [ours] + later)
+  foreign = backups_of("theirs", setup, earlier + [theirs else renamed] + later)
+  log = io.read("ours/amendments")
+  for backup in own + foreign {
+    Fs.files["plan/snapshots"] = backup.head
+    Fs.files["plan/amendments"] = log
+    if log.starts_with(backup.log) {
+      expect open("plan").state_at(horizon) == trace_of(setup.rover(), backup.plan).states[horizon]
+      _ = amend("plan", [:insert(nap)])
+      expect open("plan").verify().activities == backup.plan.size + 1
+    } else {
+      expect open("plan") fails Unreadable { .. }
+      expect amend("plan", [:insert(nap)]) fails Unreadable { .. }
+      expect io.read("plan/amendments") == log and io.read("plan/snapshots") == backup.head
+    }
+  }
 }
 
 test "damage to any byte of the snapshots is found" {
