@@ -37,6 +37,10 @@ SPEC.md is a short brief. These are the choices that its owner may want to chang
 - Only an interval that has ever been edited has a snapshot, which is at its last tick.
 - Bytes of the log that `snapshots` doesn't describe were never published, and the next amendment
   removes them. So restoring an older `snapshots` takes the plan back to that amendment.
+- A `snapshots` that describes records which the log doesn't have is refused, with exit code 3.
+- If the last amendment's fingerprint is damaged, or is missing as in a plan that the first version
+  wrote, each command checks the whole log instead, until the next amendment. `verify` doesn't report
+  that, since no data is lost.
 - `verify` also reports damage if an activity comes after the last snapshot.
 - Damage is reported and never repaired. `init` refuses a folder whose log has anything in it.
 - "The change may or may not be saved" means that the disk failed as `snapshots` was being replaced.

@@ -63,6 +63,9 @@ the log, under a checksum. Replacing that one file publishes an amendment and it
 Writers take turns, and readers never wait. To back up a plan that's in use, copy `snapshots` first
 and then `amendments`. Both are needed.
 
+Each amendment ends with a fingerprint of the log so far. By that, every command refuses a
+`snapshots` that was saved with other records than this log has.
+
 Every command reads the whole of `snapshots`, and an edit rewrites it, so choose an interval that
 holds tens or hundreds of activities. With a million activities, an edit that soon rejoins takes under
 10 ms with 2,500 snapshots, and 50 ms with 250,000. Loading them all, or an edit that never rejoins,
@@ -84,7 +87,8 @@ src/proofs/.
 and an impossible one changes nothing. It's impossible just for the three reasons above. Charge and
 data stay between zero and their capacities.
 
-**The answers.** These assume that the log gives back the bytes that were written to it.
+**The answers.** These assume that the log gives back the bytes that were written to it, and that
+`snapshots` was saved with that log.
 - The two files agree in a new plan, and each amendment that succeeds keeps that true. So every
   snapshot equals a full replay of the amended plan, whether it was replayed or reused.
 - The state that's computed for any time equals a full replay, and so do the outcomes for `list`.
@@ -114,8 +118,9 @@ those in a crash. They don't say that a command succeeds. So these are only test
 - That a failure leaves the old plan or the new one, and a saved amendment is never lost: a simulated
   kill, power cut or disk error at each file operation, and real kills on a million activities.
 - Commands that run at once, and that an edit reads only the intervals that it needs.
-- `verify`, damaged files, and files that the first version wrote.
+- `verify`, damaged files, two files that don't belong together, and files that the first version wrote.
 - The command line, the syntax of edits, and all that's printed, including the text of a state or a
   report and which conflict is named.
 
-Checksums and the log's size are checked at run time, on whatever a command reads.
+Every command that opens a plan checks that `snapshots` belongs to the log, and checks the checksum
+of whatever it reads.

@@ -1,11 +1,13 @@
 // The log of amendments, which only grows. An amendment has one record for each interval that it
 // edits, and each record links to that interval's previous one. So an edit is written once, and an
-// interval is read without reading any other.
+// interval is read without reading any other. After an amendment's records comes a fingerprint of
+// the whole log so far.
 part proofs/amendments
 
 import bytes { Bytes }
 import crc
 import io
+import xxh
 import ./edits { Edit, edits_at, is_by_time }
 import ./rover { ActivityTime, Time }
 import ./timeline { Interval, Unreadable, interval_end }
@@ -80,7 +82,7 @@ pub fn Index.new(interval: Interval) -> Index {
   Index { count: 0, size: 0, interval, chains: [] }
 }
 
-// Returns the bytes to append to the log for an amendment.
+// Returns an amendment's records, to append to the log.
 pub fn Index.add_amendment(edit self, edits: [Edit]) -> List<u8> {
   proved require is_by_time(edits)
   claim @count == old @count + 1 and @size == old @size + result.size
@@ -184,6 +186,51 @@ fn append_record(edit appended: List<u8>, size: Size, record: Record) -> Link {
   link = Link { offset: size + appended.size, size: saved.size, checksum: crc.crc32c(0, saved) }
   appended.append(saved)
   link
+}
+
+// This depends on every record, since each holds the checksum of the one before it in its chain.
+fn Index.fingerprint(self) -> [u8; 8] {
+  var links = List<u8>()
+  for chain in @chains {
+    links.put_le64(u64(chain.latest.offset))
+    links.put_le32(chain.latest.checksum)
+  }
+
+  xxh.xxh64(links).le_bytes()
+}
+
+// Ends an amendment, and returns the bytes to append after its records.
+pub fn Index.add_fingerprint(edit self) -> List<u8> {
+  claim self == Index { ..old self, size: old @size + result.size }
+
+  fingerprint = @fingerprint()
+  @size += fingerprint.size
+  copy fingerprint[..]
+}
+
+// Fails unless this is an index of `log`, and not of another plan or of a history that was
+// abandoned. That takes one small read if the index's last amendment left its fingerprint. The
+// program's first version left none, so otherwise every record is checked.
+pub fn Index.require_own_log(self, log: io.File) {
+  claim never uses files except [files.read]
+
+  size = log.size()
+  if size < @size {
+    fail Unreadable { reason: "the log has only {size} of its {@size} bytes" }
+  }
+
+  if @has_fingerprint_in(log) { return }
+  for chain in @chains {
+    _ = read_chain(log, chain) catch e {
+      fail Unreadable { reason: "{e.reason}, or the snapshots belong to another log" }
+    }
+  }
+}
+
+fn Index.has_fingerprint_in(self, log: io.File) -> Bool {
+  expected = @fingerprint()
+  at = @size - expected.size
+  at >= 0 and log.read_exact(at, expected.size) is some(found) and found[..] == expected[..]
 }
 
 // Returns the edits whose times are after `start`, up to and including `end`. Those that have the

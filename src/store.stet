@@ -9,7 +9,7 @@ part proofs/store
 import bytes { Bytes }
 import crc
 import io
-import ./amendments { Index, one_group_for_each_interval }
+import ./amendments { Index, one_group_for_each_interval, unlinked_bytes_add_nothing }
 import ./edits {
   Conflict, Edit, activities_after, all_apply, apply_at, apply_tick_by_tick, edits_at, is_by_time,
   is_plan_of, same_edits_same_tick, same_ticks_same_plan, sort_by_time,
@@ -204,11 +204,16 @@ pub fn create(folder: Path, rover: Rover, interval: Interval) {
 
 pub fn open(folder: Path) -> Store {
   claim if succeeds { last load_head returned loaded and result.head == loaded }
+  claim if succeeds {
+    any Index.require_own_log(index, file) returned _ {
+      index == result.head.index and file.name == result.log.name
+    }
+  }
 
   require_plan(folder)
   head = load_head(folder)
   log = io.open(log_path(folder))
-  require_whole_log(head, log.size())
+  head.index.require_own_log(log)
   Store { head, log }
 }
 
@@ -230,6 +235,15 @@ pub fn amend(folder: Path, take edits: List<Edit>) -> Receipt {
       and (any io.open_appender(_, _, _, _) returned log { log.file.name == file.name })
       and not (io.Appender.cut_to called or io.Appender.add called)
   }
+
+  // Nothing is cut or added on the word of a head that hasn't been checked against this log.
+  claim before Head.amend(head, file, _) {
+    any Index.require_own_log(index, checked) returned _ {
+      index == head.index and checked.name == file.name
+    }
+  }
+
+  claim before io.Appender.cut_to(_, _) { Head.amend returned _ }
 
   // The log is never cut below its published size, and the amendment's bytes go just after that.
   claim before io.Appender.cut_to(_, size) {
@@ -268,7 +282,7 @@ pub fn amend(folder: Path, take edits: List<Edit>) -> Receipt {
   require_plan(folder)
   var log = io.open_appender(log_path(folder))  // Other writers wait until this is dropped.
   var head = load_head(folder)
-  require_whole_log(head, log.size)
+  head.index.require_own_log(log.file)
 
   // A run that was killed may not have synced its head, and a retry is about to be told that its
   // activity is already planned.
@@ -323,7 +337,20 @@ fn Head.amend(edit self, log: io.File, edit edits: List<Edit>) -> Prepared {
   plan = LoggedPlan { index: @index, log, draft: edits }
   replayed = plan.amend_timeline(edit @timeline, edited)
   changes = plan.compare(@timeline.rover, replayed)
-  appended = @index.add_amendment(edits)
+  var appended = @index.add_amendment(edits)
+  spec records = appended
+  spec recorded = @index
+  appended.append(@index.add_fingerprint())
+  prove every contents: List<u8>, history: List<Edit> {
+    if (old @index).describes(contents, history) {
+      old @index.size <= contents.size
+        and @index.describes(contents[..old @index.size] + appended, history + edits)
+    }
+  } by {
+    kept = contents[..old @index.size]
+    unlinked_bytes_add_nothing(recorded, @index, kept + records, kept + appended, history + edits)
+  }
+
   receipt = Receipt {
     number: @index.count,
     report: changes,
@@ -448,12 +475,6 @@ pub fn Store.verify(self) -> Totals {
 
 fn require_plan(folder: Path) {
   if not io.exists(head_path(folder)) { fail FolderProblem.has_no_plan }
-}
-
-fn require_whole_log(head: Head, size: Size) {
-  if size < head.index.size {
-    fail Unreadable { reason: "the log has only {size} of its {head.index.size} bytes" }
-  }
 }
 
 // The head is sealed by a checksum, which comes first.

@@ -47,7 +47,10 @@ test "after each amendment, the saved plan is the model's" (
 test "an edit reads no record outside the stretches that it replays" {
   create("plan", small, 10)
   _ = amend("plan", [10, 21].map(time => Edit.insert(Activity { time, name: "nap" })))
-  Fs.files["plan/amendments"] = io.read("plan/amendments").map(_ => u8(0))
+
+  // Every record is erased, which leaves the fingerprint.
+  log = io.read("plan/amendments")
+  Fs.files["plan/amendments"] = List.filled(log.size - 8, u8(0)) + log.last_items(8)
   expect amend("plan", [:insert(Activity { time: 11, name: "ping", energy: 9 })]).replayed.size == 1
 
   // This one doesn't rejoin at tick 20, so it needs a damaged record, and nothing is written.
@@ -86,6 +89,27 @@ test "a plan that the first version saved can be read and amended" {
   expect store.state_at(5) == State { charge: 70, stored: 5, arm: :placed }
   expect store.history()[1..] == [[:insert(drive)], [:withdraw(45, "drive")]]
   expect amend("plan", [:insert(drive)]).number == 4
+}
+
+test "the first version's snapshots are refused beside another log" {
+  create_with_drill()
+  for time in 1..=5 { _ = amend("plan", [:insert(Activity { ..nap, time })]) }
+  log = io.read("plan/amendments")
+  for (name, saved) in first_version { Fs.files["plan/{name}"] = saved }
+  Fs.files["plan/amendments"] = log
+  expect open("plan") fails Unreadable {
+    reason: "the log is damaged in the record at byte 0, or the snapshots belong to another log",
+  }
+}
+
+test "a plan whose fingerprint is damaged is checked by its records, and still works" {
+  create_with_drill()
+  var log = io.read("plan/amendments")
+  log[log.size - 1] ^= 1
+  Fs.files["plan/amendments"] = log
+  expect open("plan").state_at(5).charge == 70
+  _ = amend("plan", [:insert(drive)])
+  expect open("plan").verify().activities == 2
 }
 
 test "an amendment with one bad edit changes nothing" {

@@ -21,6 +21,25 @@ proof fn chain_survives(log: [u8], longer: [u8], latest: Link?, edits: [Edit]) {
   }
 }
 
+// Bytes that no link points to, such as a fingerprint, add no edits.
+pub proof fn unlinked_bytes_add_nothing(
+  before: Index,
+  after: Index,
+  log: [u8],
+  longer: [u8],
+  history: [Edit],
+) {
+  require before.describes(log, history), log.size == before.size, log.is_prefix_of(longer)
+  require after == Index { ..before, size: longer.size }
+  claim after.describes(longer, history)
+
+  prove every chain in before.chains {
+    chain_holds(longer, chain.latest, in_interval(history, before.interval, chain.end))
+  } by {
+    chain_survives(log, longer, chain.latest, in_interval(history, before.interval, chain.end))
+  }
+}
+
 // Appending a record adds its edits to the history, if `chain` is the only one that's new or
 // changed.
 proof fn one_more_record(
