@@ -159,6 +159,16 @@ test "snapshots from a history that was abandoned are refused, and erase nothing
   })
 }
 
+test "a log that's missing is reported, and isn't replaced by an empty one" with scenarios {
+  with_plan(() => {
+    write_file("lost/snapshots", saved_snapshots())
+    expect run_command("lost init") == refusal(1, "lost already has a plan")
+    expect run_command("lost insert 1 a")
+      == refusal(3, "\"lost/amendments\": no such file or folder")
+    expect read_file_bytes("lost/amendments") is none
+  })
+}
+
 // Between them, these show the log, the snapshots and whether the two agree.
 const reads: List<Text> = ["plan history", "plan verify", "plan state 200", "plan state 500"]
 
