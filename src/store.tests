@@ -229,6 +229,28 @@ test "a plan is never created over another, even one that has lost its snapshots
   expect create("plan", small, 10) fails FolderProblem.has_plan
 }
 
+type Condition = whole | missing | empty | garbled
+
+fn put_in_condition(name: Str, condition: Condition) {
+  match condition {
+    :whole => {}
+    :missing => io.remove("plan/{name}")
+    :empty => Fs.files["plan/{name}"] = []
+    :garbled => Fs.files["plan/{name}"] = io.read("plan/{name}").map(byte => ~byte)
+  }
+}
+
+test "whatever condition the two files are in, a command that's refused leaves them as they were" {
+  create_with_drill()
+  for name in ["amendments", "snapshots"] { put_in_condition(name, each(Condition.all)) }
+  before = copy Fs.files
+  if each(false, true) {
+    create("plan", small, 10) catch _ { expect Fs.files == before }
+  } else {
+    _ = amend("plan", [:insert(each(drill, drive))]) catch _ { expect Fs.files == before }
+  }
+}
+
 test "verify finds a snapshot that's sealed but stale" {
   create_with_drill()
   stale = load_head("plan").timeline
