@@ -42,6 +42,7 @@ SPEC.md is a short brief. These are the choices that its owner may want to chang
   wrote, each command checks the whole log instead, until the next amendment. `verify` doesn't report
   that, since no data is lost.
 - `verify` also reports damage if an activity comes after the last snapshot.
-- Damage is reported and never repaired. `init` refuses a folder whose log has anything in it.
+- Damage is reported and never repaired, and a missing log is never replaced by an empty one. `init`
+  refuses a folder that has `snapshots`, or whose log has anything in it.
 - "The change may or may not be saved" means that the disk failed as `snapshots` was being replaced.
   The plan is whole either way, and `history` shows which happened.

@@ -194,6 +194,9 @@ pub fn create(folder: Path, rover: Rover, interval: Interval) {
   ]
 
   io.make_folders(folder)
+
+  // Taking a turn creates the log, so look for a plan before that as well as after.
+  if io.exists(head_path(folder)) { fail FolderProblem.has_plan }
   var log = io.open_appender(log_path(folder))
 
   // A log that has lost its head mustn't be taken for an empty plan, which would erase it.
@@ -280,6 +283,7 @@ pub fn amend(folder: Path, take edits: List<Edit>) -> Receipt {
   ]
 
   require_plan(folder)
+  _ = io.open(log_path(folder))  // This fails if the log is missing, where a turn would create it.
   var log = io.open_appender(log_path(folder))  // Other writers wait until this is dropped.
   var head = load_head(folder)
   head.index.require_own_log(log.file)
