@@ -29,3 +29,8 @@ test "a mistake says what's wrong and where" {
   expect mistake_in("insert 5 nap energy").starts_with("line 1: 'energy' isn't energy=N")
   expect mistake_in("insert 5 nap speed=1").starts_with("line 1: 'speed=1' isn't energy=N")
 }
+
+test "an edit after a comment that ends in a bare CR isn't taken for part of the comment" {
+  expect mistake_in("insert 5 nap\n# Sol 3\rinsert 120 drill energy=40\r")
+    == "line 2: a line has to end with LF or CR LF"
+}
