@@ -34,3 +34,32 @@ test "an edit after a comment that ends in a bare CR isn't taken for part of the
   expect mistake_in("insert 5 nap\n# Sol 3\rinsert 120 drill energy=40\r")
     == "line 2: a line has to end with LF or CR LF"
 }
+
+table Ending   | text: Str {
+  lf           | "\n"
+  cr_lf        | "\r\n"
+  cr           | "\r"
+  vertical_tab | "\u{b}"
+  form_feed    | "\u{c}"
+  next_line    | "\u{85}"
+  line         | "\u{2028}"
+  paragraph    | "\u{2029}"
+}
+
+// A line with no edit is a comment.
+data Line { change: Edit?, ending: Ending }
+
+test "however its lines end, a file gives all of its edits or is refused" (lines: List<Line>) {
+  var text = ""
+  for line in lines {
+    text.add(line.change.map(change => edit_text(change)) else "# Sol 3")
+    text.add(line.ending.text)
+  }
+
+  edits = parse_edits(text) catch _ {
+    expect lines.any(line => line.ending is not :lf | :cr_lf)
+    return
+  }
+
+  expect edits == lines.filter_map(line => line.change)
+}
