@@ -33,6 +33,7 @@ SPEC.md is a short brief. These are the choices that its owner may want to chang
 - The changed period runs from the first tick whose state changed to the last. With several edits in
   one amendment, there may be unchanged ticks inside it.
 - `amend` skips blank lines and lines that start with `#`, and refuses a file that has no edits.
+  Lines end with LF or CR LF. A comment with more text after another kind of line break is refused.
 - `history` prints an amendment's edits in order of time, which may not be the order they were given.
 - Only an interval that has ever been edited has a snapshot, which is at its last tick.
 - Bytes of the log that `snapshots` doesn't describe were never published, and the next amendment

@@ -11,13 +11,28 @@ pub data Mistake { message: Text }
 pub fn parse_edits(text: Str) -> List<Edit> {
   var edits = List<Edit>()
   for index, line in text.lines() {
-    if line.is_blank() or line.trim_start().starts_with("#") { continue }
-    edits.push(parse_edit(line) catch e {
-      fail Mistake { message: "line {index + 1}: {e.message}" }
-    })
+    parsed = parse_line(line) catch e { fail Mistake { message: "line {index + 1}: {e.message}" } }
+    if take parsed is some(change) { edits.push(change) }
   }
 
   edits
+}
+
+fn parse_line(line: Str) -> Edit? {
+  if line.is_blank() { return none }
+  if not line.trim_start().starts_with("#") { return parse_edit(line) }
+  if hides_a_line(line.trim_start()) {
+    fail Mistake { message: "a line has to end with LF or CR LF" }
+  }
+
+  none
+}
+
+// An editor may start a new line after any of these.
+const other_line_breaks = ["\r", "\u{b}", "\u{c}", "\u{85}", "\u{2028}", "\u{2029}"]
+
+fn hides_a_line(comment: Str) -> Bool {
+  other_line_breaks.any(ending => comment.cut_text(ending).1 is some(rest) and not rest.is_blank())
 }
 
 fn parse_edit(line: Str) -> Edit {
