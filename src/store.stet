@@ -143,6 +143,8 @@ fn LoggedPlan.amend_timeline(
     are_in_order(result) and timeline.rover == old timeline.rover
   }
 
+  claim if succeeds { timeline.calls_for(result, edited) }
+
   with Plan = self { timeline.amend(edited) }
 }
 
@@ -179,6 +181,7 @@ pub fn create(folder: Path, rover: Rover, interval: Interval) {
     to.display() == folder.display()
       and head.is_right([], [], [])
       and head.timeline.rover == rover
+      and head.timeline.interval == interval
       and (any io.open_appender(_, _, _, _) returned log { log.size == 0 })
       and last io.exists returned false
       and io.Appender.sync returned _
@@ -316,12 +319,21 @@ fn Head.amend(edit self, log: io.File, edit edits: List<Edit>) -> Prepared {
         old @index.size <= contents.size
           and @is_right(contents[..old @index.size] + result.appended, history + edits, amended)
           and result.receipt.report.is_exact(@timeline.rover, published, amended)
+          and every stretch in result.receipt.replayed {
+            stretch.matches(@timeline.rover, published, amended)
+          }
       }
     }
   }
 
+  // It replays what these edits call for, and no more.
+  claim if succeeds {
+    @timeline.calls_for(result.receipt.replayed, edits.map(change => change.time()))
+  }
+
   claim if succeeds {
     @timeline.rover == old @timeline.rover
+      and @timeline.interval == old @timeline.interval
       and @index.size == old @index.size + result.appended.size
       and result.receipt.number == @index.count == old @index.count + 1
   }

@@ -104,6 +104,16 @@ pub spec fn Timeline.reaches_end_of(self, plan: [Activity]) -> Bool {
   every activity in plan { activity.time <= @end() }
 }
 
+// Whether the stretches include every edit, each had to be replayed, and none runs past a snapshot.
+pub spec fn Timeline.calls_for(self, stretches: [Stretch], edited: [ActivityTime]) -> Bool {
+  opaque
+  (every time in edited { includes(stretches, time) })
+    and (every stretch in stretches { stretch.is_affected(edited) })
+    and every stretch in stretches, snapshot in @snapshots {
+      not (stretch.start < snapshot.time < stretch.end)
+    }
+}
+
 spec fn Timeline.end(self) -> Time { @snapshots.last()?.time else 0 }
 
 spec fn Timeline.is_sealed_at(self, time: Time) -> Bool {
