@@ -77,7 +77,7 @@ pub proof fn same_edits_same_tick(
 
   // Both ticks are in order of name, and there's only one such order.
   tick_is_in_order(one, time)
-  tick_is_in_order(other, time)
+  tick_is_in_order(other, time)  // The argument is the same for both plans.
   same_members_sorted(
     activities_at(one, time),
     activities_at(other, time),
