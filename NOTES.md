@@ -2,6 +2,17 @@
 
 ## Open questions
 SPEC.md is a short brief. These are the choices that its owner may want to change.
+- **Should restoring an older `snapshots` erase the later amendments?** It does. `verify` says ok, and
+  the next edit cuts them off the log for good, with no warning. Any empty plan's `snapshots` counts
+  as older. Refusing would be safer, but a backup that's copied during an edit looks the same, so
+  that would need a command to confirm going back.
+- **Should a damaged plan be salvageable?** It isn't. One bad record stops `history` altogether, and
+  a log is unreadable without its `snapshots`, which alone has the rover's settings. Edits that don't
+  read the bad record still succeed, so only `verify` is sure to notice it.
+- **Should `amend` notice input that was cut short?** It doesn't. If a pipe's writer dies partway
+  through `energy=40`, `energy=4` is saved. The alternative is to require a closing line.
+- **May a reader see an amendment that a power cut could still undo?** It may, if the amendment was
+  never reported as saved. The alternative is that every reader syncs the folder, and waits for that.
 - **What is an activity?** It happens at one tick, and has no duration. It may use energy, record
   data, send data, need the arm in a position and move the arm.
 - **What does an impossible activity do?** Nothing. It stays in the plan and is skipped, so a later
@@ -46,4 +57,5 @@ SPEC.md is a short brief. These are the choices that its owner may want to chang
 - Damage is reported and never repaired, and a missing log is never replaced by an empty one. `init`
   refuses a folder that has `snapshots`, or whose log has anything in it.
 - "The change may or may not be saved" means that the disk failed as `snapshots` was being replaced.
-  The plan is whole either way, and `history` shows which happened.
+  The plan is whole either way, and `history` shows which it is now. A power cut can still undo that
+  change, until another edit is saved or is refused as a conflict.

@@ -57,14 +57,15 @@ missing, damaged or can't be written, and 4 if the command succeeded but its out
 
 ## How it's stored
 
-`FOLDER/amendments` only grows. Each record links to the previous one for the same interval, so an
+`FOLDER/amendments` is the log. Each record links to the previous one for the same interval, so an
 edit reads just the intervals that it replays. `FOLDER/snapshots` has the snapshots and an index of
 the log, under a checksum. Replacing that one file publishes an amendment and its snapshots together.
 Writers take turns, and readers never wait. To back up a plan that's in use, copy `snapshots` first
 and then `amendments`. Both are needed.
 
 Each amendment ends with a fingerprint of the log so far. By that, every command refuses a
-`snapshots` that was saved with other records than this log has.
+`snapshots` that was saved with other records than this log has. An older `snapshots` of the same log
+is accepted: it takes the plan back, and the next edit erases the later amendments.
 
 Every command reads the whole of `snapshots`, and an edit rewrites it, so choose an interval that
 holds tens or hundreds of activities. With a million activities, an edit that soon rejoins takes under
@@ -101,7 +102,7 @@ data stay between zero and their capacities.
 
 **The writes.**
 - Only `init` and an amendment change a file. `init` saves a plan only if it found an empty log and
-  no `snapshots`.
+  no `snapshots`. No amendment changes the rover's settings or the interval.
 - An amendment never cuts the log below its published size, and adds its bytes just after that.
   Whatever a killed run leaves there, the two files still agree.
 - It replaces `snapshots` only after those bytes have been synced, and succeeds only if that file was
