@@ -159,6 +159,24 @@ test "snapshots from a history that was abandoned are refused, and erase nothing
   })
 }
 
+test "snapshots that are two amendments old are refused, and erase nothing" with scenarios {
+  with_plan(() => {
+    first = saved_snapshots()
+    _ = printed("plan insert 510 drill record=25")
+    _ = printed("plan insert 520 image record=1")
+    write_file("plan/snapshots", first)
+
+    log = read_file_bytes("plan/amendments")
+    message = "the log has amendments that the snapshots don't describe, so run recover"
+    for command in [
+      "verify", "history", "list", "state 5", "insert 5 nap", "withdraw 150 drive", "amend sols",
+    ] {
+      expect run_command("plan {command}") == refusal(3, message)
+      expect read_file_bytes("plan/amendments") == log and saved_snapshots() == first
+    }
+  })
+}
+
 test "a log that's missing is reported, and isn't replaced by an empty one" with scenarios {
   with_plan(() => {
     write_file("lost/snapshots", saved_snapshots())
