@@ -145,13 +145,17 @@ test "an amendment that's in the log without its snapshots was never published" 
 // A folder's two files, and the activities that they held.
 data Backup { head: List<u8>, log: List<u8>, plan: List<Activity> }
 
+fn back_up(folder: Path, plan: [Activity]) -> Backup {
+  Backup { head: io.read(head_path(folder)), log: io.read(log_path(folder)), plan }
+}
+
 // Makes a plan with an amendment for each sample, and returns a backup from after each one.
 fn backups_of(folder: Path, setup: Setup, samples: [Sample]) -> List<Backup> {
   create(folder, setup.rover(), setup.interval)
   var plan = List<Activity>(), backups = List<Backup>()
   for sample in samples {
     _ = amend(folder, take_steps(edit plan, [:insert(sample)]))
-    backups.push(Backup { head: io.read(head_path(folder)), log: io.read(log_path(folder)), plan })
+    backups.push(back_up(folder, plan))
   }
 
   backups
@@ -183,6 +187,53 @@ test "snapshots are used just if the log starts with the one that they were save
       expect open("plan") fails Unreadable { .. }
       expect amend("plan", [:insert(nap)]) fails Unreadable { .. }
       expect io.read("plan/amendments") == log and io.read("plan/snapshots") == backup.head
+    }
+  }
+}
+
+// The steps of one amendment. The command refuses one that has no edits, so it has an insertion.
+data Drawn { steps: FewSteps, last: Sample }
+
+type FewSteps = List<Step> where it.size <= 4
+type FewDrawn = List<Drawn> where it.size <= 6
+
+// Makes a plan, and returns a backup for each count of amendments, starting with none.
+fn every_backup(folder: Path, setup: Setup, amendments: [Drawn]) -> List<Backup> {
+  create(folder, setup.rover(), setup.interval)
+  var plan = List<Activity>(), backups: List<Backup> = [back_up(folder, [])]
+  for drawn in amendments {
+    _ = amend(folder, take_steps(edit plan, drawn.steps + [:insert(drawn.last)]))
+    backups.push(back_up(folder, plan))
+  }
+
+  backups
+}
+
+fn restore(head: [u8], log: [u8]) {
+  Fs.files["plan/snapshots"] = head
+  Fs.files["plan/amendments"] = log
+}
+
+// A plan with other settings starts with the same log, and may keep it for an amendment or more.
+test "whichever older snapshots are restored, an edit removes one whole amendment at most" (
+  setup: Setup,
+  other: Setup,
+  amendments: FewDrawn,
+) {
+  own = every_backup("ours", setup, amendments)
+  log = io.read("ours/amendments")
+  for backups in [own, every_backup("theirs", other, amendments)] {
+    for count, backup in backups.filter(backup => log.starts_with(backup.log)) {
+      restore(backup.head, log)
+      if amendments.size - count <= 1 {
+        expect open("plan").history().size == count
+        expect amend("plan", [:insert(nap)]).number == count + 1
+      } else {
+        before = copy Fs.files
+        expect open("plan") fails FolderProblem(_)
+        expect amend("plan", [:insert(nap)]) fails FolderProblem(_)
+        expect Fs.files == before
+      }
     }
   }
 }
