@@ -2,10 +2,6 @@
 
 ## Open questions
 SPEC.md is a short brief. These are the choices that its owner may want to change.
-- **Should restoring an older `snapshots` erase the later amendments?** It does. `verify` says ok, and
-  the next edit cuts them off the log for good, with no warning. Any empty plan's `snapshots` counts
-  as older. Refusing would be safer, but a backup that's copied during an edit looks the same, so
-  that would need a command to confirm going back.
 - **Should a damaged plan be salvageable?** It isn't. One bad record stops `history` altogether, and
   a log is unreadable without its `snapshots`, which alone has the rover's settings. Edits that don't
   read the bad record still succeed, so only `verify` is sure to notice it.
@@ -31,6 +27,8 @@ SPEC.md is a short brief. These are the choices that its owner may want to chang
 5. The report names exactly the period in which the state changed, and every activity that became
    impossible.
 6. The rover never spends charge that it doesn't have, or holds more charge or data than fits.
+7. An edit never removes more than one whole amendment from an undamaged log.
+8. Kills, power cuts and commands that run at once never get `snapshots` refused as too old.
 
 ## Other rules
 - The rover starts with an empty memory and a stowed arm. Its settings can't change after `init`.
@@ -47,8 +45,12 @@ SPEC.md is a short brief. These are the choices that its owner may want to chang
   Lines end with LF or CR LF. A comment with more text after another kind of line break is refused.
 - `history` prints an amendment's edits in order of time, which may not be the order they were given.
 - Only an interval that has ever been edited has a snapshot, which is at its last tick.
-- Bytes of the log that `snapshots` doesn't describe were never published, and the next amendment
-  removes them. So restoring an older `snapshots` takes the plan back to that amendment.
+- If the log has two or more whole amendments after those that `snapshots` describes, every read and
+  edit exits 3, names `recover` and changes no file, whatever settings that `snapshots` has. Whole
+  amendments are counted up to the first that's partial or damaged. With fewer than two, those bytes
+  are unpublished, and the next amendment removes them.
+- An amendment that the first version wrote has no fingerprint. It counts as whole if `snapshots`
+  describes it, or if a later amendment's fingerprint covers it.
 - A `snapshots` that describes records which the log doesn't have is refused, with exit code 3.
 - If the last amendment's fingerprint is damaged, or is missing as in a plan that the first version
   wrote, each command checks the whole log instead, until the next amendment. `verify` doesn't report

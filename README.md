@@ -64,8 +64,9 @@ Writers take turns, and readers never wait. To back up a plan that's in use, cop
 and then `amendments`. Both are needed.
 
 Each amendment ends with a fingerprint of the log so far. By that, every command refuses a
-`snapshots` that was saved with other records than this log has. An older `snapshots` of the same log
-is accepted: it takes the plan back, and the next edit erases the later amendments.
+`snapshots` that was saved with other records than this log has. Reads and edits also refuse one that's
+two or more amendments behind the log. One amendment behind looks just like a killed edit, so that
+amendment stays unpublished, and the next edit removes it.
 
 Every command reads the whole of `snapshots`, and an edit rewrites it, so choose an interval that
 holds tens or hundreds of activities. With a million activities, an edit that soon rejoins takes under

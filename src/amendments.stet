@@ -2,7 +2,7 @@
 // edits, and each record links to that interval's previous one. So an edit is written once, and an
 // interval is read without reading any other. After an amendment's records comes a fingerprint of
 // the whole log so far.
-part proofs/amendments
+part tail, proofs/amendments
 
 import bytes { Bytes }
 import crc
@@ -183,15 +183,19 @@ fn append_record(edit appended: List<u8>, size: Size, record: Record) -> Link {
   }
 
   saved = bytes.encode(record)
-  link = Link { offset: size + appended.size, size: saved.size, checksum: crc.crc32c(0, saved) }
+  link = link_to(saved, size + appended.size)
   appended.append(saved)
   link
 }
 
+fn link_to(saved: [u8], offset: Size) -> Link {
+  Link { offset, size: saved.size, checksum: crc.crc32c(0, saved) }
+}
+
 // This depends on every record, since each holds the checksum of the one before it in its chain.
-fn Index.fingerprint(self) -> [u8; 8] {
+fn fingerprint_of(chains: [Chain]) -> [u8; 8] {
   var links = List<u8>()
-  for chain in @chains {
+  for chain in chains {
     links.put_le64(u64(chain.latest.offset))
     links.put_le32(chain.latest.checksum)
   }
@@ -203,7 +207,7 @@ fn Index.fingerprint(self) -> [u8; 8] {
 pub fn Index.add_fingerprint(edit self) -> List<u8> {
   claim self == Index { ..old self, size: old @size + result.size }
 
-  fingerprint = @fingerprint()
+  fingerprint = fingerprint_of(@chains)
   @size += fingerprint.size
   copy fingerprint[..]
 }
@@ -228,7 +232,7 @@ pub fn Index.require_own_log(self, log: io.File) {
 }
 
 fn Index.has_fingerprint_in(self, log: io.File) -> Bool {
-  expected = @fingerprint()
+  expected = fingerprint_of(@chains)
   at = @size - expected.size
   at >= 0 and log.read_exact(at, expected.size) is some(found) and found[..] == expected[..]
 }

@@ -105,6 +105,8 @@ fn main() -> u8 {
       FolderProblem(:has_plan) => stop(:refused, "{options.folder.text()} already has a plan")
       FolderProblem(:has_no_plan) =>
         stop(:bad_store, "{options.folder.text()} has no plan, or has lost its snapshots")
+      FolderProblem(:has_old_snapshots) =>
+        stop(:bad_store, "the log has amendments that the snapshots don't describe, so run recover")
       Mistake(mistake) => stop(:bad_input, mistake.message)
       Unreadable(problem) => stop(:bad_store, problem.reason)
       Unconfirmed(problem) =>

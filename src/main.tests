@@ -1,7 +1,8 @@
 // These tests run the real main on a simulated machine.
+import sim
 import tasks
 import server/scenarios {
-  CommandResult, check_all_or_nothing, check_concurrent, read_file_bytes, run_command,
+  CommandResult, check_all_or_nothing, check_concurrent, power_loss, read_file_bytes, run_command,
   start_command, write_file,
 }
 
@@ -244,5 +245,22 @@ test "several planners edit at once, and no edit is lost" with scenarios {
     _ = tasks.map_index(6, i => printed("plan insert {100 + 20 * i} image record=1"))
     expect printed("plan verify") == ["ok: amendments=7 activities=10 snapshots=5"]
     expect printed("plan state 200") == ["charge=60 stored=6 arm=stowed"]
+  })
+}
+
+test "a reader that several writers overtake isn't refused" with scenarios {
+  with_plan(() => simulate(only: [], () => {
+    sim.set_max_delay(4s)
+    _ = tasks.map_index(6, i => {
+      printed(if i < 3 { "plan verify" } else { "plan insert {i} image record=1" })
+    })
+  }))
+}
+
+test "no series of kills, power cuts and disk errors leaves the snapshots too old" with scenarios {
+  with_plan(() => {
+    simulate(() => for time in 1..=3 { _ = run_command("plan insert {time} nap") })
+    power_loss()
+    _ = printed("plan verify")
   })
 }

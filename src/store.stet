@@ -35,7 +35,7 @@ data Prepared { appended: List<u8>, receipt: Receipt }
 
 pub data Totals { amendments: Size, activities: Size, snapshots: Size }
 
-pub type FolderProblem = has_no_plan | has_plan
+pub type FolderProblem = has_no_plan | has_plan | has_old_snapshots
 
 // Replacing the head failed, which may have been after the new one took its place.
 pub data Unconfirmed { cause: io.Error }
@@ -216,11 +216,22 @@ pub fn open(folder: Path) -> Store {
     }
   }
 
+  claim if succeeds {
+    any Index.is_outdated(index, file) returned is_outdated {
+      not is_outdated and index == result.head.index and file.name == result.log.name
+    }
+  }
+
   require_plan(folder)
-  head = load_head(folder)
-  log = io.open(log_path(folder))
-  head.index.require_own_log(log)
-  Store { head, log }
+  loop {
+    head = load_head(folder)
+    log = io.open(log_path(folder))
+    head.index.require_own_log(log)
+    if not head.index.is_outdated(log) { return Store { head, log } }
+
+    // Writers may have overtaken this reader, but then they've replaced the head too.
+    if load_head(folder) == head { fail FolderProblem.has_old_snapshots }
+  }
 }
 
 // Makes all of the edits, in order, or none of them.
@@ -246,6 +257,13 @@ pub fn amend(folder: Path, take edits: List<Edit>) -> Receipt {
   claim before Head.amend(head, file, _) {
     any Index.require_own_log(index, checked) returned _ {
       index == head.index and checked.name == file.name
+    }
+  }
+
+  // Nor on the word of one that's missing saved amendments.
+  claim before Head.amend(head, file, _) {
+    any Index.is_outdated(index, checked) returned is_outdated {
+      not is_outdated and index == head.index and checked.name == file.name
     }
   }
 
@@ -290,9 +308,10 @@ pub fn amend(folder: Path, take edits: List<Edit>) -> Receipt {
   var log = io.open_appender(log_path(folder))  // Other writers wait until this is dropped.
   var head = load_head(folder)
   head.index.require_own_log(log.file)
+  if head.index.is_outdated(log.file) { fail FolderProblem.has_old_snapshots }
 
-  // A run that was killed may not have synced its head, and a retry is about to be told that its
-  // activity is already planned.
+  // A run that was killed may not have synced its head. A retry is about to be told that its
+  // activity is already planned, and a power cut mustn't leave the head two amendments behind.
   io.sync_parent(head_path(folder))
 
   published_size = head.index.size

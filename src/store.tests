@@ -177,9 +177,10 @@ test "snapshots are used just if the log starts with the one that they were save
   foreign = backups_of("theirs", setup, earlier + [theirs else renamed] + later)
   log = io.read("ours/amendments")
   for backup in own + foreign {
-    Fs.files["plan/snapshots"] = backup.head
-    Fs.files["plan/amendments"] = log
-    if log.starts_with(backup.log) {
+    restore(backup.head, log)
+    if log.starts_with(backup.log) and not own.last_items(2).has(backup) {
+      expect open("plan") fails FolderProblem.has_old_snapshots
+    } else if log.starts_with(backup.log) {
       expect open("plan").state_at(horizon) == trace_of(setup.rover(), backup.plan).states[horizon]
       _ = amend("plan", [:insert(nap)])
       expect open("plan").verify().activities == backup.plan.size + 1
@@ -230,12 +231,54 @@ test "whichever older snapshots are restored, an edit removes one whole amendmen
         expect amend("plan", [:insert(nap)]).number == count + 1
       } else {
         before = copy Fs.files
-        expect open("plan") fails FolderProblem(_)
-        expect amend("plan", [:insert(nap)]) fails FolderProblem(_)
+        expect open("plan") fails FolderProblem.has_old_snapshots
+        expect amend("plan", [:insert(nap)]) fails FolderProblem.has_old_snapshots
         expect Fs.files == before
       }
     }
   }
+}
+
+test "old snapshots are refused even if they have another interval, and the same first record" {
+  intervals = each((10, 1000), (1000, 10), (7, 10))
+  for (folder, interval) in [("plan", intervals.0), ("twin", intervals.1)] {
+    create("./{folder}", small, interval)
+    _ = amend("./{folder}", [:insert(drill)])
+  }
+
+  for time in [45, 8, 2] { _ = amend("plan", [:insert(Activity { ..nap, time })]) }
+  Fs.files["plan/snapshots"] = io.read("twin/snapshots")
+  expect amend("plan", [:insert(drive)]) fails FolderProblem.has_old_snapshots
+}
+
+test "old snapshots are refused even if what they describe is damaged" {
+  create_with_drill()
+  backup = back_up("plan", [drill])
+  for activity in [drive, Activity { ..nap, time: 6 }] { _ = amend("plan", [:insert(activity)]) }
+  var log = io.read("plan/amendments")
+  log[each(0..backup.log.size)] ^= 1
+  restore(backup.head, log)
+  expect amend("plan", [:insert(nap)]) fails FolderProblem.has_old_snapshots
+}
+
+test "one whole amendment and any part of another are unpublished" {
+  create_with_drill()
+  backup = back_up("plan", [drill])
+  for activity in [drive, nap] { _ = amend("plan", [:insert(activity)]) }
+  log = io.read("plan/amendments")
+  for size in backup.log.size..log.size {
+    restore(backup.head, log[..size])
+    expect open("plan").history() == [[:insert(drill)]]
+    expect amend("plan", [:insert(nap)]).number == 2
+  }
+}
+
+test "the first version's amendments don't hide those that follow them" {
+  create("empty", small, 10)
+  for (name, saved) in first_version { Fs.files["plan/{name}"] = saved }
+  for activity in [drive, nap] { _ = amend("plan", [:insert(activity)]) }
+  Fs.files["plan/snapshots"] = io.read("empty/snapshots")
+  expect amend("plan", [:insert(drive)]) fails FolderProblem.has_old_snapshots
 }
 
 test "damage to any byte of the snapshots is found" {

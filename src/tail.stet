@@ -1,0 +1,99 @@
+// The tail of a log is what comes after the part that an index describes. It may hold what a killed
+// edit left, or amendments that were saved after the index was.
+//
+// A record has no checksum of its own, so an amendment is whole only if a fingerprint vouches for
+// it. The program's first version left none, so its amendments rely on a later one's.
+part of amendments
+
+// An amendment in the tail, which may be partial or damaged.
+data Found { records: List<(Link, Record)> = [], fingerprint: [u8; 8]? = none }
+
+// Whether the tail has two whole amendments. An edit starts by removing the tail, so a killed one
+// leaves one at most.
+pub fn Index.is_outdated(self, log: io.File) -> Bool {
+  claim never uses files except [files.read]
+
+  found = @read_tail(log)
+  found.size >= 2 and @count_whole(log, found, enough: 2) >= 2
+}
+
+// Splits the tail into amendments, for as long as its records can be read and are numbered in
+// order.
+fn Index.read_tail(self, log: io.File) -> List<Found> {
+  // A reader has no lock, so the log may be cut at any moment.
+  var tail = List.filled(max(log.size() - @size, 0), u8(0))
+  size = log.read_at(@size, edit tail)
+  tail.truncate(size)
+
+  var found = List<Found>(), at = 0
+  while at < tail.size {
+    start = at
+    is_open = found.last() is some(last) and last.fingerprint is none
+    record = bytes.try_decode_at<Record>(tail, edit at) else {
+      if not is_open { break }
+      fingerprint = (tail.le64(start) else break).le_bytes()
+      found[found.size - 1].fingerprint = fingerprint
+      at = start + fingerprint.size
+      continue
+    }
+
+    number = @count + found.size
+    if record.amendment == number + 1 {
+      found.push(Found {})
+    } else if not (is_open and record.amendment == number) {
+      break
+    }
+
+    found[found.size - 1].records.push((link_to(tail[start..at], @size + start), record))
+  }
+
+  found
+}
+
+// Returns how many of the amendments are whole, before the first that isn't. It may stop early once
+// it has counted `enough`.
+//
+// This mustn't use the index's interval, which is the wrong one if the index is of another plan
+// that began with the same log, as every empty plan does. So a chain's `end` is here any of its
+// ticks, which is all that it takes to keep the chains in order.
+fn Index.count_whole(self, log: io.File, found: [Found], enough: Size) -> Size {
+  var chains = @chains.map(chain => Chain { ..chain, end: edited_tick(log, chain) }), whole = 0
+  for earlier, amendment in found {
+    if whole >= enough or not link_records(edit chains, amendment.records) { break }
+    fingerprint = amendment.fingerprint else continue
+    if fingerprint != fingerprint_of(chains) { break }
+    whole = earlier + 1
+  }
+
+  whole
+}
+
+// Returns a tick that's in the chain. Damage to an earlier amendment mustn't hide the later ones,
+// so a damaged chain is taken to be where the index says.
+fn edited_tick(log: io.File, chain: Chain) -> ActivityTime {
+  record = read_record(log, chain.latest) catch _ { return chain.end }
+  record.edits[0].time()
+}
+
+// Adds an amendment's records to their chains. Returns false if one has no edits, or follows a
+// record that isn't the latest of its chain.
+fn link_records(edit chains: List<Chain>, records: [(Link, Record)]) -> Bool {
+  var opened = List<Chain>()
+  for (latest, record) in records {
+    time = record.edits.first()?.time() else return false
+    previous = record.previous else {
+      opened.push(Chain { end: time, latest })
+      continue
+    }
+
+    // Its chain is the nearest on one side of that time or the other.
+    after = chains.partition_point(chain => chain.end < time)
+    at = if chains.get(after)?.latest == previous { after } else { after - 1 }
+    if chains.get(at)?.latest != previous { return false }
+    chains[at].latest = latest
+  }
+
+  chains.append(opened)
+  chains.sort_by(chain => chain.end)
+  true
+}
