@@ -2,8 +2,8 @@
 import sim
 import tasks
 import server/scenarios {
-  CommandResult, check_all_or_nothing, check_concurrent, power_loss, read_file_bytes, run_command,
-  start_command, write_file,
+  CommandResult, check_all_or_nothing, check_concurrent, power_loss, read_file_bytes, remove_file,
+  run_command, start_command, write_file,
 }
 
 const sols = """
@@ -185,6 +185,20 @@ test "a log that's missing is reported, and isn't replaced by an empty one" with
     expect run_command("lost insert 1 a")
       == refusal(3, "\"lost/amendments\": no such file or folder")
     expect read_file_bytes("lost/amendments") is none
+  })
+}
+
+const settings = "--battery 100 --memory 50 --recharge 1 --charge 100 --interval 100"
+
+test "a plan that has lost its snapshots is recovered from its log" with scenarios {
+  with_plan(() => {
+    _ = printed("plan insert 130 drill energy=40 record=25")
+    history = printed("plan history")
+    remove_file("plan/snapshots")
+    expect printed("plan recover {settings}")
+      == ["recovered: amendments=2 activities=5 snapshots=4"]
+    expect printed("plan history") == history
+    expect printed("plan state 150") == ["charge=80 stored=25 arm=stowed"]
   })
 }
 
