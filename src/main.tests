@@ -5,6 +5,7 @@ import server/scenarios {
   CommandResult, check_all_or_nothing, check_concurrent, power_loss, read_file_bytes, remove_file,
   run_command, start_command, write_file,
 }
+import ./model { FewDrawn, take_steps }
 
 const sols = """
   # Two drives, with a downlink between them.
@@ -32,6 +33,10 @@ fn printed(arguments: Str, input: Str = "") -> List<Text> {
 
 fn saved_snapshots() -> List<u8> {
   read_file_bytes("plan/snapshots") else panic("the plan has snapshots")
+}
+
+fn saved_files() -> List<List<u8>?> {
+  [read_file_bytes("plan/amendments"), read_file_bytes("plan/snapshots")]
 }
 
 fn refusal(exit_code: Int, message: Str) -> CommandResult {
@@ -199,6 +204,36 @@ test "a plan that has lost its snapshots is recovered from its log" with scenari
       == ["recovered: amendments=2 activities=5 snapshots=4"]
     expect printed("plan history") == history
     expect printed("plan state 150") == ["charge=80 stored=25 arm=stowed"]
+  })
+}
+
+// Every answer and every later report comes from the two files, so they'd all be the same too.
+test "from any older snapshots, or damaged ones or none, recover gives back the same two files" (
+  setup: model.Setup,
+  amendments: FewDrawn,
+) with scenarios {
+  options = "--battery {setup.battery} --memory {setup.memory} --recharge {setup.recharge} "
+    + "--charge {setup.rover().starting_charge} --interval {setup.interval}"
+  scenarios.run(main, autostart: false, () => {
+    _ = printed("plan init {options}")
+    var plan = List<rover.Activity>(), backups: List<List<u8>> = [saved_snapshots()]
+    for drawn in amendments {
+      edits = take_steps(edit plan, drawn.steps + [:insert(drawn.last)])
+      _ = printed("plan amend -", input: output.history([edits]))
+      backups.push(saved_snapshots())
+    }
+
+    files = saved_files()
+    totals = printed("plan verify")[0].replace("ok", "recovered")
+    for backup in backups {
+      write_file("plan/snapshots", backup)
+      expect printed("plan recover") == [totals] and saved_files() == files
+    }
+
+    write_file("plan/snapshots", saved_snapshots()[1..])
+    expect printed("plan recover {options}") == [totals] and saved_files() == files
+    remove_file("plan/snapshots")
+    expect printed("plan recover {options}") == [totals] and saved_files() == files
   })
 }
 

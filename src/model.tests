@@ -52,6 +52,12 @@ pub data Sample {
   moves_arm: Arm?,
 }
 
+// The steps of one amendment. The command refuses one that has no edits, so it has an insertion.
+pub data Drawn { steps: FewSteps, last: Sample }
+
+pub type FewSteps = List<Step> where it.size <= 4
+pub type FewDrawn = List<Drawn> where it.size <= 6
+
 // By this tick, every activity is over and any battery that recharges is full.
 pub const horizon = 60
 

@@ -1,7 +1,8 @@
 import system { FakeDisk }
 import ./edits { Conflict }
 import ./model {
-  Sample, Setup, Step, expected_replays, expected_report, horizon, take_steps, trace_of,
+  Drawn, FewDrawn, Sample, Setup, Step, expected_replays, expected_report, horizon, take_steps,
+  trace_of,
 }
 
 with Fs, Disk, FileInfo, FileControl = FakeDisk.new()
@@ -191,12 +192,6 @@ test "snapshots are used just if the log starts with the one that they were save
     }
   }
 }
-
-// The steps of one amendment. The command refuses one that has no edits, so it has an insertion.
-data Drawn { steps: FewSteps, last: Sample }
-
-type FewSteps = List<Step> where it.size <= 4
-type FewDrawn = List<Drawn> where it.size <= 6
 
 // Makes a plan, and returns a backup for each count of amendments, starting with none.
 fn every_backup(folder: Path, setup: Setup, amendments: [Drawn]) -> List<Backup> {
