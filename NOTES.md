@@ -2,9 +2,6 @@
 
 ## Open questions
 SPEC.md is a short brief. These are the choices that its owner may want to change.
-- **Should a damaged plan be salvageable?** It isn't. One bad record stops `history` altogether, and
-  a log is unreadable without its `snapshots`, which alone has the rover's settings. Edits that don't
-  read the bad record still succeed, so only `verify` is sure to notice it.
 - **Should `amend` notice input that was cut short?** It doesn't. If a pipe's writer dies partway
   through `energy=40`, `energy=4` is saved. The alternative is to require a closing line.
 - **May a reader see an amendment that a power cut could still undo?** It may, if the amendment was
@@ -29,6 +26,11 @@ SPEC.md is a short brief. These are the choices that its owner may want to chang
 6. The rover never spends charge that it doesn't have, or holds more charge or data than fits.
 7. An edit never removes more than one whole amendment from an undamaged log.
 8. Kills, power cuts and commands that run at once never get `snapshots` refused as too old.
+9. With an undamaged log and the plan's own settings, `recover` gives back the same `history`, `list`,
+   `verify` and state at every tick, whichever older `snapshots` it starts from, or none. Later edits
+   report what they would have.
+10. `recover` never changes or creates the log, and a refusal changes no file. A kill or a power cut
+    during it leaves the plan as it was, or fully recovered.
 
 ## Other rules
 - The rover starts with an empty memory and a stowed arm. Its settings can't change after `init`.
@@ -53,11 +55,17 @@ SPEC.md is a short brief. These are the choices that its owner may want to chang
   describes it, or if a later amendment's fingerprint covers it.
 - A `snapshots` that describes records which the log doesn't have is refused, with exit code 3.
 - If the last amendment's fingerprint is damaged, or is missing as in a plan that the first version
-  wrote, each command checks the whole log instead, until the next amendment. `verify` doesn't report
-  that, since no data is lost.
+  wrote, each command checks the whole log instead, until the next amendment. Neither `verify` nor
+  `recover` reports a damaged fingerprint that `snapshots` describes, since no data is lost. One that
+  it doesn't describe makes its amendment damaged, so `recover` stops there.
 - `verify` also reports damage if an activity comes after the last snapshot.
-- Damage is reported and never repaired, and a missing log is never replaced by an empty one. `init`
-  refuses a folder that has `snapshots`, or whose log has anything in it.
+- A damaged record isn't repaired, and stops `history` altogether. Edits that don't read it still
+  succeed. `verify` and `recover` always notice one that `snapshots` describes.
+- A missing log is never replaced by an empty one. `init` refuses a folder that has `snapshots`, or
+  whose log has anything in it.
+- `recover` reports a missing log before it asks for options or refuses them. It counts a `snapshots`
+  in an unknown format as damaged, but exits 3 if the disk can't read that file.
+- `recover` accepts any interval that groups the edits into the records that the log has.
 - "The change may or may not be saved" means that the disk failed as `snapshots` was being replaced.
   The plan is whole either way, and `history` shows which it is now. A power cut can still undo that
   change, until another edit is saved or is refused as a conflict.

@@ -46,6 +46,7 @@ ok: amendments=3 activities=4 snapshots=4
 | `list [--from TIME] [--to TIME]` | Prints the activities, and marks the impossible ones. |
 | `history` | Prints every amendment, in a form that `amend` reads. |
 | `verify` | Reads the whole log, and checks every snapshot against a full replay. |
+| `recover [OPTION...]` | Publishes every whole amendment in the log, up to the first that's partial or damaged. If `snapshots` is missing or damaged, it needs all five of `init`'s options. Otherwise it takes none. |
 
 The effects are `energy=N`, `record=N`, `send=N`, `needs-arm=POSITION` and `moves-arm=POSITION`, where
 a position is `stowed`, `raised` or `placed`. An activity is impossible if the arm isn't where it's

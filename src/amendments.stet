@@ -8,7 +8,7 @@ import bytes { Bytes }
 import crc
 import io
 import xxh
-import ./edits { Edit, edits_at, is_by_time }
+import ./edits { Edit, edits_at, is_by_time, sort_by_time }
 import ./rover { ActivityTime, Time }
 import ./timeline { Interval, Unreadable, interval_end }
 
@@ -204,12 +204,38 @@ fn fingerprint_of(chains: [Chain]) -> [u8; 8] {
 }
 
 // Ends an amendment, and returns the bytes to append after its records.
-pub fn Index.add_fingerprint(edit self) -> List<u8> {
+fn Index.add_fingerprint(edit self) -> List<u8> {
   claim self == Index { ..old self, size: old @size + result.size }
 
   fingerprint = fingerprint_of(@chains)
   @size += fingerprint.size
   copy fingerprint[..]
+}
+
+// Returns all that an amendment appends to the log: its records, and then its fingerprint.
+pub fn Index.add_whole_amendment(edit self, edits: [Edit]) -> List<u8> {
+  proved require is_by_time(edits)
+  claim @count == old @count + 1 and @size == old @size + result.size
+  claim every log: List<u8>, history: List<Edit> {
+    if (old self).describes(log, history) {
+      old @size <= log.size and @describes(log[..old @size] + result, history + edits)
+    }
+  }
+
+  var appended = @add_amendment(edits)
+  spec records = appended
+  spec recorded = self
+  appended.append(@add_fingerprint())
+  prove every log: List<u8>, history: List<Edit> {
+    if (old self).describes(log, history) {
+      old @size <= log.size and @describes(log[..old @size] + appended, history + edits)
+    }
+  } by {
+    kept = log[..old @size]
+    unlinked_bytes_add_nothing(recorded, self, kept + records, kept + appended, history + edits)
+  }
+
+  appended
 }
 
 // Fails unless this is an index of `log`, and not of another plan or of a history that was

@@ -5,12 +5,12 @@ import system
 import ./edits { Conflict, Edit }
 import ./output
 import ./rover { ActivityTime, Name, Rover, Time, Units, largest }
-import ./store { FolderProblem, Unconfirmed }
+import ./store { FolderProblem, Settings, SettingsProblem, Unconfirmed }
 import ./syntax { Mistake }
 import ./timeline { Interval, Unreadable }
 
-// No command changes a file in any other way, so the claims on these two cover all that's saved.
-claim never uses files except [files.read, store.create, store.amend]
+// No command changes a file in any other way, so the claims on these three cover all that's saved.
+claim never uses files except [files.read, store.create, store.amend, store.recover]
 
 // Keeps a rover's plan in a folder, and edits it at any point in its timeline.
 data Options { folder: cli.File, command: Command }
@@ -26,6 +26,9 @@ type Command =
   | list(Range)  // print the activities, and mark those that are impossible
   | history  // print every amendment
   | verify  // check every snapshot against a full replay
+  // publish every whole amendment in the log; if the snapshots are missing or damaged, give all
+  // five of init's options
+  | recover(LostSetup)
 
 data Setup {
   battery: Units = 1000,     // the most charge that the battery holds
@@ -35,6 +38,15 @@ data Setup {
   interval: Interval = 100,  // the ticks between snapshots
 } where (charge else 0) <= battery, "--charge is above --battery"
 
+// These have no defaults, since a wrong guess would change the plan's states.
+data LostSetup {
+  battery: Units?,      // the most charge that the battery holds
+  memory: Units?,       // the most data that the rover stores
+  recharge: Units?,     // the charge that's gained in each tick
+  charge: Units?,       // the charge at tick 0
+  interval: Interval?,  // the ticks between snapshots
+} where (charge else 0) <= (battery else largest), "--charge is above --battery"
+
 data Range {
   from: ActivityTime = 1,  // the first tick
   to: ActivityTime?,       // the last tick
@@ -42,6 +54,7 @@ data Range {
 
 Options is cli.Cli { folder as "FOLDER", command as "COMMAND" }
 Setup is cli.Cli
+LostSetup is cli.Cli
 Range is cli.Cli
 
 table Exit    | code: u8 {
@@ -60,6 +73,39 @@ fn create(folder: Path, setup: Setup) {
   }
 
   store.create(folder, rover, setup.interval)
+}
+
+fn LostSetup.settings(self) -> Settings {
+  match (@battery, @memory, @recharge, @charge, @interval) {
+    (none, none, none, none, none) => :absent
+    (some(battery), some(memory), some(recharge), some(starting_charge), some(interval)) =>
+      :complete(Rover { battery, memory, recharge, starting_charge }, interval)
+    else => :incomplete
+  }
+}
+
+fn LostSetup.missing_options(self) -> List<Text> {
+  var missing = List<Text>()
+  if @battery is none { missing.push("--battery") }
+  if @memory is none { missing.push("--memory") }
+  if @recharge is none { missing.push("--recharge") }
+  if @charge is none { missing.push("--charge") }
+  if @interval is none { missing.push("--interval") }
+  missing
+}
+
+fn recover(folder: Path, setup: LostSetup) -> Text {
+  recovery = store.recover(folder, setup.settings()) catch SettingsProblem(problem) {
+    missing = setup.missing_options().join(", ")
+    fail Mistake {
+      message: match problem {
+        :needed => "the snapshots are missing or damaged, so recover needs {missing}"
+        :unwanted => "the snapshots have the plan's settings, so recover takes no options"
+      },
+    }
+  }
+
+  output.recovered(recovery)
 }
 
 fn read_edits(file: cli.FileOrDash) -> List<Edit> {
@@ -90,6 +136,7 @@ fn run(folder: Path, command: Command) -> Text {
       output.activities(store.open(folder).outcomes(range.from, range.to else largest))
     :history => output.history(store.open(folder).history())
     :verify => output.verified(store.open(folder).verify())
+    :recover(setup) => recover(folder, setup)
   }
 }
 

@@ -35,8 +35,20 @@ fn saved_snapshots() -> List<u8> {
   read_file_bytes("plan/snapshots") else panic("the plan has snapshots")
 }
 
+fn saved_log() -> List<u8> {
+  read_file_bytes("plan/amendments") else panic("the plan has a log")
+}
+
 fn saved_files() -> List<List<u8>?> {
   [read_file_bytes("plan/amendments"), read_file_bytes("plan/snapshots")]
+}
+
+// Runs a command that has to leave the plan's files as they were.
+fn refused(arguments: Str, input: [u8] = []) -> CommandResult {
+  before = saved_files()
+  result = run_command(arguments, input: input)
+  expect saved_files() == before
+  result
 }
 
 fn refusal(exit_code: Int, message: Str) -> CommandResult {
@@ -172,13 +184,11 @@ test "snapshots that are two amendments old are refused, and erase nothing" with
     _ = printed("plan insert 520 image record=1")
     write_file("plan/snapshots", first)
 
-    log = read_file_bytes("plan/amendments")
     message = "the log has amendments that the snapshots don't describe, so run recover"
     for command in [
       "verify", "history", "list", "state 5", "insert 5 nap", "withdraw 150 drive", "amend sols",
     ] {
-      expect run_command("plan {command}") == refusal(3, message)
-      expect read_file_bytes("plan/amendments") == log and saved_snapshots() == first
+      expect refused("plan {command}") == refusal(3, message)
     }
   })
 }
@@ -204,6 +214,51 @@ test "a plan that has lost its snapshots is recovered from its log" with scenari
       == ["recovered: amendments=2 activities=5 snapshots=4"]
     expect printed("plan history") == history
     expect printed("plan state 150") == ["charge=80 stored=25 arm=stowed"]
+  })
+}
+
+test "recover needs every option without snapshots, and takes none with them" with scenarios {
+  with_plan(() => {
+    for options in [settings, "--interval 100"] {
+      expect refused("plan recover {options}")
+        == refusal(2, "the snapshots have the plan's settings, so recover takes no options")
+    }
+
+    if each(false, true) { remove_file("plan/snapshots") } else { write_file("plan/snapshots", "") }
+    needs = "the snapshots are missing or damaged, so recover needs"
+    expect refused("plan recover")
+      == refusal(2, "{needs} --battery, --memory, --recharge, --charge, --interval")
+    expect refused("plan recover --charge 2000 --memory 50 --interval 100")
+      == refusal(2, "{needs} --battery, --recharge")
+    expect refused("plan recover {settings.replace("--battery 100", "--battery 99")}").exit_code
+      == 2
+  })
+}
+
+test "recover refuses a log that's missing, or that isn't the snapshots' own" with scenarios {
+  with_plan(() => {
+    missing = refusal(3, "\"lost/amendments\": no such file or folder")
+    expect run_command("lost recover {settings}") == missing
+    write_file("lost/snapshots", saved_snapshots())
+    expect run_command("lost recover") == missing and read_file_bytes("lost/amendments") is none
+
+    _ = printed("other init")
+    _ = printed("other insert 5 nap")
+    write_file("plan/snapshots", read_file_bytes("other/snapshots") else panic("it has snapshots"))
+    expect refused("plan recover") == refusal(
+      3,
+      "the log is damaged in the record at byte 0, or the snapshots belong to another log",
+    )
+  })
+}
+
+test "recover says how many bytes it left out, and the next edit removes them" with scenarios {
+  with_plan(() => {
+    write_file("plan/amendments", concat([saved_log(), "torn"]))
+    expect printed("plan recover")
+      == ["recovered: amendments=1 activities=4 snapshots=4", "left out: bytes=4"]
+    _ = printed("plan insert 150 nap")
+    expect printed("plan recover") == ["recovered: amendments=2 activities=5 snapshots=4"]
   })
 }
 

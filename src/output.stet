@@ -2,7 +2,7 @@
 import ./edits { Edit }
 import ./report { Outcome, Period }
 import ./rover { State }
-import ./store { Receipt, Totals }
+import ./store { Receipt, Recovery, Totals }
 import ./syntax { activity_text, edit_text }
 
 pub fn state(state: State) -> Text {
@@ -52,6 +52,14 @@ pub fn history(amendments: [List<Edit>]) -> Text {
   text
 }
 
-pub fn verified(totals: Totals) -> Text {
-  "ok: amendments={totals.amendments} activities={totals.activities} snapshots={totals.snapshots}\n"
+pub fn verified(totals: Totals) -> Text { "ok: {totals_text(totals)}\n" }
+
+pub fn recovered(recovery: Recovery) -> Text {
+  var text = "recovered: {totals_text(recovery.totals)}\n"
+  if recovery.left_out > 0 { text.add("left out: bytes={recovery.left_out}\n") }
+  text
+}
+
+fn totals_text(totals: Totals) -> Text {
+  "amendments={totals.amendments} activities={totals.activities} snapshots={totals.snapshots}"
 }

@@ -9,7 +9,7 @@ part proofs/store
 import bytes { Bytes }
 import crc
 import io
-import ./amendments { Index, one_group_for_each_interval, unlinked_bytes_add_nothing }
+import ./amendments { Index, one_group_for_each_interval }
 import ./edits {
   Conflict, Edit, activities_after, all_apply, apply_at, apply_tick_by_tick, edits_at, is_by_time,
   is_plan_of, same_edits_same_tick, same_ticks_same_plan, sort_by_time,
@@ -34,6 +34,13 @@ pub data Receipt { number: Size, report: Report, replayed: List<Stretch>, snapsh
 data Prepared { appended: List<u8>, receipt: Receipt }
 
 pub data Totals { amendments: Size, activities: Size, snapshots: Size }
+
+// `left_out` is how many bytes the log has after the amendments that are now published.
+pub data Recovery { totals: Totals, left_out: Size }
+
+// The settings that `recover` was given. It needs them just if the head can't be read.
+pub type Settings = absent | incomplete | complete(Rover, Interval)
+pub type SettingsProblem = needed | unwanted
 
 pub type FolderProblem = has_no_plan | has_plan | has_old_snapshots
 
@@ -164,11 +171,17 @@ fn LoggedPlan.compare(self, rover: Rover, stretches: [Stretch]) -> Report {
   with Plan = self { report.compare(rover, stretches) }
 }
 
-// An edit is checked before it's logged, so a conflict here isn't the planner's mistake.
 fn logged_activities(take edits: List<Edit>) -> List<Activity> {
-  activities_after(edits) catch e {
-    fail Unreadable { reason: "the log contradicts itself: {e.message()}" }
-  }
+  activities_after(edits) catch conflict { fail contradiction(conflict) }
+}
+
+// An edit is checked before it's logged, so a conflict in the log isn't the planner's mistake.
+fn contradiction(conflict: Conflict) -> Unreadable {
+  Unreadable { reason: "the log contradicts itself: {conflict.message()}" }
+}
+
+fn Head.new(rover: Rover, interval: Interval) -> Head {
+  Head { timeline: Timeline.new(rover, interval), index: Index.new(interval) }
 }
 
 fn head_path(folder: Path) -> Path { "{folder}/snapshots" }
@@ -205,7 +218,7 @@ pub fn create(folder: Path, rover: Rover, interval: Interval) {
   // A log that has lost its head mustn't be taken for an empty plan, which would erase it.
   if log.size > 0 or io.exists(head_path(folder)) { fail FolderProblem.has_plan }
   log.sync()
-  save_head(folder, Head { timeline: Timeline.new(rover, interval), index: Index.new(interval) })
+  save_head(folder, Head.new(rover, interval))
 }
 
 pub fn open(folder: Path) -> Store {
@@ -304,8 +317,7 @@ pub fn amend(folder: Path, take edits: List<Edit>) -> Receipt {
   ]
 
   require_plan(folder)
-  _ = io.open(log_path(folder))  // This fails if the log is missing, where a turn would create it.
-  var log = io.open_appender(log_path(folder))  // Other writers wait until this is dropped.
+  var log = take_turn(folder)
   var head = load_head(folder)
   head.index.require_own_log(log.file)
   if head.index.is_outdated(log.file) { fail FolderProblem.has_old_snapshots }
@@ -372,20 +384,7 @@ fn Head.amend(edit self, log: io.File, edit edits: List<Edit>) -> Prepared {
   plan = LoggedPlan { index: @index, log, draft: edits }
   replayed = plan.amend_timeline(edit @timeline, edited)
   changes = plan.compare(@timeline.rover, replayed)
-  var appended = @index.add_amendment(edits)
-  spec records = appended
-  spec recorded = @index
-  appended.append(@index.add_fingerprint())
-  prove every contents: List<u8>, history: List<Edit> {
-    if (old @index).describes(contents, history) {
-      old @index.size <= contents.size
-        and @index.describes(contents[..old @index.size] + appended, history + edits)
-    }
-  } by {
-    kept = contents[..old @index.size]
-    unlinked_bytes_add_nothing(recorded, @index, kept + records, kept + appended, history + edits)
-  }
-
+  appended = @index.add_whole_amendment(edits)
   receipt = Receipt {
     number: @index.count,
     report: changes,
@@ -444,6 +443,73 @@ fn refuse_conflicts(head: Head, log: io.File, edits: [Edit]) {
   }
 }
 
+// Publishes every whole amendment in the log, up to the first that's partial or damaged.
+pub fn recover(folder: Path, settings: Settings) -> Recovery {
+  // It never changes the log.
+  claim before io.open_appender(_, _, _, append_only) { append_only }
+  claim never uses files except [
+    files.read,
+    io.open_appender,
+    io.sync_parent,
+    io.Appender.sync,
+    save_head,
+  ]
+
+  var log = take_turn(folder, append_only: true)
+  io.sync_parent(head_path(folder))  // A run that was killed may not have synced its head.
+  published = readable_head(folder)
+  var head = starting_head(published, settings)
+  head.index.require_own_log(log.file)
+  head.catch_up(log.file)
+  totals = head.verify(log.file)
+  if published != head {
+    log.sync()  // An edit that was killed may not have synced its amendment.
+    save_head(folder, head)
+  }
+
+  Recovery { totals, left_out: log.size - head.index.size }
+}
+
+// Other writers wait until the result is dropped.
+fn take_turn(folder: Path, append_only: Bool = false) -> io.Appender {
+  _ = io.open(log_path(folder))  // This fails if the log is missing, where a turn would create it.
+  io.open_appender(log_path(folder), append_only: append_only)
+}
+
+// Returns none if the head is missing or damaged, but fails if the disk does.
+fn readable_head(folder: Path) -> Head? {
+  load_head(folder) catch failure {
+    match failure {
+      Unreadable(_) | io.Error { reason: :missing, .. } => return none
+      io.Error(cause) => fail cause
+    }
+  }
+}
+
+fn starting_head(published: Head?, settings: Settings) -> Head {
+  if published is some(head) {
+    if settings is not :absent { fail SettingsProblem.unwanted }
+    return head
+  }
+
+  :complete(rover, interval) = settings else fail SettingsProblem.needed
+  Head.new(rover, interval)
+}
+
+// Takes in the whole amendments that follow this head's. The snapshots depend only on the edits,
+// and not on which amendment made them, so one replay does for them all.
+fn Head.catch_up(edit self, log: io.File) {
+  claim never uses files except [files.read]
+
+  var index = @index, edits = index.catch_up(log)
+  sort_by_time(edit edits)
+  refuse_conflicts(self, log, edits) catch Conflict(conflict) { fail contradiction(conflict) }
+  edited = edits.map(change => change.time())
+  plan = LoggedPlan { index: @index, log, draft: edits }
+  _ = plan.amend_timeline(edit @timeline, edited)
+  @index = index
+}
+
 pub fn Store.state_at(self, time: Time) -> State {
   claim never uses files except [files.read]
   claim if succeeds {
@@ -479,18 +545,19 @@ pub fn Store.outcomes(self, first: ActivityTime, last: Time) -> List<Outcome> {
 // Returns each amendment's edits, oldest first.
 pub fn Store.history(self) -> List<List<Edit>> { @head.index.history(@log) }
 
+pub fn Store.verify(self) -> Totals { @head.verify(@log) }
+
 // Replays the whole log from tick 0, and fails unless every snapshot matches and the last one
 // reaches the end of the plan.
-pub fn Store.verify(self) -> Totals {
+fn Head.verify(self, log: io.File) -> Totals {
   var edits = List<Edit>()
-  for amendment in take @history() { edits.append(amendment) }
+  for amendment in take @index.history(log) { edits.append(amendment) }
   plan = logged_activities(edits)
 
-  timeline = @head.timeline
-  var now = timeline.origin(), remaining = plan[..]
-  for snapshot in timeline.snapshots {
+  var now = @timeline.origin(), remaining = plan[..]
+  for snapshot in @timeline.snapshots {
     count = remaining.partition_point(activity => activity.time <= snapshot.time)
-    now = replay.replay(timeline.rover, now, remaining[..count], snapshot.time)
+    now = replay.replay(@timeline.rover, now, remaining[..count], snapshot.time)
     remaining = remaining[count..]
     if now != snapshot {
       fail Unreadable { reason: "the snapshot at tick {snapshot.time} doesn't match a full replay" }
@@ -501,11 +568,7 @@ pub fn Store.verify(self) -> Totals {
     fail Unreadable { reason: "the snapshots end before the activity at tick {activity.time}" }
   }
 
-  Totals {
-    amendments: @head.index.count,
-    activities: plan.size,
-    snapshots: timeline.snapshots.size,
-  }
+  Totals { amendments: @index.count, activities: plan.size, snapshots: @timeline.snapshots.size }
 }
 
 fn require_plan(folder: Path) {

@@ -17,6 +17,36 @@ pub fn Index.is_outdated(self, log: io.File) -> Bool {
   found.size >= 2 and @count_whole(log, found, enough: 2) >= 2
 }
 
+// Extends the index over the tail's whole amendments, and returns their edits, oldest first.
+pub fn Index.catch_up(edit self, log: io.File) -> List<Edit> {
+  claim never uses files except [files.read]
+
+  var found = @read_tail(log), added = List<Edit>()
+  whole = @count_whole(log, found, enough: found.size)
+  found.truncate(whole)
+  for amendment in take found {
+    var edits = List<Edit>()
+    for (_, record) in take amendment.records { edits.append(take record.edits) }
+    sort_by_time(edit edits)
+    @add_logged_amendment(log, edits)
+    added.append(edits)
+  }
+
+  added
+}
+
+// Adds the next amendment in the log. If the interval fits it, making it again gives the same
+// bytes.
+fn Index.add_logged_amendment(edit self, log: io.File, edits: [Edit]) {
+  proved require is_by_time(edits)
+
+  start = @size
+  expected = @add_whole_amendment(edits)
+  if log.read_exact(start, expected.size) != expected {
+    fail Unreadable { reason: "the log's records don't fit an interval of {@interval}" }
+  }
+}
+
 // Splits the tail into amendments, for as long as its records can be read and are numbered in
 // order.
 fn Index.read_tail(self, log: io.File) -> List<Found> {

@@ -22,7 +22,7 @@ proof fn chain_survives(log: [u8], longer: [u8], latest: Link?, edits: [Edit]) {
 }
 
 // Bytes that no link points to, such as a fingerprint, add no edits.
-pub proof fn unlinked_bytes_add_nothing(
+proof fn unlinked_bytes_add_nothing(
   before: Index,
   after: Index,
   log: [u8],
