@@ -368,3 +368,43 @@ test "no series of kills, power cuts and disk errors leaves the snapshots too ol
     _ = printed("plan verify")
   })
 }
+
+// Saves two more amendments, and then puts back the snapshots from before them.
+fn restore_old_snapshots() {
+  first = saved_snapshots()
+  _ = printed("plan insert 510 drill record=25")
+  _ = printed("plan withdraw 350 drive")
+  write_file("plan/snapshots", first)
+}
+
+test "after a kill, a power cut or a disk error, a plan is as it was or fully recovered"
+    with scenarios {
+  with_plan(() => {
+    restore_old_snapshots()
+    has_snapshots = each(true, false)
+    if not has_snapshots { remove_file("plan/snapshots") }
+    check_all_or_nothing("plan recover {if has_snapshots { "" } else { settings }}", reads: reads)
+  })
+}
+
+test "recover takes its turn among other commands" with scenarios {
+  with_plan(() => {
+    if each(false, true) { restore_old_snapshots() }
+    other = each(Concurrent.insert.arguments, Concurrent.verify.arguments, "plan recover")
+    (first, second) = each(("plan recover", other), (other, "plan recover"))
+    check_concurrent(first, second, reads: reads)
+  })
+}
+
+test "making a damaged amendment again doesn't bring back those that were left out after it"
+    with scenarios {
+  with_plan(() => {
+    published_size = saved_log().size
+    restore_old_snapshots()
+    var log = saved_log()
+    log[published_size] ^= 1
+    write_file("plan/amendments", log)
+    _ = printed("plan recover")
+    check_all_or_nothing("plan insert 510 drill record=25", reads: reads)
+  })
+}

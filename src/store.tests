@@ -371,3 +371,135 @@ test "verify finds snapshots that end before the plan does" {
     reason: "the snapshots end before the activity at tick 45",
   }
 }
+
+// The settings of `create_with_drill`.
+const own_settings = Settings.complete(small, 10)
+
+// Makes three amendments, and returns a backup from after each. The second has two records.
+fn three_backups() -> List<Backup> {
+  create_with_drill()
+  var backups: List<Backup> = [back_up("plan", [drill])]
+  _ = amend("plan", [:withdraw(5, "drill"), :insert(drive)])
+  backups.push(back_up("plan", [drive]))
+  _ = amend("plan", [:insert(nap)])
+  backups + [back_up("plan", [drive, nap])]
+}
+
+test "wherever the log is cut or damaged, recover publishes just the amendments before that" {
+  backups = three_backups()
+  change = each(none, some(u8(1)), some(u8(0x20)), some(u8(0xff)))
+  for at in 0..backups[2].log.size {
+    var log = copy backups[2].log
+    if change is some(bits) { log[at] ^= bits } else { log.truncate(at) }
+    restore([], log)
+
+    whole = backups.filter(backup => backup.log.size <= at)
+    recovery = recover("plan", own_settings)
+    expect recovery.totals.amendments == whole.size
+    expect recovery.left_out == log.size - (whole.last()?.log.size else 0)
+    expect io.read("plan/amendments") == log
+    if whole.last() is some(last) { expect io.read("plan/snapshots") == last.head }
+    expect amend("plan", [:insert(Activity { ..nap, time: 1 })]).number == whole.size + 1
+  }
+}
+
+test "recover refuses damage to any record that the snapshots describe" {
+  backups = three_backups()
+  head = backups[each(0..3)].head
+  for at in 0..backups[0].log.size - 8 {
+    var log = copy backups[2].log
+    log[at] ^= 1
+    restore(head, log)
+    before = copy Fs.files
+    expect recover("plan", :absent) fails Unreadable {
+      reason: "the log is damaged in the record at byte 0",
+    }
+
+    expect Fs.files == before
+  }
+}
+
+test "a copy of the log's own last bytes is never taken for another amendment" {
+  latest = three_backups()[2]
+  for size in 1..=latest.log.size {
+    restore(latest.head, latest.log + latest.log.last_items(size))
+    expect recover("plan", :absent).left_out == size and io.read("plan/snapshots") == latest.head
+  }
+}
+
+test "other settings are accepted just if they would have written the same log" (
+  setup: Setup,
+  other: Setup,
+  amendments: FewDrawn,
+  has_empty_snapshots: Bool,
+) {
+  log = every_backup("ours", setup, amendments)[amendments.size].log
+  theirs = every_backup("theirs", other, amendments)
+  restore(if has_empty_snapshots { theirs[0].head } else { [] }, log)
+  given: Settings = if has_empty_snapshots {
+    :absent
+  } else {
+    :complete(other.rover(), other.interval)
+  }
+
+  before = copy Fs.files
+  if theirs[amendments.size].log == log {
+    expect recover("plan", given).left_out == 0
+    expect io.read("plan/snapshots") == theirs[amendments.size].head
+  } else {
+    _ = recover("plan", given) catch Unreadable(problem) {
+      expect problem.reason == "the log's records don't fit an interval of {other.interval}"
+      expect Fs.files == before
+      return
+    }
+
+    panic("recover accepted an interval that doesn't fit")
+  }
+}
+
+test "the first version's amendments are recovered if snapshots or a later fingerprint cover them" {
+  for (name, saved) in first_version { Fs.files["plan/{name}"] = saved }
+  first = back_up("plan", [])
+  expect recover("plan", :absent) == Recovery { totals: open("plan").verify(), left_out: 0 }
+
+  _ = amend("plan", [:insert(drive)])
+  amended = back_up("plan", [])
+  restore(first.head, amended.log)
+  expect recover("plan", :absent).totals.amendments == 4 and back_up("plan", []) == amended
+  restore([], amended.log)
+  expect recover("plan", own_settings).totals.amendments == 4 and back_up("plan", []) == amended
+
+  restore([], first.log)
+  expect recover("plan", own_settings).left_out == first.log.size
+}
+
+test "recover refuses a whole amendment that contradicts an earlier one" {
+  create_with_drill()
+  var index = load_head("plan").index
+  Fs.files["plan/amendments"] =
+    io.read("plan/amendments") + index.add_whole_amendment([:insert(drill)])
+  expect recover("plan", :absent) fails Unreadable {
+    reason: "the log contradicts itself: drill is already planned at 5",
+  }
+}
+
+test "snapshots that the disk won't read aren't taken for missing ones" {
+  create_with_drill()
+  Fs.denied = ["plan/snapshots"]
+  expect recover("plan", each(:absent, own_settings)) fails io.Error { reason: :denied, .. }
+}
+
+test "recover writes nothing to a plan that's up to date" {
+  create_with_drill()
+  Fs.free_bytes = 0
+  expect recover("plan", :absent).totals.amendments == 1
+}
+
+test "an amendment that a killed edit never synced survives a power cut once it's recovered" {
+  create_with_drill()
+  var index = load_head("plan").index
+  io.open_to_write("plan/amendments").add(index.add_whole_amendment([:insert(drive)]))
+  _ = recover("plan", :absent)
+  Disk.restart(each(0..10))
+  expect open("plan").verify().amendments == 2
+}

@@ -25,10 +25,11 @@ pub fn Index.catch_up(edit self, log: io.File) -> List<Edit> {
   whole = @count_whole(log, found, enough: found.size)
   found.truncate(whole)
   for amendment in take found {
+    has_fingerprint = amendment.fingerprint is not none
     var edits = List<Edit>()
     for (_, record) in take amendment.records { edits.append(take record.edits) }
     sort_by_time(edit edits)
-    @add_logged_amendment(log, edits)
+    @add_logged_amendment(log, edits, has_fingerprint)
     added.append(edits)
   }
 
@@ -37,11 +38,11 @@ pub fn Index.catch_up(edit self, log: io.File) -> List<Edit> {
 
 // Adds the next amendment in the log. If the interval fits it, making it again gives the same
 // bytes.
-fn Index.add_logged_amendment(edit self, log: io.File, edits: [Edit]) {
+fn Index.add_logged_amendment(edit self, log: io.File, edits: [Edit], has_fingerprint: Bool) {
   proved require is_by_time(edits)
 
   start = @size
-  expected = @add_whole_amendment(edits)
+  expected = if has_fingerprint { @add_whole_amendment(edits) } else { @add_amendment(edits) }
   if log.read_exact(start, expected.size) != expected {
     fail Unreadable { reason: "the log's records don't fit an interval of {@interval}" }
   }
