@@ -148,6 +148,16 @@ test "each kind of failure has its exit code, and saves nothing" with scenarios 
   })
 }
 
+fn cut_short() -> CommandResult {
+  refusal(2, "the edits don't end with a line break, so they may have been cut short")
+}
+
+test "input that stops partway through a number isn't saved" with scenarios {
+  with_plan(() => {
+    expect refused("plan amend -", input: "insert 4 b energy=1\ninsert 5 a energy=4") == cut_short()
+  })
+}
+
 test "an amendment stands even if its report is lost" with scenarios {
   with_plan(() => {
     process = start_command("plan insert 5 ping energy=1")
