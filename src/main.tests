@@ -158,6 +158,30 @@ test "input that stops partway through a number isn't saved" with scenarios {
   })
 }
 
+test "wherever a pipe or a file is cut, only whole lines are saved" (
+  drawn: model.Drawn,
+  has_cr: Bool,
+  is_file: Bool,
+  position: u16,
+) with scenarios {
+  var plan = List<rover.Activity>()
+  edits = take_steps(edit plan, drawn.steps + [:insert(drawn.last)])
+  lines = edits.map(change => syntax.edit_text(change))
+  ending = if has_cr { "\r\n" } else { "\n" }
+  whole = "{lines.join(ending)}{ending}# 5 °C{ending}"
+  input = whole.bytes[..1 + Int(position) % whole.size]
+  with_plan(() => {
+    write_file("edits", input)
+    command = if is_file { "plan amend edits" } else { "plan amend -" }
+    if input.last() == '\n' {
+      expect run_command(command, input: input).exit_code == 0
+      expect printed("plan history")[6..] == lines.first_items(input.count(byte => byte == '\n'))
+    } else {
+      expect refused(command, input: input) == cut_short()
+    }
+  })
+}
+
 test "an amendment stands even if its report is lost" with scenarios {
   with_plan(() => {
     process = start_command("plan insert 5 ping energy=1")
