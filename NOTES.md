@@ -2,8 +2,6 @@
 
 ## Open questions
 SPEC.md is a short brief. These are the choices that its owner may want to change.
-- **Should `amend` notice input that was cut short?** It doesn't. If a pipe's writer dies partway
-  through `energy=40`, `energy=4` is saved. The alternative is to require a closing line.
 - **May a reader see an amendment that a power cut could still undo?** It may, if the amendment was
   never reported as saved. The alternative is that every reader syncs the folder, and waits for that.
 - **What is an activity?** It happens at one tick, and has no duration. It may use energy, record
@@ -44,7 +42,8 @@ SPEC.md is a short brief. These are the choices that its owner may want to chang
 - The changed period runs from the first tick whose state changed to the last. With several edits in
   one amendment, there may be unchanged ticks inside it.
 - `amend` skips blank lines and lines that start with `#`, and refuses a file that has no edits.
-  Lines end with LF or CR LF. A comment with more text after another kind of line break is refused.
+  Lines end with LF or CR LF. Input whose last line doesn't, even a comment, is refused as cut short.
+  A comment with more text after another kind of line break is refused.
 - `history` prints an amendment's edits in order of time, which may not be the order they were given.
 - Only an interval that has ever been edited has a snapshot, which is at its last tick.
 - If the log has two or more whole amendments after those that `snapshots` describes, every read and

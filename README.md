@@ -41,7 +41,7 @@ ok: amendments=3 activities=4 snapshots=4
 | `init` | Creates an empty plan. Its options, with their defaults, are `--battery 1000`, `--memory 1000`, `--recharge 1` (each tick), `--charge` (at tick 0; full) and `--interval 100` (ticks between snapshots). |
 | `insert TIME NAME [EFFECT...]` | Adds an activity. Its time and name identify it. |
 | `withdraw TIME NAME` | Removes one. |
-| `amend FILE` | Makes all of a file's `insert` and `withdraw` lines, in order, or none. `-` is standard input. |
+| `amend FILE` | Makes all of a file's `insert` and `withdraw` lines, in order, or none. `-` is standard input. The last line has to end with a line break too. |
 | `state TIME` | Prints the state after that tick's activities. |
 | `list [--from TIME] [--to TIME]` | Prints the activities, and marks the impossible ones. |
 | `history` | Prints every amendment, in a form that `amend` reads. |

@@ -110,6 +110,12 @@ fn recover(folder: Path, setup: LostSetup) -> Text {
 
 fn read_edits(file: cli.FileOrDash) -> List<Edit> {
   contents = io.reader_or_stdin(file.path()).read_all() catch e { fail Mistake { message: "{e}" } }
+  if contents.last() is some(last) and last != '\n' {
+    fail Mistake {
+      message: "the edits don't end with a line break, so they may have been cut short",
+    }
+  }
+
   edits =
     syntax.parse_edits(contents.utf8() else fail Mistake { message: "the edits aren't UTF-8" })
   if edits.is_empty() { fail Mistake { message: "there are no edits" } }

@@ -13,6 +13,7 @@ const sols = """
   insert 260 downlink energy=10 send=50
   insert 350 drive energy=90 needs-arm=stowed
   insert 450 drive energy=90 needs-arm=stowed
+
   """
 
 // Runs a test's commands on a machine that has those activities in the folder "plan".
@@ -110,7 +111,7 @@ test "list marks what's impossible, and history keeps what was withdrawn" with s
     expect printed("plan verify") == ["ok: amendments=3 activities=4 snapshots=4"]
 
     _ = printed("copy init --battery 100 --memory 50 --interval 7")
-    _ = printed("copy amend -", input: history.join("\n"))
+    _ = printed("copy amend -", input: history.join("\n") + "\n")
     expect printed("copy list") == printed("plan list")
   })
 }
@@ -129,9 +130,9 @@ test "each kind of failure has its exit code, and saves nothing" with scenarios 
     expect run_command("plan insert 150 drive") == refusal(1, "drive is already planned at 150")
     expect run_command("plan withdraw 151 drive") == refusal(1, "drive isn't planned at 151")
     expect run_command("plan amend -") == refusal(2, "there are no edits")
-    expect run_command("plan amend -", input: [0xff]) == refusal(2, "the edits aren't UTF-8")
+    expect run_command("plan amend -", input: [0xff, '\n']) == refusal(2, "the edits aren't UTF-8")
     expect run_command("plan amend x") == refusal(2, "\"x\": no such file or folder")
-    expect run_command("plan amend -", input: "insert 1 a\ninsert 2 b send=x")
+    expect run_command("plan amend -", input: "insert 1 a\ninsert 2 b send=x\n")
       == refusal(2, "line 2: send must be a whole number from 0 to 10^18")
     expect run_command("x insert 1 a") == refusal(3, "x has no plan, or has lost its snapshots")
     for arguments in [
@@ -333,7 +334,7 @@ table Amendment | arguments: Str | input: Str = "" {
   rejoins       | "plan insert 130 drill energy=40 record=25"
   never_rejoins | "plan insert 20 unstow moves-arm=raised"
   withdraws     | "plan withdraw 150 drive"
-  moves         | "plan amend -" | "withdraw 150 drive\ninsert 490 drive energy=90\ninsert 900 nap"
+  moves         | "plan amend -" | "withdraw 150 drive\ninsert 490 drive energy=90\ninsert 900 nap\n"
 }
 
 test "after a kill, a power cut or a disk error, an amendment and its snapshots are all there or all missing"
