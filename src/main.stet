@@ -12,6 +12,9 @@ import ./timeline { Interval, Unreadable }
 // No command changes a file in any other way, so the claims on these three cover all that's saved.
 claim never uses files except [files.read, store.create, store.amend, store.recover]
 
+// An amendment with no edits would have no records, so `recover` couldn't find it.
+claim before store.amend(_, edits) { not edits.is_empty() }
+
 // Keeps a rover's plan in a folder, and edits it at any point in its timeline.
 data Options { folder: cli.File, command: Command }
 

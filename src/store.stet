@@ -9,7 +9,7 @@ part proofs/store
 import bytes { Bytes }
 import crc
 import io
-import ./amendments { Index, one_group_for_each_interval }
+import ./amendments { Index, fits_in_a_list, one_group_for_each_interval }
 import ./edits {
   Conflict, Edit, activities_after, all_apply, apply_at, apply_tick_by_tick, edits_at, is_by_time,
   is_plan_of, same_edits_same_tick, same_ticks_same_plan, sort_by_time,
@@ -445,6 +445,28 @@ fn refuse_conflicts(head: Head, log: io.File, edits: [Edit]) {
 
 // Publishes every whole amendment in the log, up to the first that's partial or damaged.
 pub fn recover(folder: Path, settings: Settings) -> Recovery {
+  // It starts from the published head or an empty one, once it's this writer's turn.
+  claim before readable_head(_) { io.open_appender returned _ }
+  claim before starting_head(published, given) {
+    given == settings and last readable_head returned loaded and published == loaded
+  }
+
+  claim before Head.catch_up(head, file) {
+    (last starting_head returned start and head == start)
+      and any Index.require_own_log(index, checked) returned _ {
+        index == head.index and checked.name == file.name
+      }
+  }
+
+  // It publishes in one step, when the head has caught up and been verified, and the log is synced.
+  claim save_head.calls.size <= 1
+  claim before save_head(to, head) {
+    to.display() == folder.display()
+      and (any Head.catch_up(recovered, _) returned _ { head == recovered })
+      and (any Head.verify(verified, _) returned _ { head == verified })
+      and io.Appender.sync returned _
+  }
+
   // It never changes the log.
   claim before io.open_appender(_, _, _, append_only) { append_only }
   claim never uses files except [
@@ -460,7 +482,7 @@ pub fn recover(folder: Path, settings: Settings) -> Recovery {
   published = readable_head(folder)
   var head = starting_head(published, settings)
   head.index.require_own_log(log.file)
-  head.catch_up(log.file)
+  _ = head.catch_up(log.file)
   totals = head.verify(log.file)
   if published != head {
     log.sync()  // An edit that was killed may not have synced its amendment.
@@ -487,6 +509,17 @@ fn readable_head(folder: Path) -> Head? {
 }
 
 fn starting_head(published: Head?, settings: Settings) -> Head {
+  claim if published is some(head) {
+    if settings is :absent { succeeds and result == head } else { fails }
+  } else if settings is :complete(rover, interval) {
+    succeeds
+      and result.is_right([], [], [])
+      and result.timeline.rover == rover
+      and result.timeline.interval == interval
+  } else {
+    fails
+  }
+
   if published is some(head) {
     if settings is not :absent { fail SettingsProblem.unwanted }
     return head
@@ -496,18 +529,39 @@ fn starting_head(published: Head?, settings: Settings) -> Head {
   Head.new(rover, interval)
 }
 
-// Takes in the whole amendments that follow this head's. The snapshots depend only on the edits,
-// and not on which amendment made them, so one replay does for them all.
-fn Head.catch_up(edit self, log: io.File) {
+// Takes in the whole amendments that follow this head's, and returns their edits. The snapshots
+// don't depend on which amendment made an edit, so one replay does for them all.
+fn Head.catch_up(edit self, log: io.File) -> List<Edit> {
   claim never uses files except [files.read]
 
-  var index = @index, edits = index.catch_up(log)
+  // A head that's right keeps every edit that it had, and is right with the ones that it adds.
+  claim if succeeds {
+    every contents: List<u8>, history: List<Edit>, published: List<Activity>, recovered: List<Activity> {
+      if (old self).is_right(contents, history, published)
+          and io.holds(log.name, contents)
+          and fits_in_a_list(history + result)
+          and is_plan_of(recovered, history + result) {
+        @is_right(contents, history + result, recovered)
+      }
+    }
+  }
+
+  claim if succeeds {
+    @timeline.rover == old @timeline.rover and @timeline.interval == old @timeline.interval
+  }
+
+  var index = @index
+  added = index.catch_up(log)
+  var edits = copy added
   sort_by_time(edit edits)
+  proof sorting_keeps_conflicts(added, edits)
   refuse_conflicts(self, log, edits) catch Conflict(conflict) { fail contradiction(conflict) }
   edited = edits.map(change => change.time())
+  proof plans_differ_only_where_edited(added, edits, edited)
   plan = LoggedPlan { index: @index, log, draft: edits }
   _ = plan.amend_timeline(edit @timeline, edited)
   @index = index
+  added
 }
 
 pub fn Store.state_at(self, time: Time) -> State {

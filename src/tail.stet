@@ -8,6 +8,15 @@ part of amendments
 // An amendment in the tail, which may be partial or damaged.
 data Found { records: List<(Link, Record)> = [], fingerprint: [u8; 8]? = none }
 
+fn Found.into_edits(take self) -> List<Edit> {
+  claim is_by_time(result)
+
+  var edits = List<Edit>()
+  for (_, record) in take @records { edits.append(take record.edits) }
+  sort_by_time(edit edits)
+  edits
+}
+
 // Whether the tail has two whole amendments. An edit starts by removing the tail, so a killed one
 // leaves one at most.
 pub fn Index.is_outdated(self, log: io.File) -> Bool {
@@ -17,35 +26,63 @@ pub fn Index.is_outdated(self, log: io.File) -> Bool {
   found.size >= 2 and @count_whole(log, found, enough: 2) >= 2
 }
 
+// A claim about every history covers just these.
+pub spec fn fits_in_a_list(edits: [Edit]) -> Bool { edits.size <= 1 << 48 }
+
+// Whether this describes all the edits that `earlier` does, and then those in `added`.
+pub spec fn Index.extends(self, earlier: Index, log: [u8], added: [Edit]) -> Bool {
+  opaque
+  every history: List<Edit> {
+    if earlier.describes(log, history) and fits_in_a_list(history + added) {
+      @describes(log, history + added)
+    }
+  }
+}
+
 // Extends the index over the tail's whole amendments, and returns their edits, oldest first.
 pub fn Index.catch_up(edit self, log: io.File) -> List<Edit> {
   claim never uses files except [files.read]
+  claim if succeeds {
+    every contents: List<u8> {
+      if io.holds(log.name, contents) { @extends(old self, contents, result) }
+    }
+  }
 
   var found = @read_tail(log), added = List<Edit>()
   whole = @count_whole(log, found, enough: found.size)
   found.truncate(whole)
   for amendment in take found {
-    has_fingerprint = amendment.fingerprint is not none
-    var edits = List<Edit>()
-    for (_, record) in take amendment.records { edits.append(take record.edits) }
-    sort_by_time(edit edits)
-    @add_logged_amendment(log, edits, has_fingerprint)
+    invariant every contents: List<u8> {
+      if io.holds(log.name, contents) { @extends(old self, contents, added) }
+    }
+
+    spec before = self
+    edits = @add_found(log, amendment)
+    proof extensions_add_up(old self, before, self, added, edits)
     added.append(edits)
   }
 
   added
 }
 
-// Adds the next amendment in the log. If the interval fits it, making it again gives the same
-// bytes.
-fn Index.add_logged_amendment(edit self, log: io.File, edits: [Edit], has_fingerprint: Bool) {
-  proved require is_by_time(edits)
+// Adds the log's next amendment, and returns its edits. If the interval fits that amendment, making
+// it again gives the same bytes.
+fn Index.add_found(edit self, log: io.File, take amendment: Found) -> List<Edit> {
+  claim if succeeds {
+    every contents: List<u8> {
+      if io.holds(log.name, contents) { @extends(old self, contents, result) }
+    }
+  }
 
   start = @size
+  has_fingerprint = amendment.fingerprint is not none
+  edits = amendment.into_edits()
   expected = if has_fingerprint { @add_whole_amendment(edits) } else { @add_amendment(edits) }
   if log.read_exact(start, expected.size) != expected {
     fail Unreadable { reason: "the log's records don't fit an interval of {@interval}" }
   }
+
+  edits
 }
 
 // Splits the tail into amendments, for as long as its records can be read and are numbered in
