@@ -251,7 +251,7 @@ pub fn open(folder: Path) -> Store {
 pub fn amend(folder: Path, take edits: List<Edit>) -> Receipt {
   // The head is replaced only when its snapshots are up to date and its amendment is on the disk.
   claim before save_head(_, _) { Timeline.amend returned _ and io.Appender.sync returned _ }
-  claim before io.Appender.sync(_) { io.Appender.add returned _ }
+  claim before save_head(_, _) { io.Appender.add returned _ }
   claim io.Appender.add.calls.size <= 1
   claim if succeeds { save_head returned _ }
   claim before refuse_conflicts(_, _, _) { io.sync_parent returned _ }
@@ -329,7 +329,13 @@ pub fn amend(folder: Path, take edits: List<Edit>) -> Receipt {
   published_size = head.index.size
   prepared = head.amend(log.file, edit edits)
 
-  log.cut_to(published_size)  // A run that was killed may have left an unpublished amendment.
+  // A killed run or `recover` may have left unpublished bytes. Without this sync, a power cut could
+  // bring back amendments that followed a damaged one, and they might then seem to follow this one.
+  if log.size != published_size {
+    log.cut_to(published_size)
+    log.sync()
+  }
+
   log.add(prepared.appended)
   log.sync()
   save_head(folder, head)
