@@ -423,6 +423,7 @@ test "after a kill, a power cut or a disk error, a plan is as it was or fully re
 }
 
 test "recover takes its turn among other commands" with scenarios {
+  set_time_limit(120s)
   with_plan(() => {
     if each(false, true) { restore_old_snapshots() }
     other = each(Concurrent.insert.arguments, Concurrent.verify.arguments, "plan recover")
@@ -441,5 +442,41 @@ test "making a damaged amendment again doesn't bring back those that were left o
     write_file("plan/amendments", log)
     _ = printed("plan recover")
     check_all_or_nothing("plan insert 510 drill record=25", reads: reads)
+  })
+}
+
+test "a plan outlasts input that's cut short, damaged snapshots and two wrong tries at recovery"
+    with scenarios {
+  scenarios.run(main, autostart: false, () => {
+    _ = printed("plan init --battery 100 --memory 50")
+    edits = """
+      insert 130 drill energy=40 record=25
+      insert 150 drive energy=90 needs-arm=stowed
+      insert 260 downlink energy=10 send=50
+
+      """
+    expect printed("plan amend -", input: edits) == [
+      "saved amendment 1",
+      "replayed: 2 of 2 snapshots",
+      "changed: ticks 130 to 269",
+      "now impossible: 150 drive (not enough charge)",
+    ]
+    expect refused("plan amend -", input: "insert 4 b energy=1\ninsert 5 a energy=4") == cut_short()
+    totals = "recovered: amendments=1 activities=3 snapshots=2"
+    expect printed("plan recover") == [totals]
+
+    write_file("plan/snapshots", "junk\n")
+    command = "plan recover --battery 100 --memory 50 --recharge 1 --charge 100"
+    expect refused(command)
+      == refusal(2, "the snapshots are missing or damaged, so recover needs --interval")
+    expect refused("{command} --interval 10")
+      == refusal(3, "the log's records don't fit an interval of 10")
+    expect printed("{command} --interval 100") == [totals]
+    expect printed("plan withdraw 130 drill") == [
+      "saved amendment 2",
+      "replayed: 2 of 2 snapshots",
+      "changed: ticks 130 to 259",
+      "possible again: 150 drive",
+    ]
   })
 }

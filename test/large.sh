@@ -13,6 +13,7 @@ awk 'BEGIN {
 }' > edits
 
 "$PROGRAM" plan init
+cp plan/snapshots empty
 "$PROGRAM" plan amend edits > /dev/null
 
 # The battery is back where it would have been within ten intervals.
@@ -38,3 +39,16 @@ for delay in 0.05 0.4 0.6 0.7 0.8 0.9 1.1; do
     *) echo "after a kill at $delay s: $found"; exit 1 ;;
   esac
 done
+
+# Wherever a kill lands in recover, the snapshots are the old ones or the latest.
+mv plan/snapshots latest
+for delay in 0.5 1.0 1.3 1.6; do
+  cp empty plan/snapshots
+  timeout -s KILL "$delay" "$PROGRAM" plan recover > /dev/null || [ $? = 137 ]
+  cmp -s plan/snapshots empty || cmp plan/snapshots latest
+done
+
+rm plan/snapshots
+"$PROGRAM" plan recover --battery 1000 --memory 1000 --recharge 1 --charge 1000 --interval 100 > out
+echo "recovered: amendments=2 activities=1000001 snapshots=250000" | diff - out
+cmp plan/snapshots latest
