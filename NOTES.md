@@ -1,16 +1,7 @@
 # Notes
 
 ## Open questions
-SPEC.md is a short brief. These are the choices that its owner may want to change.
-- **May a reader see an amendment that a power cut could still undo?** It may, if the amendment was
-  never reported as saved. The alternative is that every reader syncs the folder, and waits for that.
-- **What is an activity?** It happens at one tick, and has no duration. It may use energy, record
-  data, send data, need the arm in a position and move the arm.
-- **What does an impossible activity do?** Nothing. It stays in the plan and is skipped, so a later
-  edit can make it possible again. An amendment that makes one impossible is saved and reported.
-- **How does the battery fill?** By a fixed number of units each tick, up to its capacity.
-- **Which of two activities at one tick goes first?** The one whose name sorts first, byte by byte.
-  So a plan's states don't depend on the order in which it was edited.
+None.
 
 ## Rules that must always hold
 1. The state at any time equals a full replay of the amended plan, in whole units.
@@ -31,6 +22,13 @@ SPEC.md is a short brief. These are the choices that its owner may want to chang
     during it leaves the plan as it was, or fully recovered.
 
 ## Other rules
+- An activity happens at one tick, and has no duration. It may use energy, record data, send data,
+  need the arm in a position and move the arm.
+- An impossible activity stays in the plan and is skipped, so a later edit can make it possible again.
+  An amendment that makes one impossible is saved and reported.
+- The battery gains a fixed number of units each tick, up to its capacity.
+- Of two activities at one tick, the one whose name sorts first, byte by byte, goes first. So a plan's
+  states don't depend on the order in which it was edited.
 - The rover starts with an empty memory and a stowed arm. Its settings can't change after `init`.
 - An activity records before it sends, and `send=N` sends less if less is stored.
 - If several things make an activity impossible, the arm is named first, then charge, then memory.
@@ -65,6 +63,8 @@ SPEC.md is a short brief. These are the choices that its owner may want to chang
 - `recover` reports a missing log before it asks for options or refuses them. It counts a `snapshots`
   in an unknown format as damaged, but exits 3 if the disk can't read that file.
 - `recover` accepts any interval that groups the edits into the records that the log has.
+- A reader may see an amendment that was never reported as saved, and that a power cut could still
+  undo. `recover` publishes a killed edit's amendment too, if it's whole.
 - "The change may or may not be saved" means that the disk failed as `snapshots` was being replaced.
   The plan is whole either way, and `history` shows which it is now. A power cut can still undo that
-  change, until another edit is saved or is refused as a conflict.
+  change, until `recover` is run, or another edit is saved or is refused as a conflict.

@@ -56,23 +56,51 @@ nothing. Numbers are whole, up to 10^18. Tick 0 is the starting state, so activi
 The exit code is 1 if the plan refuses the command, 2 for bad input, 3 if the plan's files are
 missing, damaged or can't be written, and 4 if the command succeeded but its output was lost.
 
+`amend` refuses input that stops partway through a line. A cut just after a line's end isn't noticed,
+and the lines before it are saved.
+
+## Restoring a plan
+
+**Run `recover` after every restore, and before any edit.** If `snapshots` is two or more whole
+amendments behind the log, every read and edit is refused until you do. But just one amendment more
+can't be told from a killed edit. It stays unpublished, `verify` says ok, and the next edit removes it.
+
+```console
+$ ./replan plan recover
+recovered: amendments=3 activities=4 snapshots=4
+$ rm plan/snapshots
+$ ./replan plan recover --battery 100 --memory 50 --recharge 1 --charge 100 --interval 100
+recovered: amendments=3 activities=4 snapshots=4
+```
+
+- `recover` can't check the rover's settings that it's given, since the log doesn't have them. Wrong
+  ones give wrong states, which pass `verify`. To correct them, remove `snapshots` and recover again.
+  It refuses an interval only if the log's records don't fit it.
+- It never changes the log, and doesn't repair it. If it prints `left out: bytes=N`, the next edit
+  removes those bytes, with any amendments that follow a damaged one. So copy the log first.
+- It exits 3 if the log is missing, if `snapshots` belongs to another log, or if a record that
+  `snapshots` describes is damaged.
+- The program's first version wrote no fingerprints. Its amendments are left out, and don't stop an
+  edit, unless `snapshots` describes them or a later version has amended the plan since.
+
 ## How it's stored
 
 `FOLDER/amendments` is the log. Each record links to the previous one for the same interval, so an
 edit reads just the intervals that it replays. `FOLDER/snapshots` has the snapshots and an index of
 the log, under a checksum. Replacing that one file publishes an amendment and its snapshots together.
 Writers take turns, and readers never wait. To back up a plan that's in use, copy `snapshots` first
-and then `amendments`. Both are needed.
+and then `amendments`. Only `snapshots` has the plan's settings.
 
 Each amendment ends with a fingerprint of the log so far. By that, every command refuses a
-`snapshots` that was saved with other records than this log has. Reads and edits also refuse one that's
-two or more amendments behind the log. One amendment behind looks just like a killed edit, so that
-amendment stays unpublished, and the next edit removes it.
+`snapshots` that was saved with other records than this log has. Fingerprints also show which of the
+amendments after the published ones are whole.
 
 Every command reads the whole of `snapshots`, and an edit rewrites it, so choose an interval that
 holds tens or hundreds of activities. With a million activities, an edit that soon rejoins takes under
 10 ms with 2,500 snapshots, and 50 ms with 250,000. Loading them all, or an edit that never rejoins,
-takes about a second.
+takes about a second. Recovering them takes one or two, and with 250,000 snapshots, 3 ms more for each
+amendment. Every command also reads any unpublished bytes of the log, which takes 0.2 s if a killed
+edit left a million activities there.
 
 ## What's proved
 
@@ -94,6 +122,8 @@ data stay between zero and their capacities.
 `snapshots` was saved with that log.
 - The two files agree in a new plan, and each amendment that succeeds keeps that true. So every
   snapshot equals a full replay of the amended plan, whether it was replayed or reused.
+- `recover` keeps that true as well, whether it starts from an older `snapshots` or an empty plan, and
+  loses no edit that `snapshots` had. Finding the whole amendments to add is only tested.
 - The state that's computed for any time equals a full replay, and so do the outcomes for `list`.
 - The report has exactly the changed period, and the activities that became impossible or possible.
 - An amendment is refused if one of its edits doesn't apply, and otherwise it's never refused as a
@@ -103,13 +133,15 @@ data stay between zero and their capacities.
   count the replay that gives an interval its first snapshot.
 
 **The writes.**
-- Only `init` and an amendment change a file. `init` saves a plan only if it found an empty log and
-  no `snapshots`. No amendment changes the rover's settings or the interval.
+- Only `init`, an amendment and `recover` change a file. `init` saves a plan only if it found an empty
+  log and no `snapshots`. No amendment changes the rover's settings or the interval.
 - An amendment never cuts the log below its published size, and adds its bytes just after that.
   Whatever a killed run leaves there, the two files still agree.
 - It replaces `snapshots` only after those bytes have been synced, and succeeds only if that file was
   saved. What it saves is the amended snapshots and the index of those bytes, and they read back as
   they were written.
+- `recover` never cuts the log or adds to it. It replaces `snapshots` at most once, after it has
+  verified the result and synced the log.
 
 ## Where the proofs stop
 
@@ -120,10 +152,13 @@ those in a crash. They don't say that a command succeeds. So these are only test
   amendments are compared with a slow model.
 - That a failure leaves the old plan or the new one, and a saved amendment is never lost: a simulated
   kill, power cut or disk error at each file operation, and real kills on a million activities.
+- Which amendments are whole, and so that an edit removes at most one, and that `recover` gives back the
+  same two files from any older `snapshots` or none. Also that it never creates a log, and that a
+  failure leaves the plan as it was or fully recovered.
 - Commands that run at once, and that an edit reads only the intervals that it needs.
 - `verify`, damaged files, two files that don't belong together, and files that the first version wrote.
 - The command line, the syntax of edits, and all that's printed, including the text of a state or a
   report and which conflict is named.
 
 Every command that opens a plan checks that `snapshots` belongs to the log, and checks the checksum
-of whatever it reads.
+of whatever it reads. Every read and edit checks that `snapshots` isn't too old.

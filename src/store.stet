@@ -2,8 +2,8 @@
 // snapshots, and an index of the part of the log that they were computed from.
 //
 // An amendment is appended to the log and synced, and then the head is replaced in one step. That
-// step publishes the amendment and its snapshots together, since nobody reads past what the head
-// describes. For the same reason, readers need no lock.
+// step publishes the amendment and its snapshots together, since no answer comes from past what the
+// head describes. For the same reason, readers need no lock.
 part proofs/store
 
 import bytes { Bytes }
