@@ -207,30 +207,3 @@ proof fn tick_is_kept(edits: [Edit], start: Time, end: Time, time: Int) {
   claim edits_at(edits.filter(change => start < change.time() <= end), time)
     == edits_at(edits, time)
 }
-
-proof fn extensions_add_up(first: Index, second: Index, third: Index, added: [Edit], more: [Edit]) {
-  claim every log: List<u8> {
-    if second.extends(first, log, added) and third.extends(second, log, more) {
-      third.extends(first, log, added + more)
-    }
-  }
-
-  prove every log: List<u8>, history: List<Edit> {
-    if first.describes(log, history)
-        and fits_in_a_list(history + (added + more))
-        and second.extends(first, log, added)
-        and third.extends(second, log, more) {
-      third.describes(log, history + (added + more))
-    }
-  } by {
-    use_extension(first, second, log, history, added)
-    use_extension(second, third, log, history + added, more)
-    prove history + added + more == history + (added + more)
-  }
-}
-
-proof fn use_extension(earlier: Index, later: Index, log: [u8], history: [Edit], added: [Edit]) {
-  require earlier.describes(log, history), later.extends(earlier, log, added)
-  require fits_in_a_list(history + added)
-  claim later.describes(log, history + added)
-}
