@@ -170,13 +170,14 @@ test "wherever a pipe or a file is cut, only whole lines are saved" (
   lines = edits.map(change => syntax.edit_text(change))
   ending = if has_cr { "\r\n" } else { "\n" }
   whole = "{lines.join(ending)}{ending}# 5 °C{ending}"
-  input = whole.bytes[..1 + Int(position) % whole.size]
+  input = whole.bytes[..whole.size - Int(position) % whole.size]
   with_plan(() => {
     write_file("edits", input)
     command = if is_file { "plan amend edits" } else { "plan amend -" }
     if input.last() == '\n' {
       expect run_command(command, input: input).exit_code == 0
-      expect printed("plan history")[6..] == lines.first_items(input.count(byte => byte == '\n'))
+      kept = edits.first_items(input.count(byte => byte == '\n')).sorted_by(change => change.time())
+      expect printed("plan history")[6..] == kept.map(change => syntax.edit_text(change))
     } else {
       expect refused(command, input: input) == cut_short()
     }
