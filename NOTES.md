@@ -20,6 +20,11 @@ None.
    report what they would have.
 10. `recover` never changes or creates the log, and a refusal changes no file. A kill or a power cut
     during it leaves the plan as it was, or fully recovered.
+11. By a full replay, the start that `fit` gives fits, and no earlier one in the range does. It says
+    "doesn't fit" only if none does.
+12. `fit --save` never makes an activity impossible or saves an impossible one, even while others
+    edit. It leaves the plan just as `amend` would with those edits, so the rules above cover it.
+13. Without `--save`, or when it's refused, `fit` changes no file.
 
 ## Other rules
 - An activity happens at one tick, and has no duration. It may use energy, record data, send data,
@@ -42,6 +47,14 @@ None.
 - `amend` skips blank lines and lines that start with `#`, and refuses a file that has no edits.
   Lines end with LF or CR LF. Input whose last line doesn't, even a comment, is refused as cut short.
   A comment with more text after another kind of line break is refused.
+- `fit` reports bad input first, then trouble with the plan's files, then a withdrawal that isn't
+  planned, and only then a sequence that doesn't fit.
+- `fit` makes a file's withdrawals first, so it can't withdraw one of that file's own insertions, and
+  two insertions with one time and name are bad input even with a withdrawal between them.
+- An activity that `fit` withdraws and inserts again counts as inserted, so it has to be possible.
+- `fit`'s `--to` can't be before the file's own start, unless `--from` is given too.
+- `fit`'s search isn't an edit's replay. It reads the plan from `--from` or the first withdrawal to the
+  end, so a damaged record anywhere in that part stops it. With `--save`, other writers wait for it.
 - `history` prints an amendment's edits in order of time, which may not be the order they were given.
 - Only an interval that has ever been edited has a snapshot, which is at its last tick.
 - If the log has two or more whole amendments after those that `snapshots` describes, every read and
