@@ -26,6 +26,10 @@ fn Edit.name(self) -> Str {
   }
 }
 
+pub fn Edit.inserted(self) -> Activity? {
+  if self is :insert(activity) { activity } else { none }
+}
+
 pub fn Conflict.message(self) -> Text {
   match self {
     :already_planned(time, name) => "{name} is already planned at {time}"
