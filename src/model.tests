@@ -1,5 +1,6 @@
 // Helpers for the tests of other modules.
 import ./edits { Edit }
+import ./fit { Misfit }
 import ./report { Outcome, Period, Report }
 import ./rover { Activity, Arm, Obstacle, Rover, State, Time }
 import ./timeline { Plan, Version }
@@ -179,4 +180,70 @@ fn touch(edits: [Edit], start: Int, end: Int) -> Bool {
     :insert(activity) => start < activity.time <= end
     :withdraw(time, _) => start < time <= end
   })
+}
+
+// A request to `fit`, whose activities are all over before the horizon. Each withdrawal is a
+// position in the plan.
+pub data Request {
+  first: Sample,
+  others: FewSamples,
+  withdrawals: FewPositions,
+  from: EarlyTime,
+  more_starts: Small,
+  reserve: Small,
+}
+
+type FewSamples = List<Sample> where it.size <= 2
+type FewPositions = List<u8> where it.size <= 2
+
+// What a start does to a plan. `misfit` is none if it fits.
+pub data Tried { start: Int, edits: List<Edit>, plan: List<Activity>, misfit: Misfit? }
+
+// Tries each start in the request's range, by a replay of every tick.
+pub fn Request.try_all(self, rover: Rover, plan: [Activity]) -> List<Tried> {
+  var kept = copy plan, found = List<Tried>()
+  withdrawals = take_steps(edit kept, @withdrawals.map(position => Step.withdraw(position)))
+  for start in @from..=@from + @more_starts {
+    var added: List<Activity> = [Activity { ..@first.activity(), time: start }]
+    for sample in @others {
+      activity = Activity { ..sample.activity(), time: start + sample.time % 8 }
+      if not added.any(other => is_same(other, activity)) { added.insert(0, activity) }
+    }
+
+    amended = (kept + added).sorted_by(activity => (activity.time, activity.name[..]))
+    found.push(Tried {
+      start,
+      edits: withdrawals + added.map(activity => Edit.insert(activity)),
+      plan: amended,
+      misfit: expected_misfit(trace_of(rover, plan), trace_of(rover, amended), added, @reserve),
+    })
+  }
+
+  found
+}
+
+fn is_same(one: Activity, other: Activity) -> Bool {
+  one.time == other.time and one.name == other.name
+}
+
+fn expected_misfit(before: Trace, after: Trace, added: [Activity], reserve: Int) -> Misfit? {
+  for now in after.outcomes {
+    if after.outcomes.count(other => is_same(other.activity, now.activity)) > 1 {
+      return :already_planned(now.activity.time, now.activity.name)
+    }
+  }
+
+  for now in after.outcomes {
+    was_possible = before.outcomes.has(Outcome { activity: now.activity, obstacle: none })
+    if now.obstacle is some(obstacle) and (added.has(now.activity) or was_possible) {
+      return :impossible(now.activity.time, now.activity.name, obstacle)
+    }
+  }
+
+  for time in 1..=horizon {
+    charge = after.states[time].charge
+    if charge < reserve and charge < before.states[time].charge { return :below_reserve(time) }
+  }
+
+  none
 }
