@@ -3,8 +3,10 @@ import cli
 import io
 import system
 import ./edits { Conflict, Edit }
+import ./fit { NoFit }
 import ./output
 import ./rover { ActivityTime, Name, Rover, Time, Units, largest }
+import ./search { Search }
 import ./store { FolderProblem, Settings, SettingsProblem, Unconfirmed }
 import ./syntax { Mistake }
 import ./timeline { Interval, Unreadable }
@@ -25,10 +27,12 @@ type Command =
   | insert(time: ActivityTime, name: Name, effects: List<Text>)
   | withdraw(time: ActivityTime, name: Name)  // remove an activity
   | amend(file: cli.FileOrDash)  // make all of a file's insertions and withdrawals, or none
+  // find the earliest start at which a file's insertions fit, once its withdrawals are made
+  | fit(file: cli.FileOrDash, Fitting)
   | state(time: Time)  // print the rover's state, after that tick's activities
-  | list(Range)  // print the activities, and mark those that are impossible
-  | history  // print every amendment
-  | verify  // check every snapshot against a full replay
+  | list(Range)        // print the activities, and mark those that are impossible
+  | history            // print every amendment
+  | verify             // check every snapshot against a full replay
   // publish every whole amendment in the log; if the snapshots are missing or damaged, give all
   // five of init's options
   | recover(LostSetup)
@@ -55,10 +59,17 @@ data Range {
   to: ActivityTime?,       // the last tick
 } where from <= (to else from), "--from is after --to"
 
+data Fitting {
+  from: ActivityTime?,  // the first start to try, if it isn't the file's own
+  to: ActivityTime?,    // the last start to try, if there's more than one
+  reserve: Units = 0,   // the charge that no new or deeper dip may go below
+}
+
 Options is cli.Cli { folder as "FOLDER", command as "COMMAND" }
 Setup is cli.Cli
 LostSetup is cli.Cli
 Range is cli.Cli
+Fitting is cli.Cli
 
 table Exit    | code: u8 {
   refused     | 1
@@ -129,6 +140,12 @@ fn amend(folder: Path, take edits: List<Edit>) -> Text {
   output.receipt(store.amend(folder, edits))
 }
 
+fn fit_sequence(folder: Path, edits: [Edit], options: Fitting) -> Text {
+  search = Search.new(edits, options.from, options.to, options.reserve)
+  (start, report) = store.open(folder).fit(search)
+  output.fits_at(start) + output.changes(report)
+}
+
 // Returns what to print.
 fn run(folder: Path, command: Command) -> Text {
   match command {
@@ -140,6 +157,7 @@ fn run(folder: Path, command: Command) -> Text {
       amend(folder, [:insert(syntax.parse_activity(time, name, effects.map(effect => effect[..])))])
     :withdraw(time, name) => amend(folder, [:withdraw(time, name)])
     :amend(file) => amend(folder, read_edits(file))
+    :fit(file, options) => fit_sequence(folder, read_edits(file), options)
     :state(time) => output.state(store.open(folder).state_at(time))
     :list(range) =>
       output.activities(store.open(folder).outcomes(range.from, range.to else largest))
@@ -158,6 +176,7 @@ fn main() -> u8 {
   text = run(options.folder.path(), options.command) catch failure {
     return match failure {
       Conflict(conflict) => stop(:refused, conflict.message())
+      NoFit(no_fit) => stop(:refused, output.no_fit(no_fit))
       FolderProblem(:has_plan) => stop(:refused, "{options.folder.text()} already has a plan")
       FolderProblem(:has_no_plan) =>
         stop(:bad_store, "{options.folder.text()} has no plan, or has lost its snapshots")

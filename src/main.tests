@@ -223,6 +223,7 @@ test "snapshots that are two amendments old are refused, and erase nothing" with
     message = "the log has amendments that the snapshots don't describe, so run recover"
     for command in [
       "verify", "history", "list", "state 5", "insert 5 nap", "withdraw 150 drive", "amend sols",
+      "fit sols",
     ] {
       expect refused("plan {command}") == refusal(3, message)
     }
@@ -479,5 +480,88 @@ test "a plan outlasts input that's cut short, damaged snapshots and two wrong tr
       "changed: ticks 130 to 259",
       "possible again: 150 drive",
     ]
+  })
+}
+
+const sample = """
+  insert 120 unstow energy=5 moves-arm=placed
+  insert 130 drill energy=40 record=25 needs-arm=placed
+  insert 140 stow energy=5 moves-arm=stowed
+
+  """
+
+const move = "withdraw 150 drive\ninsert 1 drive energy=90 needs-arm=stowed\n"
+
+const crowded = """
+  insert 150 drive energy=90 needs-arm=stowed
+  insert 160 photo energy=30 record=5
+  insert 260 downlink energy=10 send=50
+  insert 350 drive energy=90 needs-arm=stowed
+
+  """
+
+// Runs a test's commands on a plan whose photo is impossible, with the files "sample" and "move".
+fn with_crowded_plan(scene: fn()) {
+  scenarios.run(main, autostart: false, files: [("sample", sample), ("move", move)], () => {
+    expect run_command("plan init --battery 100 --memory 50") == CommandResult {}
+    expect printed("plan amend -", input: crowded) == [
+      "saved amendment 1",
+      "replayed: 3 of 3 snapshots",
+      "changed: ticks 150 to 439",
+      "now impossible: 160 photo (not enough charge)",
+    ]
+    scene()
+  })
+}
+
+test "fit gives the earliest start and what it would change, and saves nothing" with scenarios {
+  with_crowded_plan(() => {
+    before = saved_files()
+    expect printed("plan fit - --to 400", input: sample)
+      == ["fits at 175", "changed: ticks 175 to 299"]
+    expect printed("plan fit - --to 400 --reserve 20", input: sample)
+      == ["fits at 195", "changed: ticks 195 to 299"]
+    expect printed("plan fit move --from 161 --to 300")
+      == ["fits at 180", "changed: ticks 150 to 289", "possible again: 160 photo"]
+    expect printed("plan fit - --reserve 101", input: "insert 5 nap\n")
+      == ["fits at 5", "changed: nothing"]
+    expect saved_files() == before
+  })
+}
+
+test "if no start fits, fit says what stops the first" with scenarios {
+  with_crowded_plan(() => {
+    expect refused("plan fit sample")
+      == refusal(1, "the sequence doesn't fit at 120: 150 drive (not enough charge)")
+    expect refused("plan fit sample --from 175 --to 194 --reserve 20") == refusal(
+      1,
+      "the sequence doesn't fit from 175 to 194. At 175: below the reserve at tick 185",
+    )
+    expect refused("plan fit move --from 350")
+      == refusal(1, "the sequence doesn't fit at 350: drive is already planned at 350")
+  })
+}
+
+test "fit refuses what amend would, and a range that it can't search" with scenarios {
+  with_crowded_plan(() => {
+    twice = "withdraw 150 drive\n{move}"
+    for input in ["", "insert 5 a", "insert 0 a\n", "withdraw 151 drive\ninsert 5 a\n", twice] {
+      expect refused("plan fit -", input: input) == refused("plan amend -", input: input)
+    }
+
+    expect refused("plan fit -", input: "insert 5 a\nwithdraw 5 a\n")
+      == refusal(1, "a isn't planned at 5")
+    expect refused("plan fit -", input: "withdraw 150 drive\n")
+      == refusal(2, "there are no insertions")
+    for options in [
+      "--from 1 --to 1000001",
+      "--to 119",
+      "--from 0",
+      "--from 999999999999999981",
+      "--reserve -1",
+    ] {
+      result = refused("plan fit sample {options}")
+      expect result.exit_code == 2 and result.stdout == ""
+    }
   })
 }

@@ -1,7 +1,8 @@
 // What the commands print.
-import ./edits { Edit }
-import ./report { Outcome, Period }
-import ./rover { State }
+import ./edits { Conflict, Edit }
+import ./fit { NoFit }
+import ./report { Outcome, Period, Report }
+import ./rover { ActivityTime, State }
 import ./store { Receipt, Recovery, Totals }
 import ./syntax { activity_text, edit_text }
 
@@ -13,9 +14,29 @@ pub fn receipt(receipt: Receipt) -> Text {
   snapshots = receipt.snapshot_count.with_noun("snapshot", "snapshots")
   var text = "saved amendment {receipt.number}\n"
   text.add("replayed: {receipt.replayed.size.with_commas()} of {snapshots}\n")
-  text.add("changed: {period_text(receipt.report.period)}\n")
-  for outcome in receipt.report.flipped { text.add(flip_line(outcome)) }
+  text + changes(receipt.report)
+}
+
+pub fn changes(report: Report) -> Text {
+  var text = "changed: {period_text(report.period)}\n"
+  for outcome in report.flipped { text.add(flip_line(outcome)) }
   text
+}
+
+pub fn fits_at(start: ActivityTime) -> Text { "fits at {start}\n" }
+
+pub fn no_fit(failure: NoFit) -> Text {
+  reason = match failure.misfit {
+    :already_planned(time, name) => Conflict.already_planned(time, name).message()
+    :impossible(time, name, obstacle) => "{time} {name} ({obstacle.message})"
+    :below_reserve(time) => "below the reserve at tick {time}"
+  }
+
+  if failure.from == failure.to {
+    return "the sequence doesn't fit at {failure.from}: {reason}"
+  }
+
+  "the sequence doesn't fit from {failure.from} to {failure.to}. At {failure.from}: {reason}"
 }
 
 fn period_text(changed: Period?) -> Text {

@@ -49,6 +49,11 @@ fn refuse_repeats(insertions: [Activity]) {
   }
 }
 
+// Returns the first tick that an edit may be at, whichever start is chosen.
+pub fn Search.first_tick(self) -> ActivityTime {
+  min(@withdrawals.min_by(change => change.time())?.time() else @from, @from)
+}
+
 // Returns one of the insertions, as it is when the sequence begins at `start`.
 pub fn Search.slid(self, insertion: Activity, start: ActivityTime) -> Activity {
   Activity { ..insertion, time: insertion.time - @own_start + start }

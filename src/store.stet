@@ -14,9 +14,11 @@ import ./edits {
   Conflict, Edit, activities_after, all_apply, apply_at, apply_tick_by_tick, edits_at, is_by_time,
   is_plan_of, same_edits_same_tick, same_ticks_same_plan, sort_by_time,
 }
+import ./fit
 import ./replay { Snapshot, activities_at, agree, full_replay }
 import ./report { Outcome, Report, outcomes_between }
 import ./rover { Activity, ActivityTime, Rover, State, Time, largest }
+import ./search { Search }
 import ./timeline {
   Interval, Plan, Stretch, Timeline, Unreadable, Version, are_in_order, cover_changes,
   differ_only_at, interval_end,
@@ -600,6 +602,31 @@ pub fn Store.outcomes(self, first: ActivityTime, last: Time) -> List<Outcome> {
   }
 
   report.outcomes(@head.timeline.rover, start, stretch)
+}
+
+// Returns the earliest start that fits, and what saving the sequence there would change.
+pub fn Store.fit(self, search: Search) -> (ActivityTime, Report) {
+  claim never uses files except [files.read]
+
+  start = @head.earliest_start(@log, search)
+  var head = copy @head, edits = search.edits_for(start)
+  (start, head.amend(@log, edit edits).receipt.report)
+}
+
+// Fails with a Conflict if a withdrawal doesn't apply.
+fn Head.earliest_start(self, log: io.File, search: Search) -> ActivityTime {
+  claim never uses files except [files.read]
+
+  var withdrawals = copy search.withdrawals
+  sort_by_time(edit withdrawals)
+  refuse_conflicts(self, log, withdrawals)
+
+  time = search.first_tick() - 1
+  (state, plan) = with Plan = LoggedPlan { index: @index, log } {
+    (@timeline.state_at(time), Plan.between(:published, time, largest))
+  }
+
+  fit.earliest_start(@timeline.rover, Snapshot { time, state }, plan, search)
 }
 
 // Returns each amendment's edits, oldest first.

@@ -1,8 +1,9 @@
 import system { FakeDisk }
 import ./edits { Conflict }
+import ./fit { NoFit }
 import ./model {
-  Drawn, FewDrawn, Sample, Setup, Step, expected_replays, expected_report, horizon, take_steps,
-  trace_of,
+  Drawn, FewDrawn, Request, Sample, Setup, Step, expected_replays, expected_report, horizon,
+  take_steps, trace_of,
 }
 
 with Fs, Disk, FileInfo, FileControl = FakeDisk.new()
@@ -502,4 +503,34 @@ test "an amendment that a killed edit never synced survives a power cut once it'
   _ = recover("plan", :absent)
   Disk.restart(each(0..10))
   expect open("plan").verify().amendments == 2
+}
+
+test "a search of a saved plan gives the model's start and report, and changes no file" (
+  setup: Setup,
+  steps: List<Step>,
+  request: Request,
+) {
+  rover = setup.rover()
+  create("plan", rover, setup.interval)
+  var plan = List<Activity>()
+  _ = amend("plan", take_steps(edit plan, steps))
+  before = copy Fs.files
+
+  tried = request.try_all(rover, plan)
+  search = Search.new(tried[0].edits, none, tried[tried.size - 1].start, request.reserve)
+  if tried.first_where(one => one.misfit is none) is some(earliest) {
+    expect open("plan").fit(search)
+      == (earliest.start, expected_report(trace_of(rover, plan), trace_of(rover, earliest.plan)))
+  } else {
+    expect open("plan").fit(search) fails NoFit { .. }
+  }
+
+  expect Fs.files == before
+}
+
+test "a search doesn't wait for a writer" {
+  create_with_drill()
+  _turn = take_turn("plan")
+  search = Search.new([:insert(Activity { ..drive, energy: 80 })], 5, 100, 0)
+  expect open("plan").fit(search).0 == 15
 }
