@@ -11,8 +11,8 @@ import ./store { FolderProblem, Settings, SettingsProblem, Unconfirmed }
 import ./syntax { Mistake }
 import ./timeline { Interval, Unreadable }
 
-// No command changes a file in any other way, so the claims on these three cover all that's saved.
-claim never uses files except [files.read, store.create, store.amend, store.recover]
+// No command changes a file in any other way, so the claims on these four cover all that's saved.
+claim never uses files except [files.read, store.create, store.amend, store.save_fit, store.recover]
 
 // An amendment with no edits would have no records, so `recover` couldn't find it.
 claim before store.amend(_, edits) { not edits.is_empty() }
@@ -63,6 +63,7 @@ data Fitting {
   from: ActivityTime?,  // the first start to try, if it isn't the file's own
   to: ActivityTime?,    // the last start to try, if there's more than one
   reserve: Units = 0,   // the charge that no new or deeper dip may go below
+  save: Bool,           // save the edits at the start that's found
 }
 
 Options is cli.Cli { folder as "FOLDER", command as "COMMAND" }
@@ -142,6 +143,11 @@ fn amend(folder: Path, take edits: List<Edit>) -> Text {
 
 fn fit_sequence(folder: Path, edits: [Edit], options: Fitting) -> Text {
   search = Search.new(edits, options.from, options.to, options.reserve)
+  if options.save {
+    (start, receipt) = store.save_fit(folder, search)
+    return output.fits_at(start) + output.receipt(receipt)
+  }
+
   (start, report) = store.open(folder).fit(search)
   output.fits_at(start) + output.changes(report)
 }

@@ -223,7 +223,7 @@ test "snapshots that are two amendments old are refused, and erase nothing" with
     message = "the log has amendments that the snapshots don't describe, so run recover"
     for command in [
       "verify", "history", "list", "state 5", "insert 5 nap", "withdraw 150 drive", "amend sols",
-      "fit sols",
+      "fit sols", "fit sols --save",
     ] {
       expect refused("plan {command}") == refusal(3, message)
     }
@@ -531,7 +531,7 @@ test "fit gives the earliest start and what it would change, and saves nothing" 
 
 test "if no start fits, fit says what stops the first" with scenarios {
   with_crowded_plan(() => {
-    expect refused("plan fit sample")
+    expect refused("plan fit sample {each("", "--save")}")
       == refusal(1, "the sequence doesn't fit at 120: 150 drive (not enough charge)")
     expect refused("plan fit sample --from 175 --to 194 --reserve 20") == refusal(
       1,
@@ -544,9 +544,10 @@ test "if no start fits, fit says what stops the first" with scenarios {
 
 test "fit refuses what amend would, and a range that it can't search" with scenarios {
   with_crowded_plan(() => {
+    save = each("", "--save")
     twice = "withdraw 150 drive\n{move}"
     for input in ["", "insert 5 a", "insert 0 a\n", "withdraw 151 drive\ninsert 5 a\n", twice] {
-      expect refused("plan fit -", input: input) == refused("plan amend -", input: input)
+      expect refused("plan fit - {save}", input: input) == refused("plan amend -", input: input)
     }
 
     expect refused("plan fit -", input: "insert 5 a\nwithdraw 5 a\n")
@@ -560,8 +561,65 @@ test "fit refuses what amend would, and a range that it can't search" with scena
       "--from 999999999999999981",
       "--reserve -1",
     ] {
-      result = refused("plan fit sample {options}")
+      result = refused("plan fit sample {options} {save}")
       expect result.exit_code == 2 and result.stdout == ""
     }
+  })
+}
+
+test "fit --save moves an activity in one ordinary amendment" with scenarios {
+  with_crowded_plan(() => {
+    first = saved_snapshots()
+    expect printed("plan fit - --from 161 --to 300 --save", input: move) == [
+      "fits at 180",
+      "saved amendment 2",
+      "replayed: 2 of 3 snapshots",
+      "changed: ticks 150 to 289",
+      "possible again: 160 photo",
+    ]
+    expect printed("plan history")
+      == "# amendment 1\n{crowded}# amendment 2".lines().map(line => "{line}")
+        + ["withdraw 150 drive", "insert 180 drive energy=90 needs-arm=stowed"]
+
+    files = saved_files()
+    write_file("plan/snapshots", first)
+    _ = printed("plan recover")
+    expect saved_files() == files
+  })
+}
+
+test "a fit that's refused leaves unpublished bytes in the log" with scenarios {
+  with_crowded_plan(() => {
+    write_file("plan/amendments", concat([saved_log(), "torn"]))
+    expect refused("plan fit sample --save").exit_code == 1
+  })
+}
+
+test "after a kill, a power cut or a disk error, a fitted move is all there or all missing"
+    with scenarios {
+  with_crowded_plan(() => {
+    check_all_or_nothing("plan fit move --from 161 --to 300 --save", reads: reads)
+  })
+}
+
+test "no edit comes between a search and its save, and a search sees one version of the plan"
+    with scenarios {
+  set_time_limit(120s)
+  with_crowded_plan(() => {
+    saving = "plan fit sample --to 500 --save"
+    other = each("plan insert 170 climb energy=25", "plan fit sample --to 500")
+    (first, second) = each((saving, other), (other, saving))
+    check_concurrent(first, second, reads: reads)
+  })
+}
+
+test "several planners fit at once, and nothing becomes impossible" with scenarios {
+  with_plan(() => {
+    found = tasks.map_index(4, i => {
+      printed("plan fit - --from 500 --to 999 --save", input: "insert 1 climb{i} energy=100\n")[0]
+    })
+
+    expect found.sorted() == ["fits at 540", "fits at 640", "fits at 740", "fits at 840"]
+    expect not printed("plan list").any(line => line.contains("impossible"))
   })
 }

@@ -32,6 +32,9 @@ pub type Store { head: Head, log: io.File }
 
 pub data Receipt { number: Size, report: Report, replayed: List<Stretch>, snapshot_count: Size }
 
+// What a writer is to save: these edits, or a sequence at the earliest start that fits.
+type Draft = exact(List<Edit>) | fitted(Search)
+
 // An amendment that has been worked out, and the bytes that it adds to the log.
 data Prepared { appended: List<u8>, receipt: Receipt }
 
@@ -251,6 +254,33 @@ pub fn open(folder: Path) -> Store {
 
 // Makes all of the edits, in order, or none of them.
 pub fn amend(folder: Path, take edits: List<Edit>) -> Receipt {
+  claim before publish(to, draft) { to.display() == folder.display() and draft == :exact(edits) }
+  claim publish.calls.size <= 1
+  claim if succeeds { last publish returned saved and result == saved.1 }
+  claim never uses files except [publish]
+
+  publish(folder, :exact(edits)).1
+}
+
+// Saves the sequence at the earliest start that fits, and returns that start.
+pub fn save_fit(folder: Path, take search: Search) -> (ActivityTime, Receipt) {
+  claim before publish(to, draft) {
+    to.display() == folder.display() and draft == :fitted(search)
+  }
+
+  claim publish.calls.size <= 1
+  claim if succeeds {
+    last publish returned saved and saved.0 == result.0 and saved.1 == result.1
+  }
+
+  claim never uses files except [publish]
+
+  (start, receipt) = publish(folder, :fitted(search))
+  (start else panic("a sequence that's saved has a start"), receipt)
+}
+
+// Saves one amendment. If that took a search, it also returns the start that was found.
+fn publish(folder: Path, take draft: Draft) -> (ActivityTime?, Receipt) {
   // The head is replaced only when its snapshots are up to date and its amendment is on the disk.
   claim before save_head(_, _) { Timeline.amend returned _ and io.Appender.sync returned _ }
   claim before save_head(_, _) { io.Appender.add returned _ }
@@ -263,9 +293,25 @@ pub fn amend(folder: Path, take edits: List<Edit>) -> Receipt {
   claim load_head.calls.size <= 1 and Head.amend.calls.size <= 1
   claim before Head.amend(head, file, given) {
     (last load_head returned loaded and head == loaded)
-      and given == edits
+      and (if draft is :exact(edits) { given == edits })
       and (any io.open_appender(_, _, _, _) returned log { log.file.name == file.name })
       and not (io.Appender.cut_to called or io.Appender.add called)
+  }
+
+  // A sequence goes where a search of that same head put it, so no other edit comes between.
+  claim before Head.amend(head, file, given) {
+    if draft is :fitted(search) {
+      any Head.earliest_start(searched, log, asked) returned start {
+        searched == head
+          and log.name == file.name
+          and asked == search
+          and given == search.edits_for(start)
+      }
+    }
+  }
+
+  claim if succeeds and draft is :fitted(_) {
+    last Head.earliest_start returned start and result.0 == start
   }
 
   // Nothing is cut or added on the word of a head that hasn't been checked against this log.
@@ -305,7 +351,7 @@ pub fn amend(folder: Path, take edits: List<Edit>) -> Receipt {
   }
 
   claim if succeeds {
-    last Head.amend returned prepared and result == prepared.receipt
+    last Head.amend returned prepared and result.1 == prepared.receipt
   }
 
   claim never uses files except [
@@ -328,6 +374,16 @@ pub fn amend(folder: Path, take edits: List<Edit>) -> Receipt {
   // activity is already planned, and a power cut mustn't leave the head two amendments behind.
   io.sync_parent(head_path(folder))
 
+  var start: ActivityTime? = none
+  var edits = match take draft {
+    :exact(given) => given
+    :fitted(search) => {
+      found = head.earliest_start(log.file, search)
+      start = found
+      search.edits_for(found)
+    }
+  }
+
   published_size = head.index.size
   prepared = head.amend(log.file, edit edits)
 
@@ -341,7 +397,7 @@ pub fn amend(folder: Path, take edits: List<Edit>) -> Receipt {
   log.add(prepared.appended)
   log.sync()
   save_head(folder, head)
-  prepared.receipt
+  (start, prepared.receipt)
 }
 
 // Works out an amendment without writing anything, and leaves the edits in the order they're

@@ -528,6 +528,31 @@ test "a search of a saved plan gives the model's start and report, and changes n
   expect Fs.files == before
 }
 
+test "saving a sequence leaves the files as amend would with the model's edits, or as they were" (
+  setup: Setup,
+  steps: List<Step>,
+  request: Request,
+) {
+  var plan = List<Activity>()
+  edits = take_steps(edit plan, steps)
+  for folder in ["plan", "twin"] {
+    create("./{folder}", setup.rover(), setup.interval)
+    _ = amend("./{folder}", edits)
+  }
+
+  tried = request.try_all(setup.rover(), plan)
+  search = Search.new(tried[0].edits, none, tried[tried.size - 1].start, request.reserve)
+  if tried.first_where(one => one.misfit is none) is some(earliest) {
+    (start, receipt) = save_fit("plan", search)
+    expect start == earliest.start and receipt == amend("twin", earliest.edits)
+    expect receipt.report.flipped.all(outcome => outcome.obstacle is none)
+  } else {
+    expect save_fit("plan", search) fails NoFit { .. }
+  }
+
+  expect back_up("plan", []) == back_up("twin", [])
+}
+
 test "a search doesn't wait for a writer" {
   create_with_drill()
   _turn = take_turn("plan")
