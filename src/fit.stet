@@ -3,6 +3,7 @@ import ./edits { Edit }
 import ./replay { Snapshot }
 import ./rover { Activity, ActivityTime, Name, Obstacle, Rover, Time, Units }
 import ./search { Search }
+import ./shortcut { Step }
 
 // What stops a start, with a case for each rule.
 pub type Misfit =
@@ -12,10 +13,6 @@ pub type Misfit =
 
 // `misfit` is what stops the start `from`.
 pub data NoFit { from: ActivityTime, to: ActivityTime, misfit: Misfit }
-
-// An activity, and what the rules ask of it: whether it has to be possible, and the least charge
-// that its tick may end with. An idle tick can't be the first to end too low, so it needs no step.
-data Step { activity: Activity, is_required: Bool, floor: Units }
 
 // A replay of the present plan. `snapshots` has the one that it began from, and then one from just
 // after each activity.

@@ -101,7 +101,7 @@ pub fn take_steps(edit plan: List<Activity>, steps: [Step]) -> List<Edit> {
   edits
 }
 
-fn Sample.activity(self) -> Activity {
+pub fn Sample.activity(self) -> Activity {
   Activity {
     time: @time,
     name: @label.name,
