@@ -1,4 +1,5 @@
 // The search for the earliest start at which a sequence fits into a plan. README.md has the rules.
+import ./course { Course }
 import ./edits { Edit }
 import ./replay { Snapshot }
 import ./rover { Activity, ActivityTime, Name, Obstacle, Rover, Time, Units }
@@ -68,16 +69,46 @@ pub fn earliest_start(
   search: Search,
 ) -> ActivityTime {
   present = Present.new(rover, origin, plan)
-  kept = present.kept_steps(plan, search)
+  var kept = Course.new(rover, present.kept_steps(plan, search))
+  sequence = search.insertions.sorted_by(insertion => (insertion.time, insertion.name[..]))
   for start in search.from..=search.to {
-    if misfit_at(start, present, kept, search) is none { return start }
+    if fits_at(start, present, edit kept, sequence, search) { return start }
   }
 
-  misfit = misfit_at(search.from, present, kept, search) else panic("no start fits")
+  misfit = misfit_at(search.from, present, kept.steps, search) else panic("no start fits")
   fail NoFit { from: search.from, to: search.to, misfit }
 }
 
-// Returns the first offender against the lowest-numbered rule that this start breaks.
+// `sequence` has the search's insertions, in the order that they run.
+fn fits_at(
+  start: ActivityTime,
+  present: Present,
+  edit kept: Course,
+  sequence: [Activity],
+  search: Search,
+) -> Bool {
+  var now = present.snapshots[0], done = 0
+  for insertion in sequence {
+    added = present.step(search.slid(insertion, start), true, search.reserve)
+    at = kept.steps.partition_point(step => runs_before(step.activity, added.activity))
+    if kept.steps.get(at) is some(next) and not runs_before(added.activity, next.activity) {
+      return false
+    }
+
+    now = kept.run(now, done, at) else return false
+    now = added.after(kept.rover, now) else return false
+    done = at
+  }
+
+  kept.run(now, done, kept.steps.size) is not none
+}
+
+fn runs_before(one: Activity, other: Activity) -> Bool {
+  one.time < other.time or (one.time == other.time and one.name < other.name)
+}
+
+// Returns the first offender against the lowest-numbered rule that this start breaks. It takes
+// every step, so it's too slow to search with.
 fn misfit_at(start: ActivityTime, present: Present, kept: [Step], search: Search) -> Misfit? {
   added = search.insertions.map(insertion => {
     present.step(search.slid(insertion, start), true, search.reserve)
@@ -86,8 +117,8 @@ fn misfit_at(start: ActivityTime, present: Present, kept: [Step], search: Search
   var steps = kept + added
   steps.sort_by(step => (step.activity.time, step.activity.name[..]))
   for i in 1..steps.size {
-    (earlier, activity) = (steps[i - 1].activity, steps[i].activity)
-    if earlier.time == activity.time and earlier.name == activity.name {
+    activity = steps[i].activity
+    if not runs_before(steps[i - 1].activity, activity) {
       return :already_planned(activity.time, activity.name)
     }
   }

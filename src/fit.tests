@@ -1,5 +1,6 @@
+import random
 import ./model { Request, Setup, take_steps }
-import ./rover { largest }
+import ./rover { Arm, largest }
 import ./syntax { parse_edits }
 
 const small = Rover { battery: 100, memory: 50, recharge: 1, starting_charge: 100 }
@@ -72,5 +73,47 @@ test "a withdrawal may need the sequence to take its place, however much later" 
   expect fit(plan, "withdraw 10 downlink; insert 1 nap", to: 9) fails NoFit {
     misfit: :impossible(largest, "image", :memory),
     ..,
+  }
+}
+
+fn drawn_activity(edit rng: random.Rng, time: ActivityTime, take name: Name) -> Activity {
+  arms: List<Arm?> = [none, none, none, none, none, :stowed, :raised, :placed]
+  Activity {
+    time,
+    name,
+    energy: rng.below(9),
+    record: rng.below(4),
+    send: rng.below(4),
+    needs_arm: arms[rng.below(arms.size)],
+    moves_arm: if rng.below(40) == 0 { arms[rng.below(arms.size)] } else { none },
+  }
+}
+
+// The model's plans are too short for shortcuts, so these are compared with `misfit_at`.
+test "on a long plan, each start fits just if taking every step finds no misfit" (seed: u64) {
+  var rng = random.new(seed), plan = List<Activity>(), edits = List<Edit>()
+  battery = 10 + rng.below(300)
+  rover = Rover { battery, memory: rng.below(60), recharge: rng.below(4), starting_charge: battery }
+  for time in 1..=800 {
+    for name in ["b", "d"] {
+      if rng.below(5) == 0 { plan.push(drawn_activity(edit rng, time, name)) }
+    }
+  }
+
+  for gone in plan.filter(_ => rng.below(300) == 0) { edits.push(:withdraw(gone.time, gone.name)) }
+  var time = 1
+  spacing = each(2, 300)
+  for name in ["a", "c", "d"].first_items(1 + rng.below(3)) {
+    edits.push(:insert(drawn_activity(edit rng, time, name)))
+    time += rng.below(spacing)
+  }
+
+  from = 1 + rng.below(400)
+  search = Search.new(edits, from, from + 60, rng.below(battery / 2))
+  present = Present.new(rover, Snapshot { time: 0, state: rover.starting_state() }, plan)
+  var kept = Course.new(rover, present.kept_steps(plan, search))
+  for start in search.from..=search.to {
+    expect fits_at(start, present, edit kept, search.insertions, search)
+      == (misfit_at(start, present, kept.steps, search) is none)
   }
 }
