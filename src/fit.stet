@@ -1,8 +1,10 @@
 // The search for the earliest start at which a sequence fits into a plan. README.md has the rules.
+part proofs/fit
+
 import ./course { Course }
 import ./edits { Edit }
-import ./replay { Snapshot }
-import ./rover { Activity, ActivityTime, Name, Obstacle, Rover, Time, Units }
+import ./replay { Snapshot, idling_is_exact, is_stretch, one_more, resumed }
+import ./rover { Activity, ActivityTime, Name, Obstacle, Rover, Time, Units, largest }
 import ./search { Search }
 import ./shortcut { Step }
 
@@ -17,44 +19,68 @@ pub data NoFit { from: ActivityTime, to: ActivityTime, misfit: Misfit }
 
 // A replay of the present plan. `snapshots` has the one that it began from, and then one from just
 // after each activity.
-type Present { rover: Rover, snapshots: List<Snapshot> }
+type Present { rover: Rover, plan: [Activity], snapshots: List<Snapshot> }
+  claim @snapshots.size == @plan.size + 1 and can_run(@rover, @snapshots[0], @plan)
+  claim every i, snapshot in @snapshots { snapshot == played(@rover, @snapshots[0], @plan[..i]) }
 
 fn Present.new(rover: Rover, origin: Snapshot, plan: [Activity]) -> Present {
+  proved require can_run(rover, origin, plan)
+  claim result.rover == rover and result.plan == plan and result.snapshots[0] == origin
+
   var snapshots: List<Snapshot> = [origin], now = origin
-  for activity in plan {
+  for done, activity in plan {
+    invariant snapshots.size == done + 1 and now == snapshots[done]
+    invariant every i, snapshot in snapshots { snapshot == played(rover, origin, plan[..i]) }
+
+    proof next_activity(rover, origin, plan, done)
     now.idle_until(rover, activity.time)
     now.state = rover.after_attempt(now.state, activity)
     snapshots.push(now)
   }
 
-  Present { rover, snapshots }
+  Present { rover, plan, snapshots }
 }
 
-// `activity` is the one at this position in the plan.
-fn Present.is_possible(self, position: Size, activity: Activity) -> Bool {
+fn Present.is_possible(self, position: Size) -> Bool {
+  require position < @plan.size
+  claim result == is_possible_after(@rover, @snapshots[0], @plan, @plan[position]) by {
+    next_activity(@rover, @snapshots[0], @plan, position)
+  }
+
+  activity = @plan[position]
   var now = @snapshots[position]
   now.idle_until(@rover, activity.time)
   @rover.obstacle(now.state, activity) is none
 }
 
 fn Present.charge_at(self, time: Time) -> Units {
-  var now = @snapshots[@snapshots.partition_point(snapshot => snapshot.time <= time) - 1]
+  claim result == resumed(@rover, @snapshots[0], @plan, time).charge
+
+  done = @plan.partition_point(activity => activity.time <= time)
+  var now = @snapshots[done]
   now.idle_until(@rover, time)
+  proof state_between(@rover, @snapshots[0], @plan, done, time)
   now.state.charge
 }
 
 fn Present.step(self, take activity: Activity, is_required: Bool, reserve: Units) -> Step {
+  claim result == @step_for(old activity, is_required, reserve)
+
   floor = min(reserve, @charge_at(activity.time))
   Step { activity, is_required, floor }
 }
 
 // Returns a step for each of the plan's activities that isn't withdrawn.
-fn Present.kept_steps(self, plan: [Activity], search: Search) -> List<Step> {
+fn Present.kept_steps(self, search: Search) -> List<Step> {
+  claim result == @steps_kept_of(@plan, search)
+
   withdrawn = Set.of(search.withdrawals)
   var kept = List<Step>()
-  for position, activity in plan {
+  for position, activity in @plan {
+    invariant kept == @steps_kept_of(@plan[..position], search)
+
     if not withdrawn.has(Edit.withdraw(activity.time, activity.name)) {
-      kept.push(@step(activity, @is_possible(position, activity), search.reserve))
+      kept.push(@step(activity, @is_possible(position), search.reserve))
     }
   }
 
@@ -68,8 +94,11 @@ pub fn earliest_start(
   plan: [Activity],
   search: Search,
 ) -> ActivityTime {
+  require origin.state.charge <= rover.battery and origin.state.stored <= rover.memory
+  proved require is_stretch(plan, origin.time, largest)
+
   present = Present.new(rover, origin, plan)
-  var kept = Course.new(rover, present.kept_steps(plan, search))
+  var kept = Course.new(rover, present.kept_steps(search))
   sequence = search.insertions.sorted_by(insertion => (insertion.time, insertion.name[..]))
   for start in search.from..=search.to {
     if fits_at(start, present, edit kept, sequence, search) { return start }

@@ -111,7 +111,7 @@ test "on a long plan, each start fits just if taking every step finds no misfit"
   from = 1 + rng.below(400)
   search = Search.new(edits, from, from + 60, rng.below(battery / 2))
   present = Present.new(rover, Snapshot { time: 0, state: rover.starting_state() }, plan)
-  var kept = Course.new(rover, present.kept_steps(plan, search))
+  var kept = Course.new(rover, present.kept_steps(search))
   for start in search.from..=search.to {
     expect fits_at(start, present, edit kept, search.insertions, search)
       == (misfit_at(start, present, kept.steps, search) is none)

@@ -41,6 +41,7 @@ pub spec fn is_stretch(activities: [Activity], start: Int, end: Int) -> Bool {
 
 // The same ticks as `full_replay`, but from a snapshot.
 pub spec fn resumed(rover: Rover, start: Snapshot, plan: [Activity], time: Int) -> State {
+  claim if rover.can_hold(start.state) { rover.can_hold(result) }
   decreases time - start.time
 
   if time <= start.time { return start.state }
@@ -71,7 +72,13 @@ pub proof fn tick_is_in_order(plan: [Activity], time: Int) {
 }
 
 // Ticks that have no activities can be taken all at once.
-proof fn idling_is_exact(rover: Rover, start: Snapshot, plan: [Activity], from: Time, to: Time) {
+pub proof fn idling_is_exact(
+  rover: Rover,
+  start: Snapshot,
+  plan: [Activity],
+  from: Time,
+  to: Time,
+) {
   require start.time <= from < to, every activity in plan { activity.time <= from }
   claim resumed(rover, start, plan, to)
     == rover.after_idling(resumed(rover, start, plan, from), to - from)
@@ -81,7 +88,7 @@ proof fn idling_is_exact(rover: Rover, start: Snapshot, plan: [Activity], from: 
 }
 
 // Adding an activity changes nothing before its time, and comes last in its own tick.
-proof fn one_more(rover: Rover, start: Snapshot, plan: [Activity], next: Activity, time: Int) {
+pub proof fn one_more(rover: Rover, start: Snapshot, plan: [Activity], next: Activity, time: Int) {
   claim if time < next.time {
     resumed(rover, start, plan + [next], time) == resumed(rover, start, plan, time)
   }

@@ -1,0 +1,97 @@
+part of fit
+
+spec fn can_run(rover: Rover, origin: Snapshot, plan: [Activity]) -> Bool {
+  rover.can_hold(origin.state) and is_stretch(plan, origin.time, largest)
+}
+
+// The state just after a plan's last activity.
+spec fn played(rover: Rover, origin: Snapshot, plan: [Activity]) -> Snapshot {
+  time = plan.last()?.time else origin.time
+  Snapshot { time, state: resumed(rover, origin, plan, time) }
+}
+
+// The same as `is_possible`, but from a snapshot.
+spec fn is_possible_after(
+  rover: Rover,
+  origin: Snapshot,
+  plan: [Activity],
+  activity: Activity,
+) -> Bool {
+  earlier = plan.filter(other => runs_before(other, activity))
+  rover.obstacle(resumed(rover, origin, earlier, activity.time), activity) is none
+}
+
+spec fn Present.step_for(self, activity: Activity, is_required: Bool, reserve: Units) -> Step {
+  floor = min(reserve, resumed(@rover, @snapshots[0], @plan, activity.time).charge)
+  Step { activity, is_required, floor }
+}
+
+spec fn Present.kept_step(self, activity: Activity, reserve: Units) -> Step {
+  @step_for(activity, is_possible_after(@rover, @snapshots[0], @plan, activity), reserve)
+}
+
+spec fn Present.steps_kept_of(self, activities: [Activity], search: Search) -> [Step] {
+  activities
+    .filter(activity => search.keeps(activity))
+    .map(activity => @kept_step(activity, search.reserve))
+}
+
+proof fn later_is_ignored(rover: Rover, origin: Snapshot, plan: [Activity], count: Int, time: Int) {
+  require 0 <= count <= plan.size, every activity in plan[count..] { time < activity.time }
+  claim resumed(rover, origin, plan, time) == resumed(rover, origin, plan[..count], time)
+  decreases plan.size
+
+  if count < plan.size {
+    earlier = plan[..plan.size - 1]
+    later_is_ignored(rover, origin, earlier, count, time)
+    one_more(rover, origin, earlier, plan[plan.size - 1], time)
+    prove earlier + [plan[plan.size - 1]] == plan and earlier[..count] == plan[..count]
+  }
+}
+
+proof fn idles_after_the_end(rover: Rover, origin: Snapshot, plan: [Activity], time: Time) {
+  spec end = played(rover, origin, plan)
+
+  require can_run(rover, origin, plan), end.time <= time
+
+  claim resumed(rover, origin, plan, time) == rover.after_idling(end.state, time - end.time)
+
+  if end.time < time { idling_is_exact(rover, origin, plan, end.time, time) }
+}
+
+proof fn state_between(rover: Rover, origin: Snapshot, plan: [Activity], count: Int, time: Time) {
+  require can_run(rover, origin, plan), 0 <= count <= plan.size
+  require every activity in plan[count..] { time < activity.time }
+
+  spec before = played(rover, origin, plan[..count])
+
+  require before.time <= time
+
+  claim resumed(rover, origin, plan, time) == rover.after_idling(before.state, time - before.time)
+
+  later_is_ignored(rover, origin, plan, count, time)
+  idles_after_the_end(rover, origin, plan[..count], time)
+}
+
+// What a replay does with the activity at one position.
+proof fn next_activity(rover: Rover, origin: Snapshot, plan: [Activity], at: Int) {
+  require can_run(rover, origin, plan), 0 <= at < plan.size
+
+  spec next = plan[at]
+  spec before = played(rover, origin, plan[..at])
+  spec ready = resumed(rover, origin, plan[..at], next.time)
+  claim before.time <= next.time
+    and ready == rover.after_idling(before.state, next.time - before.time)
+  claim played(rover, origin, plan[..at + 1])
+    == Snapshot { time: next.time, state: rover.after_attempt(ready, next) }
+  claim is_possible_after(rover, origin, plan, next) == (rover.obstacle(ready, next) is none)
+
+  idles_after_the_end(rover, origin, plan[..at], next.time)
+  one_more(rover, origin, plan[..at], next, next.time)
+  prove plan[..at] + [next] == plan[..at + 1]
+  prove plan.filter(other => runs_before(other, next)) == plan[..at] by {
+    filter_all(plan[..at], other => runs_before(other, next))
+    filter_none(plan[at..], other => runs_before(other, next))
+    prove plan == plan[..at] + plan[at..]
+  }
+}
