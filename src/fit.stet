@@ -4,9 +4,9 @@ part proofs/fit
 import ./course { Course }
 import ./edits { Edit }
 import ./replay { Snapshot, idling_is_exact, is_stretch, one_more, resumed }
-import ./rover { Activity, ActivityTime, Name, Obstacle, Rover, Time, Units, largest }
+import ./rover { Activity, ActivityTime, Name, Obstacle, Rover, Time, Units, is_in_order, largest }
 import ./search { Search }
-import ./shortcut { Step }
+import ./shortcut { Step, walk, walks_join }
 
 // What stops a start, with a case for each rule.
 pub type Misfit =
@@ -100,7 +100,10 @@ pub fn earliest_start(
   present = Present.new(rover, origin, plan)
   var kept = Course.new(rover, present.kept_steps(search))
   sequence = search.insertions.sorted_by(insertion => (insertion.time, insertion.name[..]))
+  proof steps_are_in_order(present, sequence, search)
   for start in search.from..=search.to {
+    invariant kept.rover == rover and kept.steps == present.steps_kept_of(plan, search)
+
     if fits_at(start, present, edit kept, sequence, search) { return start }
   }
 
@@ -116,10 +119,34 @@ fn fits_at(
   sequence: [Activity],
   search: Search,
 ) -> Bool {
+  proved require kept.rover == present.rover and are_in_order(kept.steps)
+  proved require are_in_order(present.steps_added_of(sequence, search, start))
+  claim kept.rover == old kept.rover and kept.steps == old kept.steps
+
+  claim result == pass(
+    present.rover,
+    present.snapshots[0],
+    old kept.steps,
+    present.steps_added_of(sequence, search, start),
+  )
+
+  spec steps = kept.steps
+  spec all_added = present.steps_added_of(sequence, search, start)
   var now = present.snapshots[0], done = 0
-  for insertion in sequence {
+  for placed, insertion in sequence {
+    invariant kept.rover == present.rover and kept.steps == steps
+    invariant 0 <= done <= steps.size and present.rover.can_hold(now.state)
+    invariant every i in 0..done, j in placed..sequence.size {
+      runs_before(steps[i].activity, all_added[j].activity)
+    }
+
+    invariant pass(present.rover, present.snapshots[0], steps, all_added)
+      == pass(present.rover, now, steps[done..], all_added[placed..])
+
     added = present.step(search.slid(insertion, start), true, search.reserve)
     at = kept.steps.partition_point(step => runs_before(step.activity, added.activity))
+    prove added == all_added[placed]
+    proof next_insertion(present.rover, now, steps, all_added, done, placed, at)
     if kept.steps.get(at) is some(next) and not runs_before(added.activity, next.activity) {
       return false
     }

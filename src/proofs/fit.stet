@@ -95,3 +95,93 @@ proof fn next_activity(rover: Rover, origin: Snapshot, plan: [Activity], at: Int
     prove plan == plan[..at] + plan[at..]
   }
 }
+
+spec fn Present.steps_added_of(self, sequence: [Activity], search: Search, start: Int) -> [Step] {
+  sequence.map(insertion => @step_for(search.moved(insertion, start), true, search.reserve))
+}
+
+spec fn are_in_order(steps: [Step]) -> Bool {
+  every j in 0..steps.size {
+    every i in 0..j { runs_before(steps[i].activity, steps[j].activity) }
+  }
+}
+
+spec fn never_clash(kept: [Step], added: [Step]) -> Bool {
+  every one in kept, other in added {
+    one.activity.time != other.activity.time or one.activity.name != other.activity.name
+  }
+}
+
+// The position of the first step that doesn't run before `next`.
+spec fn place_of(steps: [Step], next: Step) -> Int {
+  claim 0 <= result <= steps.size
+
+  steps.find_where(step => not runs_before(step.activity, next.activity)) else steps.size
+}
+
+spec fn merged(kept: [Step], added: [Step]) -> [Step] {
+  decreases added.size
+
+  next = added.first() else return kept
+  at = place_of(kept, next)
+  kept[..at] + [next] + merged(kept[at..], added[1..])
+}
+
+// What the search asks of a start, in terms of steps.
+spec fn pass(rover: Rover, now: Snapshot, kept: [Step], added: [Step]) -> Bool {
+  opaque
+  never_clash(kept, added) and walk(rover, now, merged(kept, added)) is not none
+}
+
+// The search takes the kept steps up to the next insertion, and then that insertion.
+proof fn next_insertion(
+  rover: Rover,
+  now: Snapshot,
+  kept: [Step],
+  added: [Step],
+  done: Int,
+  placed: Int,
+  at: Int,
+) {
+  require are_in_order(kept),
+    are_in_order(added),
+    0 <= done <= at <= kept.size,
+    0 <= placed < added.size
+
+  spec next = added[placed]
+
+  require every i in 0..kept.size { runs_before(kept[i].activity, next.activity) == (i < at) }
+
+  claim pass(rover, now, kept[done..], added[placed..])
+    == ((at == kept.size or runs_before(next.activity, kept[at].activity))
+      and walk(rover, now, kept[done..at]) is some(ready)
+      and next.outcome(rover, ready) is some(after)
+      and pass(rover, after, kept[at..], added[placed + 1..]))
+
+  rest = merged(kept[at..], added[placed + 1..])
+  prove place_of(kept[done..], next) == at - done
+  prove kept[done..][..at - done] == kept[done..at] and kept[done..][at - done..] == kept[at..]
+  prove added[placed..][1..] == added[placed + 1..]
+  prove merged(kept[done..], added[placed..]) == kept[done..at] + [next] + rest
+  prove never_clash(kept[done..], added[placed..])
+    == ((at == kept.size or runs_before(next.activity, kept[at].activity))
+      and never_clash(kept[at..], added[placed + 1..]))
+  walks_join(rover, now, kept[done..at] + [next], rest)
+}
+
+proof fn filtering_keeps_order(plan: [Activity], keep: fn(Activity) -> Bool) {
+  require is_in_order(plan)
+  claim is_in_order(plan.filter(keep))
+
+  if not plan.is_empty() { filtering_keeps_order(plan[..plan.size - 1], keep) }
+}
+
+proof fn steps_are_in_order(present: Present, sequence: [Activity], search: Search) {
+  require is_in_order(sequence), every insertion in sequence { search.insertions.has(insertion) }
+  claim are_in_order(present.steps_kept_of(present.plan, search))
+  claim every start in search.from..=search.to {
+    are_in_order(present.steps_added_of(sequence, search, start))
+  }
+
+  filtering_keeps_order(present.plan, activity => search.keeps(activity))
+}
