@@ -1,11 +1,15 @@
 // The search for the earliest start at which a sequence fits into a plan. README.md has the rules.
-part proofs/fit
+part proofs/fit, proofs/rules
 
 import ./course { Course }
 import ./edits { Edit }
-import ./replay { Snapshot, idling_is_exact, is_stretch, one_more, resumed }
-import ./rover { Activity, ActivityTime, Name, Obstacle, Rover, Time, Units, is_in_order, largest }
-import ./search { Search }
+import ./replay {
+  Snapshot, activities_at, idling_is_exact, is_stretch, next_tick, one_more, resumed,
+}
+import ./rover {
+  Activity, ActivityTime, Name, Obstacle, Rover, State, Time, Units, is_in_order, largest,
+}
+import ./search { Search, are_distinct }
 import ./shortcut { Step, walk, walks_join }
 
 // What stops a start, with a case for each rule.
@@ -16,6 +20,19 @@ pub type Misfit =
 
 // `misfit` is what stops the start `from`.
 pub data NoFit { from: ActivityTime, to: ActivityTime, misfit: Misfit }
+
+// Whether no two activities, one from each list, have the same time and name.
+pub spec fn are_apart(kept: [Activity], added: [Activity]) -> Bool {
+  every one in kept, other in added { one.time != other.time or one.name != other.name }
+}
+
+spec fn inserted_into(plan: [Activity], added: [Activity]) -> [Activity] {
+  last = added.last() else return plan
+  others = inserted_into(plan, added[..added.size - 1])
+  others.filter(other => runs_before(other, last))
+    + [last]
+    + others.filter(other => runs_before(last, other))
+}
 
 // A replay of the present plan. `snapshots` has the one that it began from, and then one from just
 // after each activity.
@@ -95,7 +112,16 @@ pub fn earliest_start(
   search: Search,
 ) -> ActivityTime {
   require origin.state.charge <= rover.battery and origin.state.stored <= rover.memory
-  proved require is_stretch(plan, origin.time, largest)
+  proved require is_stretch(plan, origin.time, largest) and search.is_after(origin.time)
+  claim if succeeds {
+    search.from <= result <= search.to
+      and fits_after(rover, origin, plan, search, result)
+      and every earlier in search.from..result {
+        not fits_after(rover, origin, plan, search, earlier)
+      }
+  } else {
+    every start in search.from..=search.to { not fits_after(rover, origin, plan, search, start) }
+  }
 
   present = Present.new(rover, origin, plan)
   var kept = Course.new(rover, present.kept_steps(search))
@@ -103,7 +129,11 @@ pub fn earliest_start(
   proof steps_are_in_order(present, sequence, search)
   for start in search.from..=search.to {
     invariant kept.rover == rover and kept.steps == present.steps_kept_of(plan, search)
+    invariant every earlier in search.from..start {
+      not fits_after(rover, origin, plan, search, earlier)
+    }
 
+    proof passing_is_fitting(present, sequence, search, start)
     if fits_at(start, present, edit kept, sequence, search) { return start }
   }
 
