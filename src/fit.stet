@@ -1,10 +1,11 @@
 // The search for the earliest start at which a sequence fits into a plan. README.md has the rules.
-part proofs/fit, proofs/rules
+part proofs/fit, proofs/rules, proofs/past
 
 import ./course { Course }
 import ./edits { Edit }
 import ./replay {
-  Snapshot, activities_at, idling_is_exact, is_stretch, next_tick, one_more, resumed,
+  Snapshot, activities_at, agree, full_replay, resuming_is_exact, tick_is_in_order, idling_is_exact,
+  is_stretch, next_tick, one_more, resumed,
 }
 import ./rover {
   Activity, ActivityTime, Name, Obstacle, Rover, State, Time, Units, is_in_order, largest,
@@ -21,8 +22,51 @@ pub type Misfit =
 // `misfit` is what stops the start `from`.
 pub data NoFit { from: ActivityTime, to: ActivityTime, misfit: Misfit }
 
-// Whether no two activities, one from each list, have the same time and name.
-pub spec fn are_apart(kept: [Activity], added: [Activity]) -> Bool {
+// The definition of a start that fits, in terms of a full replay of each plan.
+pub spec fn fits(rover: Rover, plan: [Activity], search: Search, start: Int) -> Bool {
+  opaque
+  (kept, added) = (plan.filter(activity => search.keeps(activity)), search.inserted_at(start))
+  are_apart(kept, added)
+    and keeps_rules(rover, plan, inserted_into(kept, added), added, search.reserve)
+}
+
+pub spec fn is_earliest(rover: Rover, plan: [Activity], search: Search, start: Int) -> Bool {
+  search.from <= start <= search.to
+    and fits(rover, plan, search, start)
+    and every earlier in search.from..start { not fits(rover, plan, search, earlier) }
+}
+
+pub spec fn never_fits(rover: Rover, plan: [Activity], search: Search) -> Bool {
+  every start in search.from..=search.to { not fits(rover, plan, search, start) }
+}
+
+// Rules 2 and 3.
+pub spec fn keeps_rules(
+  rover: Rover,
+  plan: [Activity],
+  amended: [Activity],
+  added: [Activity],
+  reserve: Int,
+) -> Bool {
+  opaque
+  (every activity in amended {
+    if added.has(activity) or is_possible(rover, plan, activity) {
+      is_possible(rover, amended, activity)
+    }
+  })
+    and every time: Time {
+      charge = full_replay(rover, amended, time).charge
+      not (charge < reserve and charge < full_replay(rover, plan, time).charge)
+    }
+}
+
+spec fn is_possible(rover: Rover, plan: [Activity], activity: Activity) -> Bool {
+  earlier = plan.filter(other => runs_before(other, activity))
+  rover.obstacle(full_replay(rover, earlier, activity.time), activity) is none
+}
+
+// Rule 1.
+spec fn are_apart(kept: [Activity], added: [Activity]) -> Bool {
   every one in kept, other in added { one.time != other.time or one.name != other.name }
 }
 
@@ -113,14 +157,18 @@ pub fn earliest_start(
 ) -> ActivityTime {
   require origin.state.charge <= rover.battery and origin.state.stored <= rover.memory
   proved require is_stretch(plan, origin.time, largest) and search.is_after(origin.time)
-  claim if succeeds {
-    search.from <= result <= search.to
-      and fits_after(rover, origin, plan, search, result)
-      and every earlier in search.from..result {
-        not fits_after(rover, origin, plan, search, earlier)
+  claim every whole: List<Activity> {
+    if is_in_order(whole)
+        and origin.matches(rover, whole)
+        and agree(plan, whole, origin.time, largest) {
+      if succeeds {
+        is_earliest(rover, whole, search, result)
+      } else {
+        never_fits(rover, whole, search)
       }
-  } else {
-    every start in search.from..=search.to { not fits_after(rover, origin, plan, search, start) }
+    }
+  } by {
+    past_is_irrelevant(rover, origin, plan, whole, search)
   }
 
   present = Present.new(rover, origin, plan)
