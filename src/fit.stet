@@ -2,7 +2,7 @@
 part proofs/fit, proofs/rules, proofs/past
 
 import ./course { Course }
-import ./edits { Edit }
+import ./edits { Edit, is_plan_of, plan_after_move }
 import ./replay {
   Snapshot, activities_at, agree, full_replay, resuming_is_exact, tick_is_in_order, idling_is_exact,
   is_stretch, next_tick, one_more, resumed,

@@ -34,6 +34,10 @@ pub spec fn Search.inserted_at(self, start: Int) -> [Activity] {
   @insertions.map(insertion => @moved(insertion, start))
 }
 
+pub spec fn Search.edits_at(self, start: Int) -> [Edit] {
+  @withdrawals + @inserted_at(start).map(activity => Edit.insert(activity))
+}
+
 pub spec fn Search.keeps(self, activity: Activity) -> Bool {
   not @withdrawals.has(:withdraw(activity.time, activity.name))
 }
@@ -106,7 +110,7 @@ pub fn Search.slid(self, insertion: Activity, start: ActivityTime) -> Activity {
 
 // Returns the amendment that begins the sequence at `start`.
 pub fn Search.edits_for(self, start: ActivityTime) -> List<Edit> {
-  claim result == @withdrawals + @inserted_at(start).map(activity => Edit.insert(activity))
+  claim result == @edits_at(start)
 
   @withdrawals + @insertions.map(insertion => Edit.insert(@slid(insertion, start)))
 }

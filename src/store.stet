@@ -14,7 +14,7 @@ import ./edits {
   Conflict, Edit, activities_after, all_apply, apply_at, apply_tick_by_tick, edits_at, is_by_time,
   is_plan_of, same_edits_same_tick, same_ticks_same_plan, sort_by_time,
 }
-import ./fit
+import ./fit { NoFit, fitting_edits_keep_rules, is_earliest, keeps_rules, never_fits }
 import ./replay { Snapshot, activities_at, agree, full_replay }
 import ./report { Outcome, Report, outcomes_between }
 import ./rover { Activity, ActivityTime, Rover, State, Time, largest }
@@ -305,7 +305,7 @@ fn publish(folder: Path, take draft: Draft) -> (ActivityTime?, Receipt) {
         searched == head
           and log.name == file.name
           and asked == search
-          and given == search.edits_for(start)
+          and given == search.edits_at(start)
       }
     }
   }
@@ -663,6 +663,20 @@ pub fn Store.outcomes(self, first: ActivityTime, last: Time) -> List<Outcome> {
 // Returns the earliest start that fits, and what saving the sequence there would change.
 pub fn Store.fit(self, search: Search) -> (ActivityTime, Report) {
   claim never uses files except [files.read]
+  claim every contents: List<u8>, history: List<Edit>, plan: List<Activity> {
+    if @head.is_right(contents, history, plan) and io.holds(@log.name, contents) {
+      if succeeds {
+        is_earliest(@head.timeline.rover, plan, search, result.0)
+          and every amended: List<Activity> {
+            if is_plan_of(amended, history + search.edits_at(result.0)) {
+              result.1.is_exact(@head.timeline.rover, plan, amended)
+            }
+          }
+      } else if fails NoFit(_) {
+        never_fits(@head.timeline.rover, plan, search)
+      }
+    }
+  }
 
   start = @head.earliest_start(@log, search)
   var head = copy @head, edits = search.edits_for(start)
@@ -672,9 +686,31 @@ pub fn Store.fit(self, search: Search) -> (ActivityTime, Report) {
 // Fails with a Conflict if a withdrawal doesn't apply.
 fn Head.earliest_start(self, log: io.File, search: Search) -> ActivityTime {
   claim never uses files except [files.read]
+  claim every contents: List<u8>, history: List<Edit>, plan: List<Activity> {
+    if @is_right(contents, history, plan) and io.holds(log.name, contents) {
+      (if succeeds { is_earliest(@timeline.rover, plan, search, result) })
+        and (if fails NoFit(_) { never_fits(@timeline.rover, plan, search) })
+        and if all_apply(history + search.withdrawals) { never fails Conflict } else { fails }
+    }
+  }
+
+  // The plan that the edits really leave has lost no possible activity, and gained no impossible
+  // one.
+  claim if succeeds {
+    every contents: List<u8>, history: List<Edit>, plan: List<Activity>, amended: List<Activity> {
+      if @is_right(contents, history, plan)
+          and io.holds(log.name, contents)
+          and is_plan_of(amended, history + search.edits_at(result)) {
+        keeps_rules(@timeline.rover, plan, amended, search.inserted_at(result), search.reserve)
+      }
+    }
+  } by {
+    fitting_edits_keep_rules(@timeline.rover, history, plan, amended, search, result)
+  }
 
   var withdrawals = copy search.withdrawals
   sort_by_time(edit withdrawals)
+  proof sorting_keeps_conflicts(search.withdrawals, withdrawals)
   refuse_conflicts(self, log, withdrawals)
 
   time = search.first_tick() - 1

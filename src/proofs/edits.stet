@@ -112,3 +112,54 @@ pub proof fn apply_tick_by_tick(edits: [Edit]) {
     edits_of_one_tick(edits, time, name)
   }
 }
+
+// Whether a plan is left with an activity after some withdrawals, and then some insertions.
+proof fn leaves_after_move(
+  history: [Edit],
+  withdrawals: [Edit],
+  added: [Activity],
+  activity: Activity,
+) {
+  require every change in withdrawals { change is :withdraw(_, _) }
+  require added.all_distinct(other => (other.time, other.name))
+  claim leaves(history + withdrawals + added.map(other => Edit.insert(other)), activity)
+    == if added.any(other => other.time == activity.time and other.name == activity.name) {
+      added.has(activity)
+    } else {
+      leaves(history, activity) and not withdrawals.has(:withdraw(activity.time, activity.name))
+    }
+
+  insertions = added.map(other => Edit.insert(other))
+  if edits_of(insertions, activity.time, activity.name).last() is some(last) {
+    prove insertions.has(last) and last.is_of(activity.time, activity.name)
+  } else {
+    prove every change in insertions { not change.is_of(activity.time, activity.name) }
+    if edits_of(withdrawals, activity.time, activity.name).last() is some(last) {
+      prove withdrawals.has(last) and last == :withdraw(activity.time, activity.name)
+    }
+  }
+}
+
+pub proof fn plan_after_move(
+  history: [Edit],
+  plan: [Activity],
+  withdrawals: [Edit],
+  added: [Activity],
+  amended: [Activity],
+) {
+  require every change in withdrawals { change is :withdraw(_, _) }
+  require added.all_distinct(other => (other.time, other.name))
+  require is_plan_of(plan, history),
+    is_plan_of(amended, history + withdrawals + added.map(other => Edit.insert(other)))
+  claim is_in_order(plan) and is_in_order(amended)
+  claim every activity: Activity {
+    amended.has(activity)
+      == if added.any(other => other.time == activity.time and other.name == activity.name) {
+        added.has(activity)
+      } else {
+        plan.has(activity) and not withdrawals.has(:withdraw(activity.time, activity.name))
+      }
+  } by {
+    leaves_after_move(history, withdrawals, added, activity)
+  }
+}

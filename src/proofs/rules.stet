@@ -349,3 +349,24 @@ proof fn passing_is_fitting(present: Present, sequence: [Activity], search: Sear
     )
   }
 }
+
+// The amended plan that `fits` judges is the one that the saved edits leave.
+pub proof fn fitting_edits_keep_rules(
+  rover: Rover,
+  history: [Edit],
+  plan: [Activity],
+  amended: [Activity],
+  search: Search,
+  start: Int,
+) {
+  require is_plan_of(plan, history), is_plan_of(amended, history + search.edits_at(start))
+  require search.from <= start <= search.to, fits(rover, plan, search, start)
+  claim keeps_rules(rover, plan, amended, search.inserted_at(start), search.reserve)
+
+  (kept, added) = (plan.filter(activity => search.keeps(activity)), search.inserted_at(start))
+  sliding_keeps_distinct(search, start)
+  plan_after_move(history, plan, search.withdrawals, added, amended)
+  filtering_keeps_order(plan, activity => search.keeps(activity))
+  inserting_gives_the_union(kept, added)
+  order_is_unique(amended, inserted_into(kept, added))
+}
