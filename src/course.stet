@@ -2,7 +2,7 @@
 // run finds let the next cross any part of them in a few jumps.
 import ./replay { Snapshot }
 import ./rover { Rover }
-import ./shortcut { Shortcut, Step, walk, walks_join }
+import ./shortcut { Shortcut, Step, walk }
 
 // Fewer steps than this are quicker to take than to look up.
 const shortest_span = 32
@@ -35,8 +35,8 @@ pub fn Course.run(edit self, start: Snapshot, first: Size, after: Size) -> Snaps
 
   var now = start, at = first
   while at < after {
+    // Whether it stepped or jumped, the run is where taking every step would have brought it.
     invariant first <= at <= after and walk(@rover, start, @steps[first..at]) == now
-    invariant @rover == old @rover and @steps == old @steps
 
     // A shortcut starts at one tick, and after the first step every run is at the same tick.
     size = if at == first { 1 } else { span_size(at, after) }
@@ -114,6 +114,4 @@ proof fn walk_splits(
     } else {
       none
     }
-
-  walks_join(rover, start, steps[first..middle], steps[middle..after])
 }

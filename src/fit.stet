@@ -4,8 +4,7 @@ part proofs/fit, proofs/rules, proofs/past
 import ./course { Course }
 import ./edits { Edit, is_plan_of, plan_after_move }
 import ./replay {
-  Snapshot, activities_at, agree, full_replay, resuming_is_exact, tick_is_in_order, idling_is_exact,
-  is_stretch, next_tick, one_more, resumed,
+  Snapshot, activities_at, agree, full_replay, is_stretch, next_tick, one_more, resumed,
 }
 import ./rover {
   Activity, ActivityTime, Name, Obstacle, Rover, State, Time, Units, is_in_order, largest,
@@ -91,7 +90,6 @@ fn Present.new(rover: Rover, origin: Snapshot, plan: [Activity]) -> Present {
   var snapshots: List<Snapshot> = [origin], now = origin
   for done, activity in plan {
     invariant snapshots.size == done + 1 and now == snapshots[done]
-    invariant every i, snapshot in snapshots { snapshot == played(rover, origin, plan[..i]) }
 
     proof next_activity(rover, origin, plan, done)
     now.idle_until(rover, activity.time)
@@ -176,7 +174,6 @@ pub fn earliest_start(
   sequence = search.insertions.sorted_by(insertion => (insertion.time, insertion.name[..]))
   proof steps_are_in_order(present, sequence, search)
   for start in search.from..=search.to {
-    invariant kept.rover == rover and kept.steps == present.steps_kept_of(plan, search)
     invariant every earlier in search.from..start {
       not fits_after(rover, origin, plan, search, earlier)
     }

@@ -85,7 +85,6 @@ fn refuse_repeats(insertions: [Activity]) {
 
   var seen = Set<(Int, Text)>()
   for done, activity in insertions {
-    invariant are_distinct(insertions[..done])
     invariant every earlier in insertions[..done] { seen.has((earlier.time, earlier.name)) }
 
     if not seen.add((activity.time, activity.name)) {

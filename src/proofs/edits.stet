@@ -128,16 +128,6 @@ proof fn leaves_after_move(
     } else {
       leaves(history, activity) and not withdrawals.has(:withdraw(activity.time, activity.name))
     }
-
-  insertions = added.map(other => Edit.insert(other))
-  if edits_of(insertions, activity.time, activity.name).last() is some(last) {
-    prove insertions.has(last) and last.is_of(activity.time, activity.name)
-  } else {
-    prove every change in insertions { not change.is_of(activity.time, activity.name) }
-    if edits_of(withdrawals, activity.time, activity.name).last() is some(last) {
-      prove withdrawals.has(last) and last == :withdraw(activity.time, activity.name)
-    }
-  }
 }
 
 pub proof fn plan_after_move(

@@ -45,7 +45,6 @@ proof fn later_is_ignored(rover: Rover, origin: Snapshot, plan: [Activity], coun
     earlier = plan[..plan.size - 1]
     later_is_ignored(rover, origin, earlier, count, time)
     one_more(rover, origin, earlier, plan[plan.size - 1], time)
-    prove earlier + [plan[plan.size - 1]] == plan and earlier[..count] == plan[..count]
   }
 }
 
@@ -55,8 +54,6 @@ proof fn idles_after_the_end(rover: Rover, origin: Snapshot, plan: [Activity], t
   require can_run(rover, origin, plan), end.time <= time
 
   claim resumed(rover, origin, plan, time) == rover.after_idling(end.state, time - end.time)
-
-  if end.time < time { idling_is_exact(rover, origin, plan, end.time, time) }
 }
 
 proof fn state_between(rover: Rover, origin: Snapshot, plan: [Activity], count: Int, time: Time) {
@@ -70,7 +67,6 @@ proof fn state_between(rover: Rover, origin: Snapshot, plan: [Activity], count: 
   claim resumed(rover, origin, plan, time) == rover.after_idling(before.state, time - before.time)
 
   later_is_ignored(rover, origin, plan, count, time)
-  idles_after_the_end(rover, origin, plan[..count], time)
 }
 
 // What a replay does with the activity at one position.
@@ -88,11 +84,9 @@ proof fn next_activity(rover: Rover, origin: Snapshot, plan: [Activity], at: Int
 
   idles_after_the_end(rover, origin, plan[..at], next.time)
   one_more(rover, origin, plan[..at], next, next.time)
-  prove plan[..at] + [next] == plan[..at + 1]
   prove plan.filter(other => runs_before(other, next)) == plan[..at] by {
     filter_all(plan[..at], other => runs_before(other, next))
     filter_none(plan[at..], other => runs_before(other, next))
-    prove plan == plan[..at] + plan[at..]
   }
 }
 
@@ -159,10 +153,6 @@ proof fn next_insertion(
       and pass(rover, after, kept[at..], added[placed + 1..]))
 
   rest = merged(kept[at..], added[placed + 1..])
-  prove place_of(kept[done..], next) == at - done
-  prove kept[done..][..at - done] == kept[done..at] and kept[done..][at - done..] == kept[at..]
-  prove added[placed..][1..] == added[placed + 1..]
-  prove merged(kept[done..], added[placed..]) == kept[done..at] + [next] + rest
   prove never_clash(kept[done..], added[placed..])
     == ((at == kept.size or runs_before(next.activity, kept[at].activity))
       and never_clash(kept[at..], added[placed + 1..]))
@@ -182,6 +172,4 @@ proof fn steps_are_in_order(present: Present, sequence: [Activity], search: Sear
   claim every start in search.from..=search.to {
     are_in_order(present.steps_added_of(sequence, search, start))
   }
-
-  filtering_keeps_order(present.plan, activity => search.keeps(activity))
 }

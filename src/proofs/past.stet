@@ -22,8 +22,6 @@ proof fn same_members_same_tick(one: [Activity], other: [Activity], time: Int) {
 
   claim activities_at(one, time) == activities_at(other, time)
 
-  tick_is_in_order(one, time)
-  tick_is_in_order(other, time)
   order_is_unique(activities_at(one, time), activities_at(other, time))
 }
 
@@ -47,8 +45,6 @@ proof fn same_past_same_outcome(
   require share_past(one, other, activity.time)
   claim is_possible(rover, one, activity) == is_possible(rover, other, activity)
 
-  filtering_keeps_order(one, earlier => runs_before(earlier, activity))
-  filtering_keeps_order(other, earlier => runs_before(earlier, activity))
   same_past_same_state(
     rover,
     one.filter(earlier => runs_before(earlier, activity)),
@@ -72,8 +68,6 @@ proof fn tail_has_same_state(
   } by {
     same_members_same_tick(tail, whole, time)
   }
-
-  resuming_is_exact(rover, origin, tail, whole, end)
 }
 
 proof fn tail_has_same_outcome(
@@ -88,8 +82,6 @@ proof fn tail_has_same_outcome(
     origin.time < activity.time
   claim is_possible_after(rover, origin, tail, activity) == is_possible(rover, whole, activity)
 
-  filtering_keeps_order(tail, other => runs_before(other, activity))
-  filtering_keeps_order(whole, other => runs_before(other, activity))
   earlier = whole.filter(other => runs_before(other, activity))
   same_past_same_state(rover, earlier, whole, origin.time)
   tail_has_same_state(
@@ -132,7 +124,7 @@ proof fn tails_keep_same_rules(
         == is_possible(rover, amended, activity)
   } by {
     tail_has_same_outcome(rover, origin, tail, whole, activity)
-    tail_has_same_outcome(rover, origin, amended_tail, amended, activity)
+    tail_has_same_outcome(rover, origin, amended_tail, amended, activity)  // Likewise.
   }
 
   prove every time in 0..=origin.time {
@@ -147,7 +139,7 @@ proof fn tails_keep_same_rules(
         >= min(reserve, full_replay(rover, whole, time).charge))
   } by {
     tail_has_same_state(rover, origin, tail, whole, time)
-    tail_has_same_state(rover, origin, amended_tail, amended, time)
+    tail_has_same_state(rover, origin, amended_tail, amended, time)  // Likewise.
   }
 }
 
@@ -172,7 +164,6 @@ proof fn tail_fits_the_same(
   prove is_tail(kept_tail, kept, origin.time) and share_past(whole, kept, origin.time)
   prove are_apart(kept_tail, added) == are_apart(kept, added)
   if are_apart(kept, added) {
-    inserting_gives_the_union(kept_tail, added)
     inserting_gives_the_union(kept, added)
     tails_keep_same_rules(
       rover,

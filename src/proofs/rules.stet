@@ -59,10 +59,6 @@ proof fn walk_is_a_replay(rover: Rover, origin: Snapshot, steps: [Step], count: 
   if count > 0 {
     walk_is_a_replay(rover, origin, steps, count - 1)
     next_activity(rover, origin, activities_of(steps), count - 1)
-    prove steps[..count][..count - 1] == steps[..count - 1]
-    prove if walk(rover, origin, steps[..count - 1]) is some(now) {
-      (steps[count - 1].outcome(rover, now) is not none) == is_kept(rover, origin, steps, count - 1)
-    }
   }
 }
 
@@ -87,7 +83,6 @@ proof fn ticks_end_lowest(rover: Rover, origin: Snapshot, plan: [Activity], coun
     earlier = plan[..plan.size - 1]
     ticks_end_lowest(rover, origin, earlier, count, time)
     one_more(rover, origin, earlier, plan[plan.size - 1], time)
-    prove earlier + [plan[plan.size - 1]] == plan and earlier[..count] == plan[..count]
   }
 }
 
@@ -120,10 +115,8 @@ proof fn floors_are_enough(
   if origin.time < time {
     if amended.find_last_where(activity => activity.time == time) is some(at) {
       later_is_ignored(rover, origin, amended, at + 1, time)
-      prove charge_after(rover, origin, amended, at) == resumed(rover, origin, amended, time).charge
     } else {
       floors_are_enough(rover, origin, plan, amended, reserve, time - 1)
-      filter_none(amended, activity => activity.time == time)
       activities_only_spend(
         rover,
         resumed(rover, origin, plan, time - 1),
@@ -253,10 +246,7 @@ proof fn merging_gives_the_union(kept: [Step], added: [Step]) {
     at = place_of(kept, next)
     merging_gives_the_union(kept[at..], added[1..])
     rest = merged(kept[at..], added[1..])
-    prove every step in kept[..at] { runs_before(step.activity, next.activity) }
-    prove every step in kept[at..] { runs_before(next.activity, step.activity) }
     prove every step in rest { runs_before(next.activity, step.activity) }
-    prove all == kept[..at] + [next] + rest
   }
 }
 
@@ -294,8 +284,6 @@ proof fn merging_is_inserting(
     activities_of(merged(kept_steps, added_steps)) == inserted_into(kept, added)
   }
 
-  prove never_clash(kept_steps, added_steps) == are_apart(kept, added)
-
   if are_apart(kept, added) {
     merging_gives_the_union(kept_steps, added_steps)
     inserting_gives_the_union(kept, added)
@@ -305,6 +293,18 @@ proof fn merging_is_inserting(
     prove every step in added_steps { activities_of(all).has(step.activity) }
     order_is_unique(activities_of(all), inserted_into(kept, added))
   }
+}
+
+proof fn merged_steps_can_run(rover: Rover, origin: Snapshot, kept: [Step], added: [Step]) {
+  require rover.can_hold(origin.state),
+    are_in_order(kept),
+    are_in_order(added),
+    never_clash(kept, added)
+  require every step in kept { origin.time < step.activity.time }
+  require every step in added { origin.time < step.activity.time }
+  claim can_run(rover, origin, activities_of(merged(kept, added)))
+
+  merging_gives_the_union(kept, added)
 }
 
 proof fn passing_is_fitting(present: Present, sequence: [Activity], search: Search, start: Int) {
@@ -338,7 +338,7 @@ proof fn passing_is_fitting(present: Present, sequence: [Activity], search: Sear
       added.has(step.activity) and origin.time < step.activity.time
     }
 
-    prove every step in merged(kept_steps, added_steps) { origin.time < step.activity.time }
+    merged_steps_can_run(rover, origin, kept_steps, added_steps)  // This is quicker on its own.
     walk_keeps_rules(
       rover,
       origin,
@@ -364,9 +364,7 @@ pub proof fn fitting_edits_keep_rules(
   claim keeps_rules(rover, plan, amended, search.inserted_at(start), search.reserve)
 
   (kept, added) = (plan.filter(activity => search.keeps(activity)), search.inserted_at(start))
-  sliding_keeps_distinct(search, start)
   plan_after_move(history, plan, search.withdrawals, added, amended)
-  filtering_keeps_order(plan, activity => search.keeps(activity))
   inserting_gives_the_union(kept, added)
   order_is_unique(amended, inserted_into(kept, added))
 }
