@@ -559,3 +559,13 @@ test "a search doesn't wait for a writer" {
   search = Search.new([:insert(Activity { ..drive, energy: 80 })], 5, 100, 0)
   expect open("plan").fit(search).0 == 15
 }
+
+test "a search reads no record before its first start and its withdrawals" {
+  create_with_drill()
+  _ = amend("plan", [:insert(drive)])
+  var log = io.read("plan/amendments")
+  log[0] ^= 1
+  Fs.files["plan/amendments"] = log
+  expect open("plan").fit(Search.new([:insert(nap)], 11, none, 0)).0 == 11
+  expect open("plan").fit(Search.new([:insert(nap)], 10, none, 0)) fails Unreadable { .. }
+}
