@@ -142,6 +142,9 @@ fn amend(folder: Path, take edits: List<Edit>) -> Text {
 }
 
 fn fit_sequence(folder: Path, edits: [Edit], options: Fitting) -> Text {
+  claim before store.save_fit(_, _) { options.save }
+  claim never uses files except [files.read, store.save_fit]
+
   search = Search.new(edits, options.from, options.to, options.reserve)
   if options.save {
     (start, receipt) = store.save_fit(folder, search)
