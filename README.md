@@ -42,6 +42,7 @@ ok: amendments=3 activities=4 snapshots=4
 | `insert TIME NAME [EFFECT...]` | Adds an activity. Its time and name identify it. |
 | `withdraw TIME NAME` | Removes one. |
 | `amend FILE` | Makes all of a file's `insert` and `withdraw` lines, in order, or none. `-` is standard input. The last line has to end with a line break too. |
+| `fit FILE [--from TIME] [--to TIME] [--reserve N] [--save]` | Finds the earliest start at which a file's insertions fit, and with `--save`, saves them there. |
 | `state TIME` | Prints the state after that tick's activities. |
 | `list [--from TIME] [--to TIME]` | Prints the activities, and marks the impossible ones. |
 | `history` | Prints every amendment, in a form that `amend` reads. |
@@ -58,6 +59,66 @@ missing, damaged or can't be written, and 4 if the command succeeded but its out
 
 `amend` refuses input that stops partway through a line. A cut just after a line's end isn't noticed,
 and the lines before it are saved.
+
+## Finding where a sequence fits
+
+`fit` reads a file as `amend` does. Its insertions slide together and keep their spacing, and their
+*start* is the tick of the earliest. Its withdrawals stay at their own ticks, and are made first. So
+this searches for a place to take a sample, and then moves a drive to let a photo happen:
+
+```console
+$ ./replan sol init --battery 100 --memory 50
+$ ./replan sol amend - <<END
+insert 150 drive energy=90 needs-arm=stowed
+insert 160 photo energy=30 record=5
+insert 260 downlink energy=10 send=50
+insert 350 drive energy=90 needs-arm=stowed
+END
+saved amendment 1
+replayed: 3 of 3 snapshots
+changed: ticks 150 to 439
+now impossible: 160 photo (not enough charge)
+$ cat > sample <<END
+insert 120 unstow energy=5 moves-arm=placed
+insert 130 drill energy=40 record=25 needs-arm=placed
+insert 140 stow energy=5 moves-arm=stowed
+END
+$ ./replan sol fit sample
+replan: the sequence doesn't fit at 120: 150 drive (not enough charge)
+$ ./replan sol fit sample --to 400 --reserve 20
+fits at 195
+changed: ticks 195 to 299
+$ ./replan sol fit - --from 161 --to 300 --save <<END
+withdraw 150 drive
+insert 1 drive energy=90 needs-arm=stowed
+END
+fits at 180
+saved amendment 2
+replayed: 2 of 3 snapshots
+changed: ticks 150 to 289
+possible again: 160 photo
+```
+
+It gives the earliest start from `--from` to `--to` that fits. `--from` defaults to the file's own
+start, and `--to` to `--from`. A start fits if, with the whole amendment made:
+
+1. No insertion has the time and name of an activity that's still planned.
+2. Every inserted activity is possible, and so is every remaining one that's possible now. One that's
+   impossible now may stay so. If it becomes possible, its effects count.
+3. No tick ends with a charge that's below both `--reserve` (default 0) and that tick's present charge.
+
+If none fits, it exits 1, and names the first offender against the lowest-numbered rule that the first
+start breaks. The file needs an insertion, and no two with one time and name. A range has at most
+1,000,000 starts, and none may put an activity after tick 10^18.
+
+Without `--save`, it changes no file and never waits. With it, the search and the save are one writer's
+turn, and the result is an ordinary amendment.
+
+A search remembers the states from which each part of the plan turns out the same way, and jumps over
+those parts. With a million activities, it takes 350 MB, and half a second for 10,000 starts of a short
+sequence. It's slower for a long one (7 s for 1,000 insertions spread over the plan), or if each start
+makes a different set of impossible activities possible, all through the plan (14 s in the worst case
+that was tried).
 
 ## Restoring a plan
 
@@ -112,6 +173,7 @@ src/proofs/.
 | `is_plan_of` in src/edits.stet | A plan has an activity just if the last edit of its time and name inserted it. Activities run by time, and then by name. |
 | `full_replay` in src/replay.stet | A plan's state, tick by tick. |
 | `Report.is_exact` in src/report.stet | The changed period, and the activities that became impossible or possible, from a full replay of each plan. |
+| `fits` in src/fit.stet | A start keeps `fit`'s three rules, by a full replay of the present plan and the amended one. |
 | `Head.is_right` in src/store.stet | The two files agree: the log's bytes hold the edits where the index says, every edit applies, and the snapshots equal a full replay and reach the last activity. |
 
 **The rover.** A possible activity changes the charge, the data and the arm by exactly its effects,
@@ -131,10 +193,16 @@ data stay between zero and their capacities.
 - The replayed stretches include every edit, and every activity that may turn out differently. None
   runs past a snapshot, and each has an edit or starts from a state that has changed. That doesn't
   count the replay that gives an interval its first snapshot.
+- The start that `fit` finds is in the range and fits, and no earlier one there does. It finds none only
+  if none fits. Without `--save` too, its report is exactly that of the edits at that start.
+- In the plan that those edits leave, every inserted activity is possible, and so is every remaining one
+  that was. `fit` is refused if one of its withdrawals doesn't apply.
 
 **The writes.**
 - Only `init`, an amendment and `recover` change a file. `init` saves a plan only if it found an empty
   log and no `snapshots`. No amendment changes the rover's settings or the interval.
+- `fit` changes no file without `--save`. With it, it amends the same version of the plan that it
+  searched, with the edits at the start that it found. It writes to neither file unless a start fits.
 - An amendment never cuts the log below its published size, and adds its bytes just after that.
   Whatever a killed run leaves there, the two files still agree.
 - It replaces `snapshots` only after those bytes have been synced, and succeeds only if that file was
@@ -159,6 +227,7 @@ those in a crash. They don't say that a command succeeds. So these are only test
 - `verify`, damaged files, two files that don't belong together, and files that the first version wrote.
 - The command line, the syntax of edits, and all that's printed, including the text of a state or a
   report and which conflict is named.
+- Which rule and offender `fit` names, which of its inputs are bad, and its speed.
 
 Every command that opens a plan checks that `snapshots` belongs to the log, and checks the checksum
 of whatever it reads. Every read and edit checks that `snapshots` isn't too old.
