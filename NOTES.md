@@ -1,7 +1,9 @@
 # Notes
 
 ## Open questions
-None.
+- What should `undo` do if it needs no edits, because the amendment changed nothing or all of it is
+  already back? For now it's refused: exit 1, `there is nothing to undo in amendment 2`. An amendment
+  with no edits has no records, so `recover` would lose it and all that follow it, against rule 9.
 
 ## Rules that must always hold
 1. The state at any time equals a full replay of the amended plan, in whole units.
@@ -25,6 +27,10 @@ None.
 12. `fit --save` never makes an activity impossible or saves an impossible one, even while others
     edit. It leaves the plan just as `amend` would with those edits, so the rules above cover it.
 13. Without `--save`, or when it's refused, `fit` changes no file.
+14. Undoing the latest amendment gives back the `list`, and the state at every tick, from just before it.
+15. An undo never touches an activity that its amendment didn't change, and never overwrites a later
+    change, even while others edit. It leaves the plan just as `amend` would with those edits.
+16. An undo that's refused changes no file.
 
 ## Other rules
 - An activity happens at one tick, and has no duration. It may use energy, record data, send data,
@@ -55,6 +61,11 @@ None.
 - `fit`'s `--to` can't be before the file's own start, unless `--from` is given too.
 - `fit`'s search isn't an edit's replay. It reads the plan from `--from` or the first withdrawal to the
   end, so a damaged record anywhere in that part stops it. With `--save`, other writers wait for it.
+- `undo` reports bad input first, then trouble with the plan's files, then a missing amendment.
+- `undo` compares effects by value, so `energy=0` is the same as no energy. An activity that has only
+  become possible or impossible hasn't changed.
+- To find its amendment, `undo` reads the intervals that it or a later one edited, and the most recently
+  edited of the others. A damaged record in one of those stops it. That reading isn't a replay.
 - `history` prints an amendment's edits in order of time, which may not be the order they were given.
 - Only an interval that has ever been edited has a snapshot, which is at its last tick.
 - If the log has two or more whole amendments after those that `snapshots` describes, every read and
