@@ -8,7 +8,7 @@ import bytes { Bytes }
 import crc
 import io
 import xxh
-import ./edits { Edit, edits_at, is_by_time, sort_by_time }
+import ./edits { Edit, Split, edits_at, is_by_time, sort_by_time }
 import ./rover { ActivityTime, Time }
 import ./timeline { Interval, Unreadable, interval_end }
 
@@ -332,6 +332,29 @@ pub fn Index.history(self, log: io.File) -> List<List<Edit>> {
   }
 
   amendments
+}
+
+// Returns all the edits of the intervals that an amendment edited, split around that amendment.
+pub fn Index.split_at(self, log: io.File, number: Int) -> Split {
+  var split = Split {}
+  for chain in @chains.sorted_by(chain => -chain.latest.offset) {
+    records = read_chain(log, chain)
+
+    // The log is in order of amendment, so the chains that are left are older still.
+    if records.all(record => record.amendment < number) { break }
+    if not records.any(record => record.amendment == number) { continue }
+    for record in take records {
+      if record.amendment < number {
+        split.earlier.append(take record.edits)
+      } else if record.amendment == number {
+        split.own.append(take record.edits)
+      } else {
+        split.later.append(take record.edits)
+      }
+    }
+  }
+
+  split
 }
 
 // Returns a chain's records, oldest first.

@@ -1,4 +1,5 @@
 import system { FakeDisk }
+import ./model { FewDrawn, Setup, take_steps }
 import ./rover { Activity }
 
 with Fs, Disk, FileInfo, FileControl = FakeDisk.new()
@@ -44,3 +45,32 @@ test "damage to any byte is found, and other intervals can still be read" {
 
   expect readable == 2
 }
+
+test "a split has the edits before, in and after an amendment, in just the intervals that it edited" (
+  setup: Setup,
+  amendments: FewDrawn,
+) {
+  var index = Index.new(setup.interval), saved = List<u8>()
+  var plan = List<Activity>(), history = List<List<Edit>>()
+  for drawn in amendments {
+    made = take_steps(edit plan, drawn.steps + [:insert(drawn.last)])
+    saved.append(index.add_whole_amendment(by_time(made)))
+    history.push(made)
+  }
+
+  Fs.files["log"] = saved
+  for at, own in history {
+    split = index.split_at(io.open("log"), at + 1)
+    ends = own.map(change => interval_end(setup.interval, change.time()))
+    expect by_time(split.own) == by_time(own)
+    for (found, others) in [(split.earlier, history[..at]), (split.later, history[at + 1..])] {
+      nearby = others.flat_map(made => {
+        made.filter(change => ends.has(interval_end(setup.interval, change.time())))
+      })
+
+      expect by_time(found) == by_time(nearby)
+    }
+  }
+}
+
+fn by_time(edits: [Edit]) -> List<Edit> { edits.sorted_by(change => change.time()) }

@@ -12,6 +12,10 @@ pub type Conflict =
   | already_planned(time: ActivityTime, name: Name)
   | not_planned(time: ActivityTime, name: Name)
 
+// The edits before one amendment, its own, and those after it. In each list, those that have the
+// same time are oldest first.
+pub data Split { earlier: List<Edit> = [], own: List<Edit> = [], later: List<Edit> = [] }
+
 pub fn Edit.time(self) -> ActivityTime {
   match self {
     :insert(activity) => activity.time
