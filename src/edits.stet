@@ -23,7 +23,7 @@ pub fn Edit.time(self) -> ActivityTime {
   }
 }
 
-fn Edit.name(self) -> Str {
+pub fn Edit.name(self) -> Str {
   match self {
     :insert(activity) => activity.name
     :withdraw(_, name) => name
@@ -42,6 +42,10 @@ pub fn Conflict.message(self) -> Text {
 }
 
 pub spec fn is_by_time(edits: [Edit]) -> Bool { edits.sorted((a, b) => a.time() < b.time()) }
+
+pub spec fn is_by_activity(edits: [Edit]) -> Bool {
+  edits.sorted((a, b) => (a.time(), a.name()) < (b.time(), b.name()))
+}
 
 pub spec fn edits_at(edits: [Edit], time: Int) -> [Edit] {
   edits.filter(change => change.time() == time)
@@ -94,6 +98,26 @@ pub fn sort_by_time(edit edits: List<Edit>) {
   edits.sort_by(change => change.time())
 }
 
+// The sort is stable, so it brings each activity's edits together and keeps them oldest first.
+pub fn sort_by_activity(edit edits: List<Edit>) {
+  claim is_by_activity(edits)
+  claim every time: ActivityTime, name: Name {
+    edits_of(edits, time, name) == edits_of(old edits, time, name)
+  }
+
+  edits.sort_by(change => (change.time(), change.name()))
+  proof sorting_keeps_edits_of(edits, old edits)
+}
+
+// Returns the last edit that has this time and name.
+pub fn last_edit(edits: [Edit], time: ActivityTime, name: Str) -> read Edit? {
+  proved require is_by_activity(edits)
+
+  after = edits.partition_point(change => (change.time(), change.name()) <= (time, name))
+  last = try edits.get(after - 1)
+  if last.time() == time and last.name() == name { last } else { none }
+}
+
 // Returns the activities that are left when `edits` are made to an empty plan, oldest first. They
 // are in the order that they run: by time, and then by name.
 pub fn activities_after(take edits: List<Edit>) -> List<Activity> {
@@ -103,10 +127,8 @@ pub fn activities_after(take edits: List<Edit>) -> List<Activity> {
     every activity in result { (old edits).has(:insert(activity)) }
   }
 
-  // The sort is stable, so it brings each activity's edits together and keeps them oldest first.
-  edits.sort_by(change => (change.time(), change.name()))
+  sort_by_activity(edit edits)
   spec sorted = edits
-  proof sorting_keeps_edits_of(sorted, old edits)
 
   var plan = List<Activity>()
   for done, change in take edits {
