@@ -10,9 +10,17 @@ import ./search { Search }
 import ./store { FolderProblem, Settings, SettingsProblem, Unconfirmed }
 import ./syntax { Mistake }
 import ./timeline { Interval, Unreadable }
+import ./undo { AmendmentNumber, NoUndo }
 
-// No command changes a file in any other way, so the claims on these four cover all that's saved.
-claim never uses files except [files.read, store.create, store.amend, store.save_fit, store.recover]
+// No command changes a file in any other way, so the claims on these five cover all that's saved.
+claim never uses files except [
+  files.read,
+  store.create,
+  store.amend,
+  store.save_fit,
+  store.save_undo,
+  store.recover,
+]
 
 // An amendment with no edits would have no records, so `recover` couldn't find it.
 claim before store.amend(_, edits) { not edits.is_empty() }
@@ -29,6 +37,8 @@ type Command =
   | amend(file: cli.FileOrDash)  // make all of a file's insertions and withdrawals, or none
   // find the earliest start at which a file's insertions fit, once its withdrawals are made
   | fit(file: cli.FileOrDash, Fitting)
+  // put back what an amendment changed, given its number in history
+  | undo(n: AmendmentNumber)
   | state(time: Time)  // print the rover's state, after that tick's activities
   | list(Range)        // print the activities, and mark those that are impossible
   | history            // print every amendment
@@ -167,6 +177,7 @@ fn run(folder: Path, command: Command) -> Text {
     :withdraw(time, name) => amend(folder, [:withdraw(time, name)])
     :amend(file) => amend(folder, read_edits(file))
     :fit(file, options) => fit_sequence(folder, read_edits(file), options)
+    :undo(number) => output.receipt(store.save_undo(folder, number))
     :state(time) => output.state(store.open(folder).state_at(time))
     :list(range) =>
       output.activities(store.open(folder).outcomes(range.from, range.to else largest))
@@ -186,6 +197,7 @@ fn main() -> u8 {
     return match failure {
       Conflict(conflict) => stop(:refused, conflict.message())
       NoFit(no_fit) => stop(:refused, output.no_fit(no_fit))
+      NoUndo(no_undo) => stop(:refused, no_undo.message())
       FolderProblem(:has_plan) => stop(:refused, "{options.folder.text()} already has a plan")
       FolderProblem(:has_no_plan) =>
         stop(:bad_store, "{options.folder.text()} has no plan, or has lost its snapshots")

@@ -223,7 +223,7 @@ test "snapshots that are two amendments old are refused, and erase nothing" with
     message = "the log has amendments that the snapshots don't describe, so run recover"
     for command in [
       "verify", "history", "list", "state 5", "insert 5 nap", "withdraw 150 drive", "amend sols",
-      "fit sols", "fit sols --save",
+      "fit sols", "fit sols --save", "undo 1", "undo 3",
     ] {
       expect refused("plan {command}") == refusal(3, message)
     }
@@ -621,5 +621,93 @@ test "several planners fit at once, and nothing becomes impossible" with scenari
 
     expect found.sorted() == ["fits at 540", "fits at 640", "fits at 740", "fits at 840"]
     expect not printed("plan list").any(line => line.contains("impossible"))
+  })
+}
+
+const three_amendments = """
+  # amendment 1
+  insert 130 drill energy=40 record=25
+  insert 260 downlink energy=10 send=50
+  # amendment 2
+  withdraw 130 drill
+  insert 230 drill energy=40 record=25
+  withdraw 260 downlink
+  insert 260 downlink energy=15 send=20
+  insert 260 beep energy=1
+  # amendment 3
+  insert 150 drive energy=90 needs-arm=stowed
+  withdraw 230 drill
+
+  """
+
+// Runs a test's commands on a plan that has that history.
+fn with_amended_plan(scene: fn()) {
+  scenarios.run(main, autostart: false, () => {
+    _ = printed("plan init --battery 100 --memory 50")
+    for amendment in three_amendments.split('#').list()[1..] {
+      _ = printed("plan amend -", input: "#{amendment}")
+    }
+
+    scene()
+  })
+}
+
+test "an undo is saved as the next amendment, with just the edits that are needed" with scenarios {
+  with_amended_plan(() => {
+    expect refused("plan undo 1") == refusal(1, "260 downlink has changed since amendment 1")
+    expect printed("plan undo 2") == [
+      "saved amendment 4",
+      "replayed: 2 of 2 snapshots",
+      "changed: ticks 130 to 275",
+      "now impossible: 150 drive (not enough charge)",
+    ]
+    expect refused("plan undo 5") == refusal(1, "there is no amendment 5")
+    expect printed("plan history")
+      == three_amendments.lines().map(line => "{line}") + [
+        "# amendment 4",
+        "insert 130 drill energy=40 record=25",
+        "withdraw 260 beep",
+        "withdraw 260 downlink",
+        "insert 260 downlink energy=10 send=50",
+      ]
+  })
+}
+
+test "an undo can be undone but not repeated, and recover finds both" with scenarios {
+  with_amended_plan(() => {
+    (third, list) = (saved_snapshots(), printed("plan list"))
+    _ = printed("plan undo 2")
+    expect refused("plan undo 2") == refusal(1, "there is nothing to undo in amendment 2")
+    expect printed("plan undo 4")[0] == "saved amendment 5" and printed("plan list") == list
+
+    files = saved_files()
+    write_file("plan/snapshots", third)
+    _ = printed("plan recover")
+    expect saved_files() == files
+  })
+}
+
+test "undo's number has to be from 1 to 10^18" with scenarios {
+  with_amended_plan(() => {
+    expect refused("plan undo 1000000000000000000")
+      == refusal(1, "there is no amendment 1000000000000000000")
+    for number in [
+      "", "0", "-1", "1.5", "x", "2 3", "1000000000000000001", "99999999999999999999",
+    ] {
+      result = refused("plan undo {number}")
+      expect result.exit_code == 2 and result.stdout == ""
+    }
+  })
+}
+
+test "an unpublished amendment isn't undone or taken for a later change, and a refusal leaves it"
+    with scenarios {
+  with_amended_plan(() => {
+    third = saved_snapshots()
+    _ = printed("plan withdraw 260 downlink")
+    write_file("plan/snapshots", third)
+    expect refused("plan undo 4") == refusal(1, "there is no amendment 4")
+    expect refused("plan undo 1") == refusal(1, "260 downlink has changed since amendment 1")
+    expect printed("plan undo 2")[0] == "saved amendment 4"
   })
 }

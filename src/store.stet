@@ -23,6 +23,7 @@ import ./timeline {
   Interval, Plan, Stretch, Timeline, Unreadable, Version, are_in_order, cover_changes,
   differ_only_at, interval_end,
 }
+import ./undo { AmendmentNumber, NoUndo }
 
 data Head { timeline: Timeline, index: Index }
 Head is Bytes { is_saved = true }
@@ -32,8 +33,8 @@ pub type Store { head: Head, log: io.File }
 
 pub data Receipt { number: Size, report: Report, replayed: List<Stretch>, snapshot_count: Size }
 
-// What a writer is to save: these edits, or a sequence at the earliest start that fits.
-type Draft = exact(List<Edit>) | fitted(Search)
+// What a writer is to save: these edits, a sequence at the earliest start that fits, or an undo.
+type Draft = exact(List<Edit>) | fitted(Search) | undo(AmendmentNumber)
 
 // An amendment that has been worked out, and the bytes that it adds to the log.
 data Prepared { appended: List<u8>, receipt: Receipt }
@@ -279,6 +280,11 @@ pub fn save_fit(folder: Path, take search: Search) -> (ActivityTime, Receipt) {
   (start else panic("a sequence that's saved has a start"), receipt)
 }
 
+// Takes back an amendment, by saving another.
+pub fn save_undo(folder: Path, number: AmendmentNumber) -> Receipt {
+  publish(folder, :undo(number)).1
+}
+
 // Saves one amendment. If that took a search, it also returns the start that was found.
 fn publish(folder: Path, take draft: Draft) -> (ActivityTime?, Receipt) {
   // The head is replaced only when its snapshots are up to date and its amendment is on the disk.
@@ -382,6 +388,7 @@ fn publish(folder: Path, take draft: Draft) -> (ActivityTime?, Receipt) {
       start = found
       search.edits_for(found)
     }
+    :undo(number) => head.edits_to_undo(log.file, number)
   }
 
   published_size = head.index.size
@@ -719,6 +726,11 @@ fn Head.earliest_start(self, log: io.File, search: Search) -> ActivityTime {
   }
 
   fit.earliest_start(@timeline.rover, Snapshot { time, state }, plan, search)
+}
+
+fn Head.edits_to_undo(self, log: io.File, number: AmendmentNumber) -> List<Edit> {
+  if number > @index.count { fail NoUndo { number, reason: :no_such_amendment } }
+  undo.edits_for(number, @index.split_at(log, number))
 }
 
 // Returns each amendment's edits, oldest first.
