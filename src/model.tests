@@ -4,6 +4,7 @@ import ./fit { Misfit }
 import ./report { Outcome, Period, Report }
 import ./rover { Activity, Arm, Obstacle, Rover, State, Time }
 import ./timeline { Plan, Version }
+import ./undo { NoUndo }
 
 // Both versions of a plan, in memory.
 pub data ListedPlan { published: List<Activity>, amended: List<Activity> }
@@ -246,4 +247,51 @@ fn expected_misfit(before: Trace, after: Trace, added: [Activity], reserve: Int)
   }
 
   none
+}
+
+// Returns the edits that undo an amendment, and the plan that they leave. `plans` has the plan
+// after each count of amendments, starting with none.
+pub fn expected_undo(plans: [List<Activity>], number: Int) -> (List<Edit>, List<Activity>) {
+  if number >= plans.size { fail NoUndo { number, reason: :no_such_amendment } }
+  var edits = List<Edit>(), plan = List<Activity>()
+  for time in 1..=horizon {
+    for label in Label.all {
+      versions = plans.map(had => had.filter(one => one.time == time and one.name == label.name))
+      (found, left, now) = (versions[number - 1], versions[number], versions[plans.size - 1])
+      if found != left and now != found and now != left {
+        fail NoUndo { number, reason: :has_changed(time, label.name) }
+      }
+
+      wanted = if found == left { now } else { found }
+      plan.extend(wanted)
+      if wanted == now { continue }
+      for gone in now { edits.push(:withdraw(gone.time, gone.name)) }
+      for back in wanted { edits.push(:insert(back)) }
+    }
+  }
+
+  if edits.is_empty() { fail NoUndo { number, reason: :nothing_to_undo } }
+  (edits, plan)
+}
+
+// An amendment or an undo. There are so few activities that amendments keep editing the same ones,
+// and often give them effects that they had before.
+pub type Action = amend(FewRepeats) | undo(position: u8) | undo_latest
+
+type FewRepeats = List<Repeat> where it.size <= 4
+pub type Repeat = withdraw(position: u8) | insert(slot: Tiny, effort: Tiny)
+
+pub fn Repeat.step(self) -> Step {
+  match self {
+    :withdraw(position) => :withdraw(position)
+    :insert(slot, effort) => :insert(Sample {
+      time: if slot < 2 { 3 } else { 7 },
+      label: Label.all[slot % 2],
+      energy: 2 * effort,
+      record: 1,
+      send: none,
+      needs_arm: none,
+      moves_arm: none,
+    })
+  }
 }

@@ -2,8 +2,8 @@ import system { FakeDisk }
 import ./edits { Conflict }
 import ./fit { NoFit }
 import ./model {
-  Drawn, FewDrawn, Request, Sample, Setup, Step, expected_replays, expected_report, horizon,
-  take_steps, trace_of,
+  Action, Drawn, FewDrawn, Request, Sample, Setup, Step, expected_replays, expected_report,
+  expected_undo, horizon, take_steps, trace_of,
 }
 
 with Fs, Disk, FileInfo, FileControl = FakeDisk.new()
@@ -568,4 +568,55 @@ test "a search reads no record before its first start and its withdrawals" {
   Fs.files["plan/amendments"] = log
   expect open("plan").fit(Search.new([:insert(nap)], 11, none, 0)).0 == 11
   expect open("plan").fit(Search.new([:insert(nap)], 10, none, 0)) fails Unreadable { .. }
+}
+
+test "an undo leaves the files as amend would with the model's edits, or is refused as the model is" (
+  setup: Setup,
+  actions: List<Action>,
+) {
+  for folder in ["plan", "twin"] { create("./{folder}", setup.rover(), setup.interval) }
+  var plan = List<Activity>(), plans: List<List<Activity>> = [[]]
+  for action in actions {
+    if action is :amend(repeats) {
+      made = take_steps(edit plan, repeats.map(repeat => repeat.step()))
+      expect amend("plan", made) == amend("twin", made)
+    } else {
+      latest = max(plans.size - 1, 1)
+      number = if action is :undo(position) { Int(position) % plans.size + 1 } else { latest }
+      (made, undone) = expected_undo(plans, number) catch refusal {
+        expect undo_refusal(number) == refusal and back_up("plan", []) == back_up("twin", [])
+        continue
+      }
+
+      expect save_undo("plan", number) == amend("twin", made)
+      if number == latest { expect undone == plans[latest - 1] }
+      plan = undone
+    }
+
+    expect back_up("plan", []) == back_up("twin", [])
+    expect open("plan").outcomes(1, horizon) == trace_of(setup.rover(), plan).outcomes
+    plans.push(plan)
+  }
+}
+
+fn undo_refusal(number: AmendmentNumber) -> NoUndo? {
+  _ = save_undo("plan", number) catch NoUndo(refusal) { return refusal }
+  none
+}
+
+test "an amendment that the first version saved can be undone" {
+  for (name, saved) in first_version { Fs.files["plan/{name}"] = saved }
+  expect save_undo("plan", 3).number == 4 and open("plan").history()[3] == [:insert(drive)]
+}
+
+test "an undo doesn't read the whole log, and damage that it reads stops it" {
+  create_with_drill()
+  for time in [25, 45] { _ = amend("plan", [:insert(Activity { ..nap, time })]) }
+  var log = io.read("plan/amendments")
+  log[0] ^= 1
+  Fs.files["plan/amendments"] = log
+
+  before = copy Fs.files
+  expect save_undo("plan", 1) fails Unreadable { .. }
+  expect Fs.files == before and save_undo("plan", 3).number == 4
 }
