@@ -711,3 +711,35 @@ test "an unpublished amendment isn't undone or taken for a later change, and a r
     expect printed("plan undo 2")[0] == "saved amendment 4"
   })
 }
+
+test "after a kill, a power cut or a disk error, an undo is all there or all missing"
+    with scenarios {
+  with_amended_plan(() => check_all_or_nothing("plan undo 2", reads: reads))
+}
+
+test "no edit comes between an undo's checks and its save" with scenarios {
+  set_time_limit(120s)
+  with_amended_plan(() => {
+    write_file("retune", "withdraw 260 downlink\ninsert 260 downlink energy=5\n")
+    (first, second) = each(
+      ("plan undo 2", "plan amend retune"),
+      ("plan amend retune", "plan undo 2"),
+      ("plan undo 2", "plan undo 2"),
+    )
+    check_concurrent(first, second, reads: reads)
+  })
+}
+
+test "several planners edit and undo at once, and each takes back just their own edit"
+    with scenarios {
+  with_plan(() => {
+    list = printed("plan list")
+    _ = tasks.map_index(4, i => {
+      saved = printed("plan insert 150 image{i} record=1")[0]
+      printed("plan undo {saved.trim_prefix("saved amendment ")}")
+    })
+
+    expect printed("plan list") == list
+    expect printed("plan verify") == ["ok: amendments=9 activities=4 snapshots=4"]
+  })
+}
