@@ -62,6 +62,11 @@ spec fn leaves(edits: [Edit], activity: Activity) -> Bool {
   edits_of(edits, activity.time, activity.name).last() is some(:insert(last)) and last == activity
 }
 
+// What some edits leave planned with one time and name.
+pub spec fn planned_by(edits: [Edit], time: Int, name: Str) -> Activity? {
+  edits_of(edits, time, name).last()?.inserted()
+}
+
 // Whether the edits of each time and name go insert, withdraw, insert and so on.
 pub spec fn all_apply(edits: [Edit]) -> Bool {
   opaque
@@ -72,7 +77,7 @@ spec fn take_turns(edits: [Edit]) -> Bool {
   every i, change in edits { (change is :insert(_)) == (i % 2 == 0) }
 }
 
-spec fn edits_of(edits: [Edit], time: Int, name: Str) -> [Edit] {
+pub spec fn edits_of(edits: [Edit], time: Int, name: Str) -> [Edit] {
   edits.filter(change => change.is_of(time, name))
 }
 
@@ -112,8 +117,11 @@ pub fn sort_by_activity(edit edits: List<Edit>) {
 // Returns the last edit that has this time and name.
 pub fn last_edit(edits: [Edit], time: ActivityTime, name: Str) -> read Edit? {
   proved require is_by_activity(edits)
+  claim result == edits_of(edits, time, name).last()
 
   after = edits.partition_point(change => (change.time(), change.name()) <= (time, name))
+  prove edits_of(edits[after..], time, name) == []
+  prove edits_of(edits, time, name) == edits_of(edits[..after], time, name)
   last = try edits.get(after - 1)
   if last.time() == time and last.name() == name { last } else { none }
 }

@@ -1,6 +1,8 @@
 // The edits that take back an amendment.
-import ./edits { Edit, Split, last_edit, sort_by_activity }
-import ./rover { ActivityTime, Name, largest }
+part proofs/undo
+
+import ./edits { Edit, Split, edits_of, is_by_activity, last_edit, planned_by, sort_by_activity }
+import ./rover { Activity, ActivityTime, Name, largest }
 
 pub type AmendmentNumber = Int where 1 <= it <= largest, "must be from 1 to 10^18"
 
@@ -16,30 +18,129 @@ pub fn NoUndo.message(self) -> Text {
   }
 }
 
+// One time and name: as an amendment found it, as it left it, and as it is now.
+spec data Versions { found: Activity?, left: Activity?, now: Activity? }
+
+spec fn versions_of(split: Split, time: Int, name: Str) -> Versions {
+  Versions {
+    found: planned_by(split.earlier, time, name),
+    left: planned_by(split.earlier + split.own, time, name),
+    now: planned_by(split.earlier + split.own + split.later, time, name),
+  }
+}
+
+spec fn needs_undoing(split: Split, time: Int, name: Str) -> Bool {
+  versions = versions_of(split, time, name)
+  versions.left != versions.found and versions.now != versions.found
+}
+
+spec fn blocks_undo(split: Split, time: Int, name: Str) -> Bool {
+  versions = versions_of(split, time, name)
+  needs_undoing(split, time, name) and versions.now != versions.left
+}
+
+spec fn needed_edits(split: Split, time: ActivityTime, name: Name) -> [Edit] {
+  opaque
+  if not needs_undoing(split, time, name) { return [] }
+  versions = versions_of(split, time, name)
+  found = versions.found else return [:withdraw(time, name)]
+  if versions.now is none { [:insert(found)] } else { [:withdraw(time, name), :insert(found)] }
+}
+
+// The definition of an undo. It has just the edits that are needed, and no later change is in the
+// way.
+pub spec fn is_undo_of(edits: [Edit], split: Split) -> Bool {
+  opaque
+  is_by_activity(edits) and every time: ActivityTime, name: Name {
+    not blocks_undo(split, time, name)
+      and edits_of(edits, time, name) == needed_edits(split, time, name)
+  }
+}
+
+pub spec fn Reason.holds_of(self, split: Split) -> Bool {
+  match self {
+    :no_such_amendment => false
+    :nothing_to_undo => every time: ActivityTime, name: Name {
+      not needs_undoing(split, time, name)
+    }
+    :has_changed(first_time, first_name) => blocks_undo(split, first_time, first_name)
+      and every time: ActivityTime, name: Name {
+        if (time, name[..]) < (first_time, first_name[..]) { not blocks_undo(split, time, name) }
+      }
+  }
+}
+
 // Returns the edits that undo the amendment that `split` is around, by time and then by name.
 pub fn edits_for(number: AmendmentNumber, take split: Split) -> List<Edit> {
+  claim if succeeds { is_undo_of(result, old split) and not result.is_empty() }
+  claim if fails NoUndo(refusal) {
+    refusal.number == number and refusal.reason.holds_of(old split)
+  }
+
   sort_by_activity(edit split.earlier)
   sort_by_activity(edit split.own)
   sort_by_activity(edit split.later)
+  prove every time: ActivityTime, name: Name {
+    versions_of(split, time, name) == versions_of(old split, time, name)
+  }
 
   var edits = List<Edit>()
   for done, change in split.own {
+    invariant is_by_activity(edits)
+    invariant every made in edits, later in done..split.own.size {
+      (made.time(), made.name()) < (split.own[later].time(), split.own[later].name())
+    }
+
+    invariant is_undone_except(edits, split, split.own[done..])
+
     time = change.time()
     name = change.name()
     if split.own.get(done + 1) is some(next) and next.time() == time and next.name() == name {
+      proof repeat_is_no_activity(edits, split, done)
       continue
     }
 
-    found = last_edit(split.earlier, time, name)?.inserted()
-    left = change.inserted()
-    now = (last_edit(split.later, time, name) else change).inserted()
-    if left == found or now == found { continue }
-    if now != left { fail NoUndo { number, reason: :has_changed(time, name) } }
-    if now is not none { edits.push(:withdraw(time, name)) }
-    if take found is some(activity) { edits.push(:insert(activity)) }
+    prove edits_of(split.own[done + 1..], time, name).is_empty()
+    proof none_blocks_earlier(edits, split, done)
+    needed = put_back(number, split, change)
+    prove not blocks_undo(split, time, name)
+    prove needed == needed_edits(split, time, name)
+    proof one_more_activity(edits, needed, split, done)
+    edits.append(needed)
   }
 
   // An amendment with no edits would have no records, so `recover` couldn't find it.
   if edits.is_empty() { fail NoUndo { number, reason: :nothing_to_undo } }
+  edits
+}
+
+// Returns the edits that one activity needs. `change` is the amendment's last edit of it.
+fn put_back(number: AmendmentNumber, split: Split, change: Edit) -> List<Edit> {
+  proved require is_by_activity(split.earlier), is_by_activity(split.later)
+  proved require edits_of(split.own, change.time(), change.name()).last() == change
+  claim fails == blocks_undo(split, change.time(), change.name())
+  claim if fails NoUndo(refusal) {
+    refusal == NoUndo { number, reason: :has_changed(change.time(), change.name()) }
+  }
+
+  claim if succeeds { result == needed_edits(split, change.time(), change.name()) }
+  claim if succeeds {
+    every made in result {
+      made.time() == change.time() and made.name() == change.name()
+    }
+  }
+
+  time = change.time()
+  name = change.name()
+  found = last_edit(split.earlier, time, name)?.inserted()
+  left = change.inserted()
+  now = (last_edit(split.later, time, name) else change).inserted()
+  prove versions_of(split, time, name) == Versions { found, left, now }
+  if left == found or now == found { return [] }
+  if now != left { fail NoUndo { number, reason: :has_changed(time, name) } }
+
+  var edits = List<Edit>()
+  if now is not none { edits.push(:withdraw(time, name)) }
+  if take found is some(activity) { edits.push(:insert(activity)) }
   edits
 }
