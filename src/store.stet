@@ -11,8 +11,8 @@ import crc
 import io
 import ./amendments { Index, fits_in_a_list, one_group_for_each_interval }
 import ./edits {
-  Conflict, Edit, activities_after, all_apply, apply_at, apply_tick_by_tick, edits_at, is_by_time,
-  is_plan_of, same_edits_same_tick, same_ticks_same_plan, sort_by_time,
+  Conflict, Edit, Split, activities_after, all_apply, apply_at, apply_tick_by_tick, edits_at,
+  is_by_time, is_plan_of, same_edits_same_tick, same_ticks_same_plan, sort_by_time,
 }
 import ./fit { NoFit, fitting_edits_keep_rules, is_earliest, keeps_rules, never_fits }
 import ./replay { Snapshot, activities_at, agree, full_replay }
@@ -23,7 +23,7 @@ import ./timeline {
   Interval, Plan, Stretch, Timeline, Unreadable, Version, are_in_order, cover_changes,
   differ_only_at, interval_end,
 }
-import ./undo { AmendmentNumber, NoUndo }
+import ./undo { AmendmentNumber, NoUndo, excerpt_is_enough, is_excerpt, is_undo_of }
 
 data Head { timeline: Timeline, index: Index }
 Head is Bytes { is_saved = true }
@@ -282,6 +282,11 @@ pub fn save_fit(folder: Path, take search: Search) -> (ActivityTime, Receipt) {
 
 // Takes back an amendment, by saving another.
 pub fn save_undo(folder: Path, number: AmendmentNumber) -> Receipt {
+  claim before publish(to, draft) { to.display() == folder.display() and draft == :undo(number) }
+  claim publish.calls.size <= 1
+  claim if succeeds { last publish returned saved and result == saved.1 }
+  claim never uses files except [publish]
+
   publish(folder, :undo(number)).1
 }
 
@@ -318,6 +323,15 @@ fn publish(folder: Path, take draft: Draft) -> (ActivityTime?, Receipt) {
 
   claim if succeeds and draft is :fitted(_) {
     last Head.earliest_start returned start and result.0 == start
+  }
+
+  // An undo is worked out from that same head too.
+  claim before Head.amend(head, file, given) {
+    if draft is :undo(number) {
+      any Head.edits_to_undo(checked, log, asked) returned edits {
+        checked == head and log.name == file.name and asked == number and given == edits
+      }
+    }
   }
 
   // Nothing is cut or added on the word of a head that hasn't been checked against this log.
@@ -729,8 +743,44 @@ fn Head.earliest_start(self, log: io.File, search: Search) -> ActivityTime {
 }
 
 fn Head.edits_to_undo(self, log: io.File, number: AmendmentNumber) -> List<Edit> {
+  claim never uses files except [files.read]
+  claim before Index.split_at(index, file, asked) {
+    index == @index and file.name == log.name and asked == number <= @index.count
+  }
+
+  // That `split_at` gives an excerpt of the history is only tested.
+  claim if succeeds {
+    not result.is_empty() and last Index.split_at returned split and every whole: Split {
+      if is_excerpt(split, whole) { is_undo_of(result, whole) }
+    }
+  }
+
+  claim if fails NoUndo(refusal) {
+    if number > @index.count {
+      refusal.reason is :no_such_amendment
+    } else {
+      last Index.split_at returned split and every whole: Split {
+        if is_excerpt(split, whole) { refusal.reason.holds_of(whole) }
+      }
+    }
+  }
+
   if number > @index.count { fail NoUndo { number, reason: :no_such_amendment } }
-  undo.edits_for(number, @index.split_at(log, number))
+  split = @index.split_at(log, number)
+  prove every whole: Split {
+    if is_excerpt(split, whole) {
+      (every edits: List<Edit> {
+        if is_undo_of(edits, split) { is_undo_of(edits, whole) }
+      })
+        and every reason: undo.Reason {
+          if reason.holds_of(split) { reason.holds_of(whole) }
+        }
+    }
+  } by {
+    excerpt_is_enough(split, whole)
+  }
+
+  undo.edits_for(number, split)
 }
 
 // Returns each amendment's edits, oldest first.

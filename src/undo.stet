@@ -1,7 +1,10 @@
 // The edits that take back an amendment.
 part proofs/undo
 
-import ./edits { Edit, Split, edits_of, is_by_activity, last_edit, planned_by, sort_by_activity }
+import ./edits {
+  Edit, Split, all_apply, edits_of, is_by_activity, is_plan_of, last_edit, plan_by_activity,
+  replacing_applies, same_activities_same_plan, planned_by, sort_by_activity,
+}
 import ./rover { Activity, ActivityTime, Name, largest }
 
 pub type AmendmentNumber = Int where 1 <= it <= largest, "must be from 1 to 10^18"
@@ -68,6 +71,93 @@ pub spec fn Reason.holds_of(self, split: Split) -> Bool {
         if (time, name[..]) < (first_time, first_name[..]) { not blocks_undo(split, time, name) }
       }
   }
+}
+
+// Whether this has all that `whole` has of the activities that the amendment edited.
+pub spec fn is_excerpt(split: Split, whole: Split) -> Bool {
+  every time: ActivityTime, name: Name {
+    edits_of(split.own, time, name) == edits_of(whole.own, time, name)
+      and if not edits_of(whole.own, time, name).is_empty() {
+        edits_of(split.earlier, time, name) == edits_of(whole.earlier, time, name)
+          and edits_of(split.later, time, name) == edits_of(whole.later, time, name)
+      }
+  }
+}
+
+// The plans are those from just before an amendment, just after it, now, and after its undo.
+pub proof fn undoing_does_no_harm(
+  edits: [Edit],
+  split: Split,
+  found: [Activity],
+  left: [Activity],
+  now: [Activity],
+  undone: [Activity],
+  activity: Activity,
+) {
+  spec history = split.earlier + split.own + split.later
+
+  require is_undo_of(edits, split)
+  require is_plan_of(found, split.earlier), is_plan_of(left, split.earlier + split.own)
+  require is_plan_of(now, history), is_plan_of(undone, history + edits)
+
+  // What the amendment changed is put back, and nothing else is touched.
+  claim undone.has(activity)
+    == if found.has(activity) != left.has(activity) {
+      found.has(activity)
+    } else {
+      now.has(activity)
+    }
+
+  // What was added since is still there, and what was removed since doesn't come back.
+  claim if now.has(activity) != left.has(activity) { undone.has(activity) == now.has(activity) }
+
+  plan_by_activity(found, split.earlier, activity)
+  plan_by_activity(left, split.earlier + split.own, activity)
+  plan_by_activity(now, history, activity)
+  plan_by_activity(undone, history + edits, activity)
+  version_after_undo(edits, split, activity.time, activity.name)
+}
+
+// `list` and the states depend only on the plan, so they come back with it.
+pub proof fn undoing_the_latest_restores(edits: [Edit], split: Split, found: [Activity]) {
+  require is_undo_of(edits, split), split.later.is_empty(), is_plan_of(found, split.earlier)
+  claim is_plan_of(found, split.earlier + split.own + edits)
+
+  prove every time: ActivityTime, name: Name {
+    planned_by(split.earlier + split.own + edits, time, name)
+      == planned_by(split.earlier, time, name)
+  } by {
+    version_after_undo(edits, split, time, name)
+  }
+
+  same_activities_same_plan(found, split.earlier, split.earlier + split.own + edits)
+}
+
+// The latest amendment's undo is refused only if that amendment left the plan as it was.
+pub proof fn refusing_the_latest_loses_nothing(reason: Reason, split: Split, found: [Activity]) {
+  require reason.holds_of(split), split.later.is_empty(), is_plan_of(found, split.earlier)
+  claim reason is :nothing_to_undo and is_plan_of(found, split.earlier + split.own)
+
+  prove split.earlier + split.own + split.later == split.earlier + split.own
+  prove reason is :nothing_to_undo
+  prove every time: ActivityTime, name: Name {
+    planned_by(split.earlier + split.own, time, name) == planned_by(split.earlier, time, name)
+  } by {
+    prove not needs_undoing(split, time, name)
+  }
+
+  same_activities_same_plan(found, split.earlier, split.earlier + split.own)
+}
+
+// So an undo is never refused as a conflict.
+pub proof fn undoing_applies(edits: [Edit], split: Split) {
+  spec history = split.earlier + split.own + split.later
+
+  require is_undo_of(edits, split), all_apply(history)
+
+  claim all_apply(history + edits)
+
+  replacing_applies(history, edits)
 }
 
 // Returns the edits that undo the amendment that `split` is around, by time and then by name.

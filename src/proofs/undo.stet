@@ -56,3 +56,38 @@ proof fn none_blocks_earlier(edits: [Edit], split: Split, at: Int) {
     prove edits_of(split.own[at..], time, name).is_empty()
   }
 }
+
+proof fn version_after_undo(edits: [Edit], split: Split, time: ActivityTime, name: Name) {
+  require is_undo_of(edits, split)
+
+  spec versions = versions_of(split, time, name)
+  claim not blocks_undo(split, time, name)
+  claim planned_by(split.earlier + split.own + split.later + edits, time, name)
+    == if versions.found == versions.left { versions.now } else { versions.found }
+
+  prove edits_of(edits, time, name) == needed_edits(split, time, name)
+}
+
+// The activities that an amendment didn't edit make no difference to its undo.
+pub proof fn excerpt_is_enough(split: Split, whole: Split) {
+  require is_excerpt(split, whole)
+  claim every edits: List<Edit> {
+    if is_undo_of(edits, split) { is_undo_of(edits, whole) }
+  }
+
+  claim every reason: Reason {
+    if reason.holds_of(split) { reason.holds_of(whole) }
+  }
+
+  prove every time: ActivityTime, name: Name {
+    needs_undoing(split, time, name) == needs_undoing(whole, time, name)
+      and blocks_undo(split, time, name) == blocks_undo(whole, time, name)
+      and needed_edits(split, time, name) == needed_edits(whole, time, name)
+  } by {
+    if edits_of(whole.own, time, name).is_empty() {
+      prove not needs_undoing(split, time, name) and not needs_undoing(whole, time, name)
+    } else {
+      prove versions_of(split, time, name) == versions_of(whole, time, name)
+    }
+  }
+}
