@@ -120,8 +120,6 @@ pub fn last_edit(edits: [Edit], time: ActivityTime, name: Str) -> read Edit? {
   claim result == edits_of(edits, time, name).last()
 
   after = edits.partition_point(change => (change.time(), change.name()) <= (time, name))
-  prove edits_of(edits[after..], time, name) == []
-  prove edits_of(edits, time, name) == edits_of(edits[..after], time, name)
   last = try edits.get(after - 1)
   if last.time() == time and last.name() == name { last } else { none }
 }

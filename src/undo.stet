@@ -2,8 +2,8 @@
 part proofs/undo
 
 import ./edits {
-  Edit, Split, all_apply, edits_of, is_by_activity, is_plan_of, last_edit, plan_by_activity,
-  replacing_applies, same_activities_same_plan, planned_by, sort_by_activity,
+  Edit, Split, all_apply, edits_of, is_by_activity, is_plan_of, last_edit, replacing_applies,
+  planned_by, sort_by_activity,
 }
 import ./rover { Activity, ActivityTime, Name, largest }
 
@@ -111,10 +111,6 @@ pub proof fn undoing_does_no_harm(
   // What was added since is still there, and what was removed since doesn't come back.
   claim if now.has(activity) != left.has(activity) { undone.has(activity) == now.has(activity) }
 
-  plan_by_activity(found, split.earlier, activity)
-  plan_by_activity(left, split.earlier + split.own, activity)
-  plan_by_activity(now, history, activity)
-  plan_by_activity(undone, history + edits, activity)
   version_after_undo(edits, split, activity.time, activity.name)
 }
 
@@ -126,30 +122,16 @@ pub proof fn undoing_the_latest_restores(edits: [Edit], split: Split, found: [Ac
   prove every time: ActivityTime, name: Name {
     planned_by(split.earlier + split.own + edits, time, name)
       == planned_by(split.earlier, time, name)
-  } by {
-    version_after_undo(edits, split, time, name)
   }
-
-  same_activities_same_plan(found, split.earlier, split.earlier + split.own + edits)
 }
 
 // The latest amendment's undo is refused only if that amendment left the plan as it was.
 pub proof fn refusing_the_latest_loses_nothing(reason: Reason, split: Split, found: [Activity]) {
   require reason.holds_of(split), split.later.is_empty(), is_plan_of(found, split.earlier)
   claim reason is :nothing_to_undo and is_plan_of(found, split.earlier + split.own)
-
-  prove split.earlier + split.own + split.later == split.earlier + split.own
-  prove reason is :nothing_to_undo
-  prove every time: ActivityTime, name: Name {
-    planned_by(split.earlier + split.own, time, name) == planned_by(split.earlier, time, name)
-  } by {
-    prove not needs_undoing(split, time, name)
-  }
-
-  same_activities_same_plan(found, split.earlier, split.earlier + split.own)
 }
 
-// So an undo is never refused as a conflict.
+// An undo's edits apply, so they're never refused as a conflict.
 pub proof fn undoing_applies(edits: [Edit], split: Split) {
   spec history = split.earlier + split.own + split.later
 

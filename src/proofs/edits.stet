@@ -154,25 +154,6 @@ pub proof fn plan_after_move(
   }
 }
 
-pub proof fn plan_by_activity(plan: [Activity], edits: [Edit], activity: Activity) {
-  require is_plan_of(plan, edits)
-  claim plan.has(activity) == (planned_by(edits, activity.time, activity.name) == activity)
-}
-
-pub proof fn same_activities_same_plan(plan: [Activity], one: [Edit], other: [Edit]) {
-  require is_plan_of(plan, one)
-  require every time: ActivityTime, name: Name {
-    planned_by(one, time, name) == planned_by(other, time, name)
-  }
-
-  claim is_plan_of(plan, other)
-
-  prove every activity: Activity { leaves(one, activity) == leaves(other, activity) } by {
-    prove planned_by(one, activity.time, activity.name)
-      == planned_by(other, activity.time, activity.name)
-  }
-}
-
 // Edits apply if each activity's take turns, and start with a withdrawal just if it's planned.
 pub proof fn replacing_applies(history: [Edit], edits: [Edit]) {
   require all_apply(history)
@@ -185,12 +166,5 @@ pub proof fn replacing_applies(history: [Edit], edits: [Edit]) {
 
   claim all_apply(history + edits)
 
-  prove every time: ActivityTime, name: Name {
-    take_turns(edits_of(history + edits, time, name))
-  } by {
-    earlier = edits_of(history, time, name)
-    prove take_turns(earlier)
-    prove (planned_by(history, time, name) is not none) == (earlier.size % 2 == 1)
-    prove edits_of(history + edits, time, name) == earlier + edits_of(edits, time, name)
-  }
+  prove every time: ActivityTime, name: Name { take_turns(edits_of(history + edits, time, name)) }
 }

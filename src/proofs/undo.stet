@@ -86,8 +86,6 @@ pub proof fn excerpt_is_enough(split: Split, whole: Split) {
   } by {
     if edits_of(whole.own, time, name).is_empty() {
       prove not needs_undoing(split, time, name) and not needs_undoing(whole, time, name)
-    } else {
-      prove versions_of(split, time, name) == versions_of(whole, time, name)
     }
   }
 }
