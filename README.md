@@ -43,6 +43,7 @@ ok: amendments=3 activities=4 snapshots=4
 | `withdraw TIME NAME` | Removes one. |
 | `amend FILE` | Makes all of a file's `insert` and `withdraw` lines, in order, or none. `-` is standard input. The last line has to end with a line break too. |
 | `fit FILE [--from TIME] [--to TIME] [--reserve N] [--save]` | Finds the earliest start at which a file's insertions fit, and with `--save`, saves them there. |
+| `undo N` | Puts back what amendment N changed, in a new amendment. |
 | `state TIME` | Prints the state after that tick's activities. |
 | `list [--from TIME] [--to TIME]` | Prints the activities, and marks the impossible ones. |
 | `history` | Prints every amendment, in a form that `amend` reads. |
@@ -120,6 +121,39 @@ sequence. It's slower for a long one (7 s for 1,000 insertions spread over the p
 makes a different set of impossible activities possible, all through the plan (14 s in the worst case
 that was tried).
 
+## Undoing an amendment
+
+`undo` takes an amendment's number from `history`. It puts each time and name that the amendment added,
+removed or gave other effects back as it was just before. This takes back the move above:
+
+```console
+$ ./replan sol undo 2
+saved amendment 3
+replayed: 2 of 3 snapshots
+changed: ticks 150 to 289
+now impossible: 160 photo (not enough charge)
+$ ./replan sol history | tail -3
+# amendment 3
+insert 150 drive energy=90 needs-arm=stowed
+withdraw 180 drive
+$ ./replan sol undo 2
+replan: there is nothing to undo in amendment 2
+```
+
+- One that's already back needs no edit. If none needs one, the undo is refused.
+- One that's as the amendment left it is put back, whatever happened to it in between.
+- If one is neither, the whole undo is refused, and the first such one is named, by time and then name:
+  `260 downlink has changed since amendment 1`.
+
+It's also refused if there's no such amendment. A refusal exits 1 and changes no file. The checks and
+the save are one writer's turn, and the result is an ordinary amendment, which may make activities
+impossible and can itself be undone.
+
+With a million activities and 250,000 snapshots, undoing a small, recent amendment takes 40 ms, and
+undoing one that inserted them all takes a second and 200 MB. As with `amend`, that grows with the
+history of the intervals that it edits: 0.8 s more for each million edits. With a snapshot for every
+activity, it takes two or three times as long.
+
 ## Restoring a plan
 
 **Run `recover` after every restore, and before any edit.** If `snapshots` is two or more whole
@@ -147,10 +181,11 @@ recovered: amendments=3 activities=4 snapshots=4
 ## How it's stored
 
 `FOLDER/amendments` is the log. Each record links to the previous one for the same interval, so an
-edit reads just the intervals that it replays. `FOLDER/snapshots` has the snapshots and an index of
-the log, under a checksum. Replacing that one file publishes an amendment and its snapshots together.
-Writers take turns, and readers never wait. To back up a plan that's in use, copy `snapshots` first
-and then `amendments`. Only `snapshots` has the plan's settings.
+edit reads just the intervals that it replays. An undo also looks for its amendment in the intervals
+that have been edited since. `FOLDER/snapshots` has the snapshots and an index of the log, under a
+checksum. Replacing that one file publishes an amendment and its snapshots together. Writers take
+turns, and readers never wait. To back up a plan that's in use, copy `snapshots` first and then
+`amendments`. Only `snapshots` has the plan's settings.
 
 Each amendment ends with a fingerprint of the log so far. By that, every command refuses a
 `snapshots` that was saved with other records than this log has. Fingerprints also show which of the
@@ -174,6 +209,7 @@ src/proofs/.
 | `full_replay` in src/replay.stet | A plan's state, tick by tick. |
 | `Report.is_exact` in src/report.stet | The changed period, and the activities that became impossible or possible, from a full replay of each plan. |
 | `fits` in src/fit.stet | A start keeps `fit`'s three rules, by a full replay of the present plan and the amended one. |
+| `is_undo_of` in src/undo.stet | Some edits are just those that an undo needs, by time and then name, and no later change is in the way. |
 | `Head.is_right` in src/store.stet | The two files agree: the log's bytes hold the edits where the index says, every edit applies, and the snapshots equal a full replay and reach the last activity. |
 
 **The rover.** A possible activity changes the charge, the data and the arm by exactly its effects,
@@ -198,11 +234,22 @@ data stay between zero and their capacities.
 - In the plan that those edits leave, every inserted activity is possible, and so is every remaining one
   that was. `fit` is refused if one of its withdrawals doesn't apply.
 
+**An undo.** These also assume that it has found the amendment's edits in the log, and the earlier and
+later edits of the same activities. Finding them is only tested.
+- It puts back every activity that the amendment changed, and touches no other. What was added since
+  stays, and what was removed since doesn't come back.
+- Undoing the latest amendment gives back the plan from just before it, and so its `list` and states.
+- It has just the edits that are needed, in order, and at least one. They're never refused as a conflict.
+- The activity that it refuses as changed is the first that's in the way, and it finds nothing to undo
+  only if no edit is needed. Nothing is ever in the way of undoing the latest amendment.
+
 **The writes.**
 - Only `init`, an amendment and `recover` change a file. `init` saves a plan only if it found an empty
   log and no `snapshots`. No amendment changes the rover's settings or the interval.
 - `fit` changes no file without `--save`. With it, it amends the same version of the plan that it
   searched, with the edits at the start that it found. It writes to neither file unless a start fits.
+- `undo` amends the same version of the plan that it checked, with the edits that it worked out. It
+  writes to neither file if it's refused.
 - An amendment never cuts the log below its published size, and adds its bytes just after that.
   Whatever a killed run leaves there, the two files still agree.
 - It replaces `snapshots` only after those bytes have been synced, and succeeds only if that file was
@@ -228,6 +275,7 @@ those in a crash. They don't say that a command succeeds. So these are only test
 - The command line, the syntax of edits, and all that's printed, including the text of a state or a
   report and which conflict is named.
 - Which rule and offender `fit` names, which of its inputs are bad, and its speed.
+- Which edits `undo` finds before, in and after an amendment, and its speed.
 
 Every command that opens a plan checks that `snapshots` belongs to the log, and checks the checksum
 of whatever it reads. Every read and edit checks that `snapshots` isn't too old.
