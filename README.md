@@ -203,6 +203,11 @@ edit left a million activities there.
 The proofs are against these definitions, so read them as part of the claims. The lemmas are in
 src/proofs/.
 
+The proofs assume that the log gives back the bytes that were written to it, that `snapshots` was saved
+with that log, and that nothing else moves or replaces the folder or its files during a command. If the
+folder, or a link to it, is switched during an edit, that edit can be lost and the other plan's
+`snapshots` overwritten (see REVIEWS.md).
+
 | Definition | Says |
 |-|-|
 | `is_plan_of` in src/edits.stet | A plan has an activity just if the last edit of its time and name inserted it. Activities run by time, and then by name. |
@@ -216,47 +221,47 @@ src/proofs/.
 and an impossible one changes nothing. It's impossible just for the three reasons above. Charge and
 data stay between zero and their capacities.
 
-**The answers.** These assume that the log gives back the bytes that were written to it, and that
-`snapshots` was saved with that log.
+**The answers.**
 - The two files agree in a new plan, and each amendment that succeeds keeps that true. So every
   snapshot equals a full replay of the amended plan, whether it was replayed or reused.
 - `recover` keeps that true as well, whether it starts from an older `snapshots` or an empty plan, and
-  loses no edit that `snapshots` had. Finding the whole amendments to add is only tested.
+  loses no edit that `snapshots` had. It takes any settings that it's given on trust. Finding the whole
+  amendments to add is only tested.
 - The state that's computed for any time equals a full replay, and so do the outcomes for `list`.
 - The report has exactly the changed period, and the activities that became impossible or possible.
-- An amendment is refused if one of its edits doesn't apply, and otherwise it's never refused as a
-  conflict.
-- The replayed stretches include every edit, and every activity that may turn out differently. None
-  runs past a snapshot, and each has an edit or starts from a state that has changed. That doesn't
-  count the replay that gives an interval its first snapshot.
+- An amendment is refused if it inserts what's already planned or withdraws what isn't. No other is
+  refused as such a conflict.
+- An amendment replays every edit, and every activity that may turn out differently. It goes on from a
+  snapshot only if the state there has changed, or there's an edit by the next one. Giving an interval
+  its first snapshot takes a replay besides those.
 - The start that `fit` finds is in the range and fits, and no earlier one there does. It finds none only
-  if none fits. Without `--save` too, its report is exactly that of the edits at that start.
+  if none fits. With or without `--save`, its report is exactly that of the edits at that start.
 - In the plan that those edits leave, every inserted activity is possible, and so is every remaining one
-  that was. `fit` is refused if one of its withdrawals doesn't apply.
+  that was. `fit` is refused if it withdraws something that isn't planned.
 
 **An undo.** These also assume that it has found the amendment's edits in the log, and the earlier and
 later edits of the same activities. Finding them is only tested.
-- It puts back every activity that the amendment changed, and touches no other. What was added since
-  stays, and what was removed since doesn't come back.
+- Unless it's refused, it puts back every activity that the amendment changed, and touches no other.
+  What was added since stays, and what was removed since doesn't come back.
 - Undoing the latest amendment gives back the plan from just before it, and so its `list` and states.
 - It has just the edits that are needed, in order, and at least one. They're never refused as a conflict.
-- The activity that it refuses as changed is the first that's in the way, and it finds nothing to undo
-  only if no edit is needed. Nothing is ever in the way of undoing the latest amendment.
+- If it's refused because of a later change, it names the first activity that's in the way. That never
+  happens to the latest amendment. It says there's nothing to undo only if no edit is needed.
 
 **The writes.**
-- Only `init`, an amendment and `recover` change a file. `init` saves a plan only if it found an empty
-  log and no `snapshots`. No amendment changes the rover's settings or the interval.
+- Files are changed only by creating, amending or recovering a plan. `init` saves a plan only if it found
+  an empty log and no `snapshots`. No amendment changes the rover's settings or the interval.
 - `fit` changes no file without `--save`. With it, it amends the same version of the plan that it
   searched, with the edits at the start that it found. It writes to neither file unless a start fits.
 - `undo` amends the same version of the plan that it checked, with the edits that it worked out. It
   writes to neither file if it's refused.
-- An amendment never cuts the log below its published size, and adds its bytes just after that.
-  Whatever a killed run leaves there, the two files still agree.
-- It replaces `snapshots` only after those bytes have been synced, and succeeds only if that file was
-  saved. What it saves is the amended snapshots and the index of those bytes, and they read back as
-  they were written.
-- `recover` never cuts the log or adds to it. It replaces `snapshots` at most once, after it has
-  verified the result and synced the log.
+- An amendment keeps the part of the log that `snapshots` describes, and writes just after it. The two
+  files agree whatever a killed run leaves after that part. The next edit removes those bytes, which can
+  be a saved amendment if `snapshots` is an older copy (see "Restoring a plan").
+- An amendment replaces `snapshots` only after it has synced the log, and succeeds only if that file was
+  saved. The new file has the amended snapshots and the log's index, and reads back as it was written.
+- `recover` never cuts the log or adds to it. It replaces `snapshots` at most once, after it has run
+  `verify`'s check on the result and synced the log.
 
 ## Where the proofs stop
 
@@ -270,7 +275,9 @@ those in a crash. They don't say that a command succeeds. So these are only test
 - Which amendments are whole, and so that an edit removes at most one, and that `recover` gives back the
   same two files from any older `snapshots` or none. Also that it never creates a log, and that a
   failure leaves the plan as it was or fully recovered.
-- Commands that run at once, and that an edit reads only the intervals that it needs.
+- Commands that run at once, and so that no other edit comes between `fit`'s search or `undo`'s checks
+  and the save.
+- That an edit reads only the intervals that it needs.
 - `verify`, damaged files, two files that don't belong together, and files that the first version wrote.
 - The command line, the syntax of edits, and all that's printed, including the text of a state or a
   report and which conflict is named.
