@@ -88,3 +88,82 @@ Each of these was seen, and could hurt a user. README.md or NOTES.md names all b
     one in the original, both reported as saved, the copy's is erased and the copy can't be read or
     recovered as it stands. A symbolic link from either file to another folder is refused safely, but
     the message tells the planner to edit package.stet. A link to the whole folder works.
+
+## 2027-01-08, second review, of 3af56f0
+
+The code is the same as above, so bugs 1 and 2 are still open, and the numbers go on from there. Two
+more were seen, each a close relative of one of those. No state or start was wrong.
+
+### Tried
+- Six kinds of error, a kill and an interrupt at each file call of the built program, in 11,088 runs of
+  edits, reads, `init` and `recover`. Each left the old plan or the new one, and none falsely said that
+  it had saved. The traces of `init` and `insert` sync in the right order. No power was really cut.
+- One command paused at each file call while another ran, in 3,018 orders. Each ended as if they had
+  taken turns, except that `recover` can finish an `init` that has only made its empty log. That `init`
+  then exits 1. Also a backup copied over the plan, or its files removed, at each call of an edit.
+- 38,000 searches against a separate model, on plans that are long enough for `fit`'s shortcuts, with
+  ticks and amounts up to 10^18. The starts and the offenders matched.
+- `recover` on 18 logs of a million amendments each, in case a fingerprint could be taken for a record.
+  None was. These logs, and the one in gap 13, were written by calling src/amendments.stet directly.
+- Ten million activities, a name of 100 MB, 400 writers at once, pipes that pause for minutes, closed
+  or full standard streams, byte-order marks, folders named like commands, and `..` through links.
+
+### Bug 3: copying a backup over a plan during an edit leaves it unreadable
+```sh
+replan a init
+replan a insert 5 keep
+cp -R a backup
+awk 'BEGIN { for (i = 1; i <= 1000000; i++) print "insert", i * 25, "heat energy=20" }' | replan a amend -
+size=$(stat -c%s a/amendments)
+replan a insert 7 x energy=1 &
+while [ "$(stat -c%s a/amendments)" = "$size" ]; do :; done   # Wait until the log grows.
+cp backup/* a/
+wait
+replan a recover
+```
+**Right answer:** the plan is the backup's, with or without the edit, and `recover` succeeds. "Restoring
+a plan" in README.md asks only for `recover` afterwards, and doesn't say to stop other planners first.
+A slightly earlier copy makes the edit exit 3, and leaves the restored plan whole.
+
+**What it did:** the edit printed `saved amendment 3`, and overwrote the restored `snapshots`. `recover`
+then exited 3 with `the log has only 47 of its 34826409 bytes`. That happened 5 times of 5. The backup
+is unharmed, so it can be copied again, but the edit is lost. It's like bug 1, except that no folder or
+link changes and the log is still the same file, so try this as well after fixing that.
+
+### Bug 4: a search with a long sequence takes minutes, on an ordinary plan
+```sh
+replan p init
+awk 'BEGIN {
+  for (i = 1; i <= 1000000; i++) print "insert", i * 25, "heat energy=20"
+  print "insert 30000000 panorama record=1000"
+}' | replan p amend - > /dev/null
+awk 'BEGIN {
+  for (i = 0; i < 10000; i++) print "insert", 1 + i * 1000, "weather energy=2"
+  print "insert 26000000 note record=1"
+}' > campaign
+replan p fit campaign --to 10000
+```
+**Right answer:** "doesn't fit", in seconds. The ticket for `fit` (e5922a7) asks that of 10,000 starts on
+a million activities, with just such a recording, and sets no limit on the sequence's length.
+
+**What it did:** it gave that answer after 183 s. With 1,000 readings it took 7 s, and with 20,000 it took
+332 s. The last line is what stops every start, and a search of just that line takes 0.02 s. README.md
+says that a long sequence is slower, but gives only the 7 s. Unlike bug 2, no activity in the plan is
+impossible. With `--save`, other writers wait for the search.
+
+### For the owner to decide
+Each of these was seen.
+
+11. **An edit that `history` shows as not saved can come back.** If the disk fills as `snapshots` is
+    written, the edit says "may or may not be saved". NOTES.md says that `history` shows which, and it
+    doesn't have the edit. But a later `recover` publishes it, unless another edit was saved first.
+    Should `recover` say which amendments it added?
+12. **Retrying `fit --save` saves the sequence twice.** After exit 4, the same command with a range
+    saved a second drill one tick after the first, and exited 0. A repeated `insert` is refused.
+13. **`recover` takes minutes on a plan that was built an edit at a time.** With 200,000 amendments, each
+    in its own interval, it took 163 s on a log of 11 MB that `verify` reads in 0.2 s. README.md gives
+    this cost for each amendment, but not what it adds up to.
+14. **No command prints a plan's settings.** `recover` needs all five once `snapshots` is lost, and
+    accepts wrong ones (gap 5), so a planner has to have kept the `init` line.
+15. **`recover` overwrites the log if `snapshots` is a symbolic link to it,** and exits 0, against rule
+    10. Every amendment is lost. It isn't listed as a bug, since no ordinary use makes such a link.
