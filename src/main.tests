@@ -299,6 +299,38 @@ test "recover says how many bytes it left out, and the next edit removes them" w
   })
 }
 
+// What an edit says on standard error, once it has kept the bytes that it's about to remove.
+fn kept_notice(name: Str, start: Int) -> Text {
+  "replan: kept the log's left-out bytes, from byte {start} on, in plan/{name}\n"
+}
+
+test "amendments that follow old snapshots are reported by verify, and kept by the next edit"
+    with scenarios {
+  with_plan(() => {
+    (first, published) = (saved_snapshots(), saved_log())
+
+    // Either there's just one more, or the third of six is damaged.
+    var sizes = List<Int>()
+    for time in 2..=each(2, 6) {
+      _ = printed("plan insert {time} nap")
+      sizes.push(saved_log().size)
+    }
+
+    var log = saved_log()
+    if sizes.size > 1 { log[sizes[0] + 10] ^= 1 }
+    write_file("plan/amendments", log)
+    write_file("plan/snapshots", first)
+
+    left_out = log[published.size..]
+    expect printed("plan verify")
+      == ["ok: amendments=1 activities=4 snapshots=4", "left out: bytes={left_out.size}"]
+    result = run_command("plan insert 9 nap")
+    expect result.exit_code == 0 and result.stderr == kept_notice("left-out-1", published.size)
+    expect read_file_bytes("plan/left-out-1") == left_out
+    expect printed("plan verify") == ["ok: amendments=2 activities=5 snapshots=5"]
+  })
+}
+
 // Every answer and every later report comes from the two files, so they'd all be the same too.
 test "from any older snapshots, or damaged ones or none, recover gives back the same two files" (
   setup: model.Setup,
