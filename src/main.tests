@@ -380,10 +380,72 @@ test "after a kill, a power cut or a disk error, an amendment and its snapshots 
 test "the same holds while an amendment cuts off a longer one that was never published"
     with scenarios {
   with_plan(() => {
-    head = saved_snapshots()
-    _ = printed(Amendment.moves.arguments, input: Amendment.moves.input)
-    write_file("plan/snapshots", head)
+    leave_out_an_amendment()
     check_all_or_nothing(Amendment.withdraws.arguments, reads: reads)
+  })
+}
+
+table Editor | arguments: Str {
+  insert     | "plan insert 5 nap"
+  withdraw   | "plan withdraw 150 drive"
+  amend      | "plan amend edits"
+  fit        | "plan fit edits --save"
+  undo       | "plan undo 1"
+}
+
+fn kept_files() -> List<List<u8>?> {
+  [1, 2, 3, 4].map(number => read_file_bytes("plan/left-out-{number}"))
+}
+
+test "every kind of edit keeps just the bytes that it removes, under the lowest free number" (
+  editor: Editor,
+  left_out: List<u8>,
+  is_taken: [Bool; 3],
+) with scenarios {
+  with_plan(() => {
+    write_file("edits", "insert 5 nap\n")
+    for at, taken in is_taken {
+      if taken { write_file("plan/left-out-{at + 1}", "earlier") }
+    }
+
+    published = saved_log()
+    write_file("plan/amendments", published + left_out)
+
+    var kept = kept_files(), notice = ""
+    expect refused("plan withdraw 151 drive").exit_code == 1 and kept_files() == kept
+    if not left_out.is_empty() {
+      free = is_taken.find(false) else 3
+      kept[free] = left_out
+      notice = kept_notice("left-out-{free + 1}", published.size)
+    }
+
+    result = run_command(editor.arguments)
+    expect result.exit_code == 0 and result.stderr == notice and kept_files() == kept
+    expect saved_log().starts_with(published) and printed("plan verify").size == 1
+  })
+}
+
+// Leaves a saved amendment in the log, and puts back the snapshots from before it.
+fn leave_out_an_amendment() {
+  head = saved_snapshots()
+  _ = printed(Amendment.moves.arguments, input: Amendment.moves.input)
+  write_file("plan/snapshots", head)
+}
+
+test "whatever fails, the bytes that an edit found are in the log or in a file of their own"
+    with scenarios {
+  with_plan(() => {
+    start = saved_log().size
+    leave_out_an_amendment()
+    log = saved_log()
+    result = simulate(() => run_command("plan insert 5 nap"))
+    power_loss()
+
+    expect kept_files().all(kept => kept is none or kept == log[start..])
+    if saved_log() != log {
+      expect read_file_bytes("plan/left-out-1") == log[start..]
+      expect result.stderr.starts_with(kept_notice("left-out-1", start))
+    }
   })
 }
 

@@ -355,6 +355,16 @@ fn publish(folder: Path, take draft: Draft) -> (ActivityTime?, Receipt) {
     (last load_head returned loaded and size == loaded.index.size) and not io.Appender.add called
   }
 
+  // Whatever is cut has first been saved in a new file, and `save_new` survives a power cut.
+  claim before io.Appender.cut_to(log, size) {
+    any io.File.read_exact(file, at, count) returned some(removed) {
+      file.name == log.file.name
+        and at == size
+        and at + count == log.size
+        and any io.save_new(_, kept, _) returned _ { kept == removed }
+    }
+  }
+
   claim before io.Appender.add(log, data) {
     (last load_head returned loaded and log.size == loaded.index.size)
       and (last Head.amend returned prepared and data == prepared.appended)
