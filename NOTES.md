@@ -31,6 +31,8 @@
 15. An undo never touches an activity that its amendment didn't change, and never overwrites a later
     change, even while others edit. It leaves the plan just as `amend` would with those edits.
 16. An undo that's refused changes no file.
+17. Every byte that an edit removes from the log, other than its own, is kept in the plan's folder, even
+    through a kill or a power cut.
 
 ## Other rules
 - An activity happens at one tick, and has no duration. It may use energy, record data, send data,
@@ -71,7 +73,9 @@
 - If the log has two or more whole amendments after those that `snapshots` describes, every read and
   edit exits 3, names `recover` and changes no file, whatever settings that `snapshots` has. Whole
   amendments are counted up to the first that's partial or damaged. With fewer than two, those bytes
-  are unpublished, and the next amendment removes them.
+  are unpublished, and the next amendment moves them to a `left-out` file.
+- A `left-out` name is taken if anything has it, even a folder or a broken link. An edit that fails after
+  it has made that file still names it, and leaves it there.
 - An amendment that the first version wrote has no fingerprint. It counts as whole if `snapshots`
   describes it, or if a later amendment's fingerprint covers it.
 - A `snapshots` that describes records which the log doesn't have is refused, with exit code 3.

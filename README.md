@@ -158,7 +158,7 @@ activity, it takes two or three times as long.
 
 **Run `recover` after every restore, and before any edit.** If `snapshots` is two or more whole
 amendments behind the log, every read and edit is refused until you do. But just one amendment more
-can't be told from a killed edit. It stays unpublished, `verify` says ok, and the next edit removes it.
+can't be told from a killed edit. It stays unpublished, and the next edit moves it out of the log.
 
 ```console
 $ ./replan plan recover
@@ -172,11 +172,43 @@ recovered: amendments=3 activities=4 snapshots=4
   ones give wrong states, which pass `verify`. To correct them, remove `snapshots` and recover again.
   It refuses an interval only if the log's records don't fit it.
 - It never changes the log, and doesn't repair it. If it prints `left out: bytes=N`, the next edit
-  removes those bytes, with any amendments that follow a damaged one. So copy the log first.
+  moves those bytes out of the log, with any amendments that follow a damaged one.
 - It exits 3 if the log is missing, if `snapshots` belongs to another log, or if a record that
   `snapshots` describes is damaged.
 - The program's first version wrote no fingerprints. Its amendments are left out, and don't stop an
   edit, unless `snapshots` describes them or a later version has amended the plan since.
+
+## Left-out bytes
+
+The log may have bytes after its published amendments. They can be what a killed edit left, or saved
+amendments that `snapshots` doesn't describe. So before an edit removes them, it keeps them in a new
+file: `left-out-1`, or the lowest number that's free. If it can't, it exits 3 and leaves the log alone.
+A refused edit makes no file.
+
+Standard error names the file, and the byte of the log where they began. **Note that number,** which
+isn't saved anywhere. With it, you can put the old log together again in another folder:
+
+```console
+$ cp plan/snapshots earlier
+$ ./replan plan insert 500 photo record=5 > /dev/null
+$ cp earlier plan/snapshots
+$ ./replan plan insert 600 nap > /dev/null
+replan: kept the log's left-out bytes, from byte 297 on, in plan/left-out-1
+$ mkdir old
+$ head -c 297 plan/amendments | cat - plan/left-out-1 > old/amendments
+$ ./replan old recover --battery 100 --memory 50 --recharge 1 --charge 100 --interval 100
+recovered: amendments=4 activities=5 snapshots=4
+$ ./replan old history | tail -2
+# amendment 4
+insert 500 photo record=5
+```
+
+- **Damage isn't repaired.** `recover` still stops at a damaged record, so the amendments from there on
+  are kept as bytes, but no command reads them.
+- If a later edit has kept bytes that began earlier in the log, put that edit's log together first, and
+  then use it in place of `plan/amendments`.
+- No command reads or removes these files by itself. An edit that's killed just after making one may not
+  have named it. The log is then as it was, and the next edit makes another.
 
 ## How it's stored
 
@@ -256,8 +288,9 @@ later edits of the same activities. Finding them is only tested.
 - `undo` amends the same version of the plan that it checked, with the edits that it worked out. It
   writes to neither file if it's refused.
 - An amendment keeps the part of the log that `snapshots` describes, and writes just after it. The two
-  files agree whatever a killed run leaves after that part. The next edit removes those bytes, which can
-  be a saved amendment if `snapshots` is an older copy (see "Restoring a plan").
+  files agree whatever a killed run leaves after that part.
+- An edit cuts the log only after it has saved just the bytes that it cuts in a new file. It makes that
+  file only once the amendment has been worked out, so not if it's refused.
 - An amendment replaces `snapshots` only after it has synced the log, and succeeds only if that file was
   saved. The new file has the amended snapshots and the log's index, and reads back as it was written.
 - `recover` never cuts the log or adds to it. It replaces `snapshots` at most once, after it has run
@@ -272,6 +305,8 @@ those in a crash. They don't say that a command succeeds. So these are only test
   amendments are compared with a slow model.
 - That a failure leaves the old plan or the new one, and a saved amendment is never lost: a simulated
   kill, power cut or disk error at each file operation, and real kills on a million activities.
+- That left-out bytes are kept through those failures too, their file's name, and that the old log can be
+  put together again.
 - Which amendments are whole, and so that an edit removes at most one, and that `recover` gives back the
   same two files from any older `snapshots` or none. Also that it never creates a log, and that a
   failure leaves the plan as it was or fully recovered.

@@ -2,8 +2,8 @@
 import sim
 import tasks
 import server/scenarios {
-  CommandResult, check_all_or_nothing, check_concurrent, power_loss, read_file_bytes, remove_file,
-  run_command, start_command, write_file,
+  CommandResult, check_all_or_nothing, check_concurrent, main_host, power_loss, read_file_bytes,
+  remove_file, run_command, start_command, write_file,
 }
 import ./model { FewDrawn, take_steps }
 
@@ -50,6 +50,20 @@ fn refused(arguments: Str, input: [u8] = []) -> CommandResult {
   result = run_command(arguments, input: input)
   expect saved_files() == before
   result
+}
+
+// What an edit says on standard error, once it has kept the bytes that it's about to remove.
+fn kept_notice(name: Str, start: Int) -> Text {
+  "replan: kept the log's left-out bytes, from byte {start} on, in plan/{name}\n"
+}
+
+// Like `printed`, for the first edit that finds left-out bytes, which begin at `start`.
+fn printed_after_keeping(start: Int, arguments: Str) -> List<Text> {
+  log = saved_log()
+  result = run_command(arguments)
+  expect result.exit_code == 0 and result.stderr == kept_notice("left-out-1", start)
+  expect read_file_bytes("plan/left-out-1") == log[start..]
+  result.stdout.lines().map(line => "{line}")
 }
 
 fn refusal(exit_code: Int, message: Str) -> CommandResult {
@@ -195,13 +209,13 @@ test "an amendment stands even if its report is lost" with scenarios {
 
 test "snapshots from a history that was abandoned are refused, and erase nothing" with scenarios {
   with_plan(() => {
-    first = saved_snapshots()
+    (first, first_size) = (saved_snapshots(), saved_log().size)
     _ = printed("plan insert 510 drill record=25")
     abandoned = saved_snapshots()
 
     // The planner goes back to the first amendment, and plans something else.
     write_file("plan/snapshots", first)
-    _ = printed("plan insert 510 drill record=30")
+    _ = printed_after_keeping(first_size, "plan insert 510 drill record=30")
     _ = printed("plan insert 520 image record=1")
     latest = saved_snapshots()
 
@@ -294,14 +308,9 @@ test "recover says how many bytes it left out, and the next edit removes them" w
     write_file("plan/amendments", concat([saved_log(), "torn"]))
     expect printed("plan recover")
       == ["recovered: amendments=1 activities=4 snapshots=4", "left out: bytes=4"]
-    _ = printed("plan insert 150 nap")
+    _ = printed_after_keeping(saved_log().size - 4, "plan insert 150 nap")
     expect printed("plan recover") == ["recovered: amendments=2 activities=5 snapshots=4"]
   })
-}
-
-// What an edit says on standard error, once it has kept the bytes that it's about to remove.
-fn kept_notice(name: Str, start: Int) -> Text {
-  "replan: kept the log's left-out bytes, from byte {start} on, in plan/{name}\n"
 }
 
 test "amendments that follow old snapshots are reported by verify, and kept by the next edit"
@@ -321,12 +330,11 @@ test "amendments that follow old snapshots are reported by verify, and kept by t
     write_file("plan/amendments", log)
     write_file("plan/snapshots", first)
 
-    left_out = log[published.size..]
-    expect printed("plan verify")
-      == ["ok: amendments=1 activities=4 snapshots=4", "left out: bytes={left_out.size}"]
-    result = run_command("plan insert 9 nap")
-    expect result.exit_code == 0 and result.stderr == kept_notice("left-out-1", published.size)
-    expect read_file_bytes("plan/left-out-1") == left_out
+    expect printed("plan verify") == [
+      "ok: amendments=1 activities=4 snapshots=4",
+      "left out: bytes={log.size - published.size}",
+    ]
+    _ = printed_after_keeping(published.size, "plan insert 9 nap")
     expect printed("plan verify") == ["ok: amendments=2 activities=5 snapshots=5"]
   })
 }
@@ -446,6 +454,16 @@ test "whatever fails, the bytes that an edit found are in the log or in a file o
       expect read_file_bytes("plan/left-out-1") == log[start..]
       expect result.stderr.starts_with(kept_notice("left-out-1", start))
     }
+  })
+}
+
+test "an edit that can't keep the left-out bytes leaves the log alone" with scenarios {
+  with_plan(() => {
+    leave_out_an_amendment()
+    main_host().edit_disk(disk => { disk.free_bytes = 10 })
+    result = refused("plan insert 5 nap")
+    expect result.exit_code == 3 and result.stderr.contains("plan/left-out-1")
+    expect kept_files().all(kept => kept is none)
   })
 }
 
@@ -797,12 +815,12 @@ test "undo's number has to be from 1 to 10^18" with scenarios {
 test "an unpublished amendment isn't undone or taken for a later change, and a refusal leaves it"
     with scenarios {
   with_amended_plan(() => {
-    third = saved_snapshots()
+    (third, third_size) = (saved_snapshots(), saved_log().size)
     _ = printed("plan withdraw 260 downlink")
     write_file("plan/snapshots", third)
     expect refused("plan undo 4") == refusal(1, "there is no amendment 4")
     expect refused("plan undo 1") == refusal(1, "260 downlink has changed since amendment 1")
-    expect printed("plan undo 2")[0] == "saved amendment 4"
+    expect printed_after_keeping(third_size, "plan undo 2")[0] == "saved amendment 4"
   })
 }
 

@@ -9,6 +9,7 @@ part proofs/store
 import bytes { Bytes }
 import crc
 import io
+import system
 import ./amendments { Index, fits_in_a_list, one_group_for_each_interval }
 import ./edits {
   Conflict, Edit, Split, activities_after, all_apply, apply_at, apply_tick_by_tick, edits_at,
@@ -348,6 +349,7 @@ fn publish(folder: Path, take draft: Draft) -> (ActivityTime?, Receipt) {
     }
   }
 
+  claim before io.save_new(_, _, _) { Head.amend returned _ }
   claim before io.Appender.cut_to(_, _) { Head.amend returned _ }
 
   // The log is never cut below its published size, and the amendment's bytes go just after that.
@@ -388,6 +390,7 @@ fn publish(folder: Path, take draft: Draft) -> (ActivityTime?, Receipt) {
     files.read,
     io.open_appender,
     io.sync_parent,
+    io.save_new,
     io.Appender.cut_to,
     io.Appender.add,
     io.Appender.sync,
@@ -421,6 +424,7 @@ fn publish(folder: Path, take draft: Draft) -> (ActivityTime?, Receipt) {
   // A killed run or `recover` may have left unpublished bytes. Without this sync, a power cut could
   // bring back amendments that followed a damaged one, and they might then seem to follow this one.
   if log.size != published_size {
+    keep_left_out(folder, log, published_size)
     log.cut_to(published_size)
     log.sync()
   }
@@ -429,6 +433,19 @@ fn publish(folder: Path, take draft: Draft) -> (ActivityTime?, Receipt) {
   log.sync()
   save_head(folder, head)
   (start, prepared.receipt)
+}
+
+// Copies the log's bytes from `start` on to a new file, since they may be saved amendments. It says
+// so at once, because only that message has `start`, and the edit may yet fail or be killed.
+fn keep_left_out(folder: Path, log: io.Appender, start: Size) {
+  left_out = log.file.read_exact(start, log.size - start) else fail log.file.error(:changed)
+  var number = 1
+  while io.exists("{folder}/left-out-{number}") { number += 1 }
+  path: Path = "{folder}/left-out-{number}"
+  io.save_new(path, left_out)
+
+  name = system.unquoted_line(path.display())
+  Log.line("replan: kept the log's left-out bytes, from byte {start} on, in {name}")
 }
 
 // Works out an amendment without writing anything, and leaves the edits in the order they're

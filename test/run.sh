@@ -25,3 +25,15 @@ diff - out <<END
 ok: amendments=10 activities=10 snapshots=4
 charge=100 stored=8 arm=stowed
 END
+
+# An amendment that an edit removes can be had again, as README.md shows.
+cp plan/snapshots earlier
+"$PROGRAM" plan insert 500 photo record=5 > /dev/null
+"$PROGRAM" plan history > history
+cp earlier plan/snapshots
+"$PROGRAM" plan insert 600 nap > /dev/null 2> notice
+start="$(sed -n 's|.* from byte \([0-9]*\) on, in plan/left-out-1$|\1|p' notice)"
+mkdir old
+head -c "$start" plan/amendments | cat - plan/left-out-1 > old/amendments
+"$PROGRAM" old recover --battery 100 --memory 50 --recharge 1 --charge 100 --interval 100 > /dev/null
+"$PROGRAM" old history | diff history -
