@@ -83,6 +83,8 @@
   wrote, each command checks the whole log instead, until the next amendment. Neither `verify` nor
   `recover` reports a damaged fingerprint that `snapshots` describes, since no data is lost. One that
   it doesn't describe makes its amendment damaged, so `recover` stops there.
+- `verify` doesn't wait for an edit that's under way, so it may count that edit's bytes as left out. It
+  never counts those of an amendment that was already published.
 - `verify` also reports damage if an activity comes after the last snapshot.
 - A damaged record isn't repaired, and stops `history` altogether. Edits that don't read it still
   succeed. `verify` and `recover` always notice one that `snapshots` describes.

@@ -47,7 +47,7 @@ ok: amendments=3 activities=4 snapshots=4
 | `state TIME` | Prints the state after that tick's activities. |
 | `list [--from TIME] [--to TIME]` | Prints the activities, and marks the impossible ones. |
 | `history` | Prints every amendment, in a form that `amend` reads. |
-| `verify` | Reads the whole log, and checks every snapshot against a full replay. |
+| `verify` | Reads the whole log, and checks every snapshot against a full replay. If bytes follow the published amendments, it adds `left out: bytes=N`, and still exits 0. |
 | `recover [OPTION...]` | Publishes every whole amendment in the log, up to the first that's partial or damaged. If `snapshots` is missing or damaged, it needs all five of `init`'s options. Otherwise it takes none. |
 
 The effects are `energy=N`, `record=N`, `send=N`, `needs-arm=POSITION` and `moves-arm=POSITION`, where
@@ -158,7 +158,8 @@ activity, it takes two or three times as long.
 
 **Run `recover` after every restore, and before any edit.** If `snapshots` is two or more whole
 amendments behind the log, every read and edit is refused until you do. But just one amendment more
-can't be told from a killed edit. It stays unpublished, and the next edit moves it out of the log.
+can't be told from a killed edit. It stays unpublished, `verify` counts its bytes as left out, and the
+next edit moves it out of the log.
 
 ```console
 $ ./replan plan recover

@@ -120,7 +120,7 @@ fn LostSetup.missing_options(self) -> List<Text> {
 }
 
 fn recover(folder: Path, setup: LostSetup) -> Text {
-  recovery = store.recover(folder, setup.settings()) catch SettingsProblem(problem) {
+  summary = store.recover(folder, setup.settings()) catch SettingsProblem(problem) {
     missing = setup.missing_options().join(", ")
     fail Mistake {
       message: match problem {
@@ -130,7 +130,7 @@ fn recover(folder: Path, setup: LostSetup) -> Text {
     }
   }
 
-  output.recovered(recovery)
+  output.recovered(summary)
 }
 
 fn read_edits(file: cli.FileOrDash) -> List<Edit> {
@@ -182,7 +182,7 @@ fn run(folder: Path, command: Command) -> Text {
     :list(range) =>
       output.activities(store.open(folder).outcomes(range.from, range.to else largest))
     :history => output.history(store.open(folder).history())
-    :verify => output.verified(store.open(folder).verify())
+    :verify => output.verified(store.verify(folder))
     :recover(setup) => recover(folder, setup)
   }
 }

@@ -16,9 +16,19 @@ const sols = """
 
   """
 
+// The real main, with one more command. `plan totals` is `plan verify` without the count of
+// left-out bytes, which shows how far an edit has got, and so is neither the old state nor the new
+// one.
+fn main_with_totals() -> u8 {
+  if Env.args().map(argument => argument.text()).join(" ") != "plan totals" { return main() }
+  summary = store.verify("plan") catch e { return stop(:bad_store, "{e}") }
+  Console.print(output.verified(summary).lines()[0])
+  0
+}
+
 // Runs a test's commands on a machine that has those activities in the folder "plan".
 fn with_plan(scene: fn()) {
-  scenarios.run(main, autostart: false, files: [("sols", sols)], () => {
+  scenarios.run(main_with_totals, autostart: false, files: [("sols", sols)], () => {
     expect run_command("plan init --battery 100 --memory 50") == CommandResult {}
     _ = printed("plan amend sols")
     scene()
@@ -370,7 +380,7 @@ test "from any older snapshots, or damaged ones or none, recover gives back the 
 }
 
 // Between them, these show the log, the snapshots and whether the two agree.
-const reads: List<Text> = ["plan history", "plan verify", "plan state 200", "plan state 500"]
+const reads: List<Text> = ["plan history", "plan totals", "plan state 200", "plan state 500"]
 
 table Amendment | arguments: Str | input: Str = "" {
   rejoins       | "plan insert 130 drill energy=40 record=25"
@@ -473,11 +483,24 @@ test "whatever fails in init, it leaves an empty plan or can be run again" with 
   ]))
 }
 
+// Runs a command, and calls `meanwhile` just before one of its file operations. The test is run for
+// each of those. Returns none, in place of the command's result, once there are no more.
+fn run_with_pause(arguments: Str, meanwhile: concurrent fn()) -> CommandResult? {
+  operation = each(1..=max_operations)
+  (result, paused) =
+    sim.pause_at_file_operation(operation, 1m, () => run_command(arguments), _ => meanwhile())
+  if paused is none { return none }
+  expect operation < max_operations
+  result
+}
+
+const max_operations = 100
+
 table Concurrent | arguments: Str {
   insert         | "plan insert 130 drill energy=40 record=25"
   withdraw       | "plan withdraw 150 drive"
   list           | "plan list --from 140"
-  verify         | "plan verify"
+  totals         | "plan totals"
 }
 
 test "two commands at once act as if one ran after the other" (
@@ -485,6 +508,30 @@ test "two commands at once act as if one ran after the other" (
   second: Concurrent,
 ) with scenarios {
   with_plan(() => check_concurrent(first.arguments, second.arguments, reads: reads))
+}
+
+test "verify doesn't count as left out what's published while it runs" with scenarios {
+  with_plan(() => {
+    if each(false, true) { leave_out_an_amendment() }
+    check_concurrent("plan verify", Concurrent.insert.arguments, reads: reads)
+  })
+}
+
+test "verify doesn't wait for an edit, and counts its bytes until they're published"
+    with scenarios {
+  with_plan(() => {
+    (head, published_size) = (saved_snapshots(), saved_log().size)
+    _ = run_with_pause(Concurrent.insert.arguments, () => {
+      var expected: List<Text> = ["ok: amendments=1 activities=4 snapshots=4"]
+      if saved_snapshots() != head {
+        expected = ["ok: amendments=2 activities=5 snapshots=4"]
+      } else if saved_log().size > published_size {
+        expected.push("left out: bytes={saved_log().size - published_size}")
+      }
+
+      expect printed("plan verify") == expected
+    })
+  })
 }
 
 test "of two plans created at once in one folder, one is refused" with scenarios {
@@ -540,7 +587,7 @@ test "recover takes its turn among other commands" with scenarios {
   set_time_limit(120s)
   with_plan(() => {
     if each(false, true) { restore_old_snapshots() }
-    other = each(Concurrent.insert.arguments, Concurrent.verify.arguments, "plan recover")
+    other = each(Concurrent.insert.arguments, Concurrent.totals.arguments, "plan recover")
     (first, second) = each(("plan recover", other), (other, "plan recover"))
     check_concurrent(first, second, reads: reads)
   })
@@ -614,16 +661,21 @@ const crowded = """
 
 // Runs a test's commands on a plan whose photo is impossible, with the files "sample" and "move".
 fn with_crowded_plan(scene: fn()) {
-  scenarios.run(main, autostart: false, files: [("sample", sample), ("move", move)], () => {
-    expect run_command("plan init --battery 100 --memory 50") == CommandResult {}
-    expect printed("plan amend -", input: crowded) == [
-      "saved amendment 1",
-      "replayed: 3 of 3 snapshots",
-      "changed: ticks 150 to 439",
-      "now impossible: 160 photo (not enough charge)",
-    ]
-    scene()
-  })
+  scenarios.run(
+    main_with_totals,
+    autostart: false,
+    files: [("sample", sample), ("move", move)],
+    () => {
+      expect run_command("plan init --battery 100 --memory 50") == CommandResult {}
+      expect printed("plan amend -", input: crowded) == [
+        "saved amendment 1",
+        "replayed: 3 of 3 snapshots",
+        "changed: ticks 150 to 439",
+        "now impossible: 160 photo (not enough charge)",
+      ]
+      scene()
+    },
+  )
 }
 
 test "fit gives the earliest start and what it would change, and saves nothing" with scenarios {
@@ -754,7 +806,7 @@ const three_amendments = """
 
 // Runs a test's commands on a plan that has that history.
 fn with_amended_plan(scene: fn()) {
-  scenarios.run(main, autostart: false, () => {
+  scenarios.run(main_with_totals, autostart: false, () => {
     _ = printed("plan init --battery 100 --memory 50")
     for amendment in three_amendments.split('#').list()[1..] {
       _ = printed("plan amend -", input: "#{amendment}")

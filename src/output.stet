@@ -3,7 +3,7 @@ import ./edits { Conflict, Edit }
 import ./fit { NoFit }
 import ./report { Outcome, Period, Report }
 import ./rover { ActivityTime, State }
-import ./store { Receipt, Recovery, Totals }
+import ./store { Receipt, Summary }
 import ./syntax { activity_text, edit_text }
 
 pub fn state(state: State) -> Text {
@@ -73,14 +73,14 @@ pub fn history(amendments: [List<Edit>]) -> Text {
   text
 }
 
-pub fn verified(totals: Totals) -> Text { "ok: {totals_text(totals)}\n" }
+pub fn verified(summary: Summary) -> Text { "ok: {summary_text(summary)}" }
 
-pub fn recovered(recovery: Recovery) -> Text {
-  var text = "recovered: {totals_text(recovery.totals)}\n"
-  if recovery.left_out > 0 { text.add("left out: bytes={recovery.left_out}\n") }
+pub fn recovered(summary: Summary) -> Text { "recovered: {summary_text(summary)}" }
+
+fn summary_text(summary: Summary) -> Text {
+  totals = summary.totals
+  var text =
+    "amendments={totals.amendments} activities={totals.activities} snapshots={totals.snapshots}\n"
+  if summary.left_out > 0 { text.add("left out: bytes={summary.left_out}\n") }
   text
-}
-
-fn totals_text(totals: Totals) -> Text {
-  "amendments={totals.amendments} activities={totals.activities} snapshots={totals.snapshots}"
 }

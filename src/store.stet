@@ -42,8 +42,8 @@ data Prepared { appended: List<u8>, receipt: Receipt }
 
 pub data Totals { amendments: Size, activities: Size, snapshots: Size }
 
-// `left_out` is how many bytes the log has after the amendments that are now published.
-pub data Recovery { totals: Totals, left_out: Size }
+// `left_out` is how many bytes the log has after the amendments that are published.
+pub data Summary { totals: Totals, left_out: Size }
 
 // The settings that `recover` was given. It needs them just if the head can't be read.
 pub type Settings = absent | incomplete | complete(Rover, Interval)
@@ -556,7 +556,7 @@ fn refuse_conflicts(head: Head, log: io.File, edits: [Edit]) {
 }
 
 // Publishes every whole amendment in the log, up to the first that's partial or damaged.
-pub fn recover(folder: Path, settings: Settings) -> Recovery {
+pub fn recover(folder: Path, settings: Settings) -> Summary {
   // It starts from the published head or an empty one, once it's this writer's turn.
   claim before readable_head(_) { io.open_appender returned _ }
   claim before starting_head(published, given) {
@@ -601,7 +601,7 @@ pub fn recover(folder: Path, settings: Settings) -> Recovery {
     save_head(folder, head)
   }
 
-  Recovery { totals, left_out: log.size - head.index.size }
+  Summary { totals, left_out: log.size - head.index.size }
 }
 
 // Other writers wait until the result is dropped.
@@ -814,6 +814,19 @@ fn Head.edits_to_undo(self, log: io.File, number: AmendmentNumber) -> List<Edit>
 pub fn Store.history(self) -> List<List<Edit>> { @head.index.history(@log) }
 
 pub fn Store.verify(self) -> Totals { @head.verify(@log) }
+
+// Checks the plan, and counts the bytes that follow it in the log.
+pub fn verify(folder: Path) -> Summary {
+  loop {
+    store = open(folder)
+    left_out = store.log.size() - store.head.index.size
+
+    // Writers may have overtaken this reader and published those bytes.
+    if left_out == 0 or (left_out > 0 and load_head(folder) == store.head) {
+      return Summary { totals: store.verify(), left_out }
+    }
+  }
+}
 
 // Replays the whole log from tick 0, and fails unless every snapshot matches and the last one
 // reaches the end of the plan.

@@ -461,7 +461,7 @@ test "other settings are accepted just if they would have written the same log" 
 test "the first version's amendments are recovered if snapshots or a later fingerprint cover them" {
   for (name, saved) in first_version { Fs.files["plan/{name}"] = saved }
   first = back_up("plan", [])
-  expect recover("plan", :absent) == Recovery { totals: open("plan").verify(), left_out: 0 }
+  expect recover("plan", :absent) == Summary { totals: open("plan").verify(), left_out: 0 }
 
   _ = amend("plan", [:insert(drive)])
   amended = back_up("plan", [])

@@ -33,8 +33,11 @@ for delay in 0.05 0.4 0.6 0.7 0.8 0.9 1.1; do
   cp -R plan killed
   timeout -s KILL "$delay" "$PROGRAM" killed amend pings > /dev/null || [ $? = 137 ]
   found="$("$PROGRAM" killed verify), $("$PROGRAM" killed state 25000000)"
+  added=$(($(wc -c < killed/amendments) - $(wc -c < plan/amendments)))
+  left_out=""
+  [ "$added" = 0 ] || left_out="$(printf '\nleft out: bytes=%s' "$added")"
   case "$found" in
-    "ok: amendments=2 activities=1000001 snapshots=250000, charge=1000 stored=0 arm=stowed") ;;
+    "ok: amendments=2 activities=1000001 snapshots=250000$left_out, charge=1000 stored=0 arm=stowed") ;;
     "ok: amendments=3 activities=1250001 snapshots=250000, charge=1000 stored=1 arm=stowed") ;;
     *) echo "after a kill at $delay s: $found"; exit 1 ;;
   esac
