@@ -167,6 +167,33 @@ fn fit_sequence(folder: Path, edits: [Edit], options: Fitting) -> Text {
 
 // Returns what to print.
 fn run(folder: Path, command: Command) -> Text {
+  // A path may lead to another plan at any moment. So a command opens one folder, and reaches all of
+  // the plan's files through that.
+  claim never uses files except [
+    read_edits,
+    io.Folder.open_to_read,
+    io.Folder.open_to_edit,
+    io.Folder.open_or_create,
+    io.Folder.exists,
+    io.Folder.open,
+    io.Folder.open_appender,
+    io.Folder.read,
+    io.Folder.save,
+    io.Folder.save_new,
+    io.Folder.sync,
+    io.File.size,
+    io.File.read_at,
+    io.File.read_exact,
+    io.Appender.add,
+    io.Appender.cut_to,
+    io.Appender.sync,
+  ]
+
+  claim io.Folder.open_to_read.calls.size
+    + io.Folder.open_to_edit.calls.size
+    + io.Folder.open_or_create.calls.size
+    <= 1
+
   match command {
     :init(setup) => {
       create(folder, setup)

@@ -1,4 +1,5 @@
 // These tests run the real main on a simulated machine.
+import file_details
 import sim
 import tasks
 import server/scenarios {
@@ -531,6 +532,65 @@ test "verify doesn't wait for an edit, and counts its bytes until they're publis
 
       expect printed("plan verify") == expected
     })
+  })
+}
+
+// The two files of the plan in a folder, and the first two that an edit may add.
+fn files_in(folder: Str) -> List<List<u8>?> {
+  ["amendments", "snapshots", "left-out-1", "left-out-2"].map(name => {
+    read_file_bytes("{folder}/{name}")
+  })
+}
+
+fn copy_plan(from: Str, to: Str) {
+  for name in ["amendments", "snapshots"] {
+    write_file("{to}/{name}", read_file_bytes("{from}/{name}") else panic("a plan has both files"))
+  }
+}
+
+type Switch = relink | rename
+
+// Has "current" lead to the plan in "b" in place of the one in "a".
+fn Switch.make(self) {
+  main_host().run_function(() => match self {
+    :relink => {
+      file_details.make_symlink("b", "next")
+      io.rename("next", "current")
+    }
+    :rename => {
+      io.rename("a", "old")
+      io.rename("b", "a")
+    }
+  })
+}
+
+test "whenever a folder is switched, a command acts on just one plan, as it would have alone"
+    with scenarios {
+  switch = each(Switch.all)
+  command = each("insert 5 nap", "undo 1", "fit edits --save", "recover", "verify", "list")
+  with_plan(() => {
+    write_file("edits", "insert 5 nap\n")
+    leave_out_an_amendment()
+    _ = printed("other init --battery 77")
+    _ = printed("other insert 7 keep")
+    for (from, to) in [("plan", "a"), ("other", "b")] { copy_plan(from, to) }
+    main_host().run_function(() => file_details.make_symlink("a", "current"))
+    untouched = [files_in("a"), files_in("b")]
+
+    result = run_with_pause("current {command}", () => switch.make()) else return
+    (first, second) = match switch {
+      :relink => (files_in("a"), files_in("b"))
+      :rename => (files_in("old"), files_in("a"))
+    }
+
+    // The originals show what the command does alone.
+    outcomes = ["plan", "other"].map(folder => {
+      (run_command("{folder} {command}").stdout, files_in(folder))
+    })
+
+    expect result.exit_code == 0
+    expect ((result.stdout, first) == outcomes[0] and second == untouched[1])
+      or ((result.stdout, second) == outcomes[1] and first == untouched[0])
   })
 }
 
