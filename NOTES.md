@@ -33,6 +33,7 @@
 16. An undo that's refused changes no file.
 17. Every byte that an edit removes from the log, other than its own, is kept in the plan's folder, even
     through a kill or a power cut.
+18. A command never writes to one plan what it worked out from another.
 
 ## Other rules
 - An activity happens at one tick, and has no duration. It may use energy, record data, send data,
@@ -88,6 +89,10 @@
 - `verify` also reports damage if an activity comes after the last snapshot.
 - A damaged record isn't repaired, and stops `history` altogether. Edits that don't read it still
   succeed. `verify` and `recover` always notice one that `snapshots` describes.
+- `amend` and `fit` read all of their input before they open the plan's folder, so a switch before then
+  gives them the other plan.
+- If `amendments` or `snapshots` is a symbolic link, even to a file beside it, commands exit 3. To change
+  a plan, the user has to be allowed to list its folder.
 - A missing log is never replaced by an empty one. `init` refuses a folder that has `snapshots`, or
   whose log has anything in it.
 - `recover` reports a missing log before it asks for options or refuses them. It counts a `snapshots`

@@ -220,6 +220,9 @@ checksum. Replacing that one file publishes an amendment and its snapshots toget
 turns, and readers never wait. To back up a plan that's in use, copy `snapshots` first and then
 `amendments`. Only `snapshots` has the plan's settings.
 
+`FOLDER` may be a link, but the two files may not. A command stays with the folder that it opened, even
+if that's renamed or the link is switched meanwhile.
+
 Each amendment ends with a fingerprint of the log so far. By that, every command refuses a
 `snapshots` that was saved with other records than this log has. Fingerprints also show which of the
 amendments after the published ones are whole.
@@ -237,9 +240,7 @@ The proofs are against these definitions, so read them as part of the claims. Th
 src/proofs/.
 
 The proofs assume that the log gives back the bytes that were written to it, that `snapshots` was saved
-with that log, and that nothing else moves or replaces the folder or its files during a command. If the
-folder, or a link to it, is switched during an edit, that edit can be lost and the other plan's
-`snapshots` overwritten (see REVIEWS.md).
+with that log, and that nothing else replaces the folder's files during a command.
 
 | Definition | Says |
 |-|-|
@@ -282,6 +283,7 @@ later edits of the same activities. Finding them is only tested.
   happens to the latest amendment. It says there's nothing to undo only if no edit is needed.
 
 **The writes.**
+- A command opens one folder at most, and reaches all of the plan's files through that, and not by a path.
 - Files are changed only by creating, amending or recovering a plan. `init` saves a plan only if it found
   an empty log and no `snapshots`. No amendment changes the rover's settings or the interval.
 - `fit` changes no file without `--save`. With it, it amends the same version of the plan that it
@@ -313,6 +315,7 @@ those in a crash. They don't say that a command succeeds. So these are only test
   failure leaves the plan as it was or fully recovered.
 - Commands that run at once, and so that no other edit comes between `fit`'s search or `undo`'s checks
   and the save.
+- That an open folder stays the same one when it's renamed, or a link to it is switched.
 - That an edit reads only the intervals that it needs.
 - `verify`, damaged files, two files that don't belong together, and files that the first version wrote.
 - The command line, the syntax of edits, and all that's printed, including the text of a state or a

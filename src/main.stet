@@ -165,10 +165,14 @@ fn fit_sequence(folder: Path, edits: [Edit], options: Fitting) -> Text {
   output.fits_at(start) + output.changes(report)
 }
 
+spec fn has_opened_folder() -> Bool {
+  io.Folder.open_to_read called or io.Folder.open_to_edit called or io.Folder.open_or_create called
+}
+
 // Returns what to print.
 fn run(folder: Path, command: Command) -> Text {
-  // A path may lead to another plan at any moment. So a command opens one folder, and reaches all of
-  // the plan's files through that.
+  // A path may lead to another plan at any moment. So a command opens one folder, and reaches all
+  // of the plan's files through that.
   claim never uses files except [
     read_edits,
     io.Folder.open_to_read,
@@ -189,10 +193,9 @@ fn run(folder: Path, command: Command) -> Text {
     io.Appender.sync,
   ]
 
-  claim io.Folder.open_to_read.calls.size
-    + io.Folder.open_to_edit.calls.size
-    + io.Folder.open_or_create.calls.size
-    <= 1
+  claim before io.Folder.open_to_read(_) { not has_opened_folder() }
+  claim before io.Folder.open_to_edit(_) { not has_opened_folder() }
+  claim before io.Folder.open_or_create(_) { not has_opened_folder() }
 
   match command {
     :init(setup) => {

@@ -4,6 +4,8 @@
 // An amendment is appended to the log and synced, and then the head is replaced in one step. That
 // step publishes the amendment and its snapshots together, since no answer comes from past what the
 // head describes. For the same reason, readers need no lock.
+//
+// A command opens the folder once, and stays with it even if its path comes to lead elsewhere.
 part proofs/store
 
 import bytes { Bytes }
@@ -191,44 +193,47 @@ fn Head.new(rover: Rover, interval: Interval) -> Head {
   Head { timeline: Timeline.new(rover, interval), index: Index.new(interval) }
 }
 
-fn head_path(folder: Path) -> Path { "{folder}/snapshots" }
+const head_name = "snapshots"
+const log_name = "amendments"
 
-fn log_path(folder: Path) -> Path { "{folder}/amendments" }
-
-pub fn create(folder: Path, rover: Rover, interval: Interval) {
+pub fn create(path: Path, rover: Rover, interval: Interval) {
   // It starts an empty plan, and never over another one.
   claim before save_head(to, head) {
-    to.display() == folder.display()
+    (any io.Folder.open_or_create(opened) returned folder {
+      opened.display() == path.display() and to.name == folder.name
+    })
       and head.is_right([], [], [])
       and head.timeline.rover == rover
       and head.timeline.interval == interval
-      and (any io.open_appender(_, _, _, _) returned log { log.size == 0 })
-      and last io.exists returned false
+      and (any io.Folder.open_appender returned log { log.size == 0 })
+      and last io.Folder.exists returned false
       and io.Appender.sync returned _
   }
 
   claim if succeeds { save_head returned _ }
   claim never uses files except [
     files.read,
-    io.make_folders,
-    io.open_appender,
+    io.Folder.open_or_create,
+    io.Folder.open_appender,
     io.Appender.sync,
     save_head,
   ]
 
-  io.make_folders(folder)
+  folder = io.Folder.open_or_create(path)
 
   // Taking a turn creates the log, so look for a plan before that as well as after.
-  if io.exists(head_path(folder)) { fail FolderProblem.has_plan }
-  var log = io.open_appender(log_path(folder))
+  if folder.exists(head_name) { fail FolderProblem.has_plan }
+  var log = folder.open_appender(log_name)
 
   // A log that has lost its head mustn't be taken for an empty plan, which would erase it.
-  if log.size > 0 or io.exists(head_path(folder)) { fail FolderProblem.has_plan }
+  if log.size > 0 or folder.exists(head_name) { fail FolderProblem.has_plan }
   log.sync()
   save_head(folder, Head.new(rover, interval))
 }
 
-pub fn open(folder: Path) -> Store {
+pub fn open(path: Path) -> Store { open_in(folder_to_read(path)) }
+
+fn open_in(folder: io.Folder) -> Store {
   claim if succeeds { last load_head returned loaded and result.head == loaded }
   claim if succeeds {
     any Index.require_own_log(index, file) returned _ {
@@ -245,7 +250,7 @@ pub fn open(folder: Path) -> Store {
   require_plan(folder)
   loop {
     head = load_head(folder)
-    log = io.open(log_path(folder))
+    log = folder.open(log_name)
     head.index.require_own_log(log)
     if not head.index.is_outdated(log) { return Store { head, log } }
 
@@ -255,20 +260,18 @@ pub fn open(folder: Path) -> Store {
 }
 
 // Makes all of the edits, in order, or none of them.
-pub fn amend(folder: Path, take edits: List<Edit>) -> Receipt {
-  claim before publish(to, draft) { to.display() == folder.display() and draft == :exact(edits) }
+pub fn amend(path: Path, take edits: List<Edit>) -> Receipt {
+  claim before publish(to, draft) { to.display() == path.display() and draft == :exact(edits) }
   claim publish.calls.size <= 1
   claim if succeeds { last publish returned saved and result == saved.1 }
   claim never uses files except [publish]
 
-  publish(folder, :exact(edits)).1
+  publish(path, :exact(edits)).1
 }
 
 // Saves the sequence at the earliest start that fits, and returns that start.
-pub fn save_fit(folder: Path, take search: Search) -> (ActivityTime, Receipt) {
-  claim before publish(to, draft) {
-    to.display() == folder.display() and draft == :fitted(search)
-  }
+pub fn save_fit(path: Path, take search: Search) -> (ActivityTime, Receipt) {
+  claim before publish(to, draft) { to.display() == path.display() and draft == :fitted(search) }
 
   claim publish.calls.size <= 1
   claim if succeeds {
@@ -277,36 +280,36 @@ pub fn save_fit(folder: Path, take search: Search) -> (ActivityTime, Receipt) {
 
   claim never uses files except [publish]
 
-  (start, receipt) = publish(folder, :fitted(search))
+  (start, receipt) = publish(path, :fitted(search))
   (start else panic("a sequence that's saved has a start"), receipt)
 }
 
 // Takes back an amendment, by saving another.
-pub fn save_undo(folder: Path, number: AmendmentNumber) -> Receipt {
-  claim before publish(to, draft) { to.display() == folder.display() and draft == :undo(number) }
+pub fn save_undo(path: Path, number: AmendmentNumber) -> Receipt {
+  claim before publish(to, draft) { to.display() == path.display() and draft == :undo(number) }
   claim publish.calls.size <= 1
   claim if succeeds { last publish returned saved and result == saved.1 }
   claim never uses files except [publish]
 
-  publish(folder, :undo(number)).1
+  publish(path, :undo(number)).1
 }
 
 // Saves one amendment. If that took a search, it also returns the start that was found.
-fn publish(folder: Path, take draft: Draft) -> (ActivityTime?, Receipt) {
+fn publish(path: Path, take draft: Draft) -> (ActivityTime?, Receipt) {
   // The head is replaced only when its snapshots are up to date and its amendment is on the disk.
   claim before save_head(_, _) { Timeline.amend returned _ and io.Appender.sync returned _ }
   claim before save_head(_, _) { io.Appender.add returned _ }
   claim io.Appender.add.calls.size <= 1
   claim if succeeds { save_head returned _ }
-  claim before refuse_conflicts(_, _, _) { io.sync_parent returned _ }
+  claim before refuse_conflicts(_, _, _) { io.Folder.sync returned _ }
 
   // It amends the published head with the given edits, once it's this writer's turn.
-  claim before load_head(_) { io.open_appender returned _ }
+  claim before load_head(_) { io.Folder.open_appender returned _ }
   claim load_head.calls.size <= 1 and Head.amend.calls.size <= 1
   claim before Head.amend(head, file, given) {
     (last load_head returned loaded and head == loaded)
       and (if draft is :exact(edits) { given == edits })
-      and (any io.open_appender(_, _, _, _) returned log { log.file.name == file.name })
+      and (any io.Folder.open_appender returned log { log.file.name == file.name })
       and not (io.Appender.cut_to called or io.Appender.add called)
   }
 
@@ -349,7 +352,7 @@ fn publish(folder: Path, take draft: Draft) -> (ActivityTime?, Receipt) {
     }
   }
 
-  claim before io.save_new(_, _, _) { Head.amend returned _ }
+  claim before io.Folder.save_new(_, _, _, _, _) { Head.amend returned _ }
   claim before io.Appender.cut_to(_, _) { Head.amend returned _ }
 
   // The log is never cut below its published size, and the amendment's bytes go just after that.
@@ -363,7 +366,7 @@ fn publish(folder: Path, take draft: Draft) -> (ActivityTime?, Receipt) {
       file.name == log.file.name
         and at == size
         and at + count == log.size
-        and any io.save_new(_, kept, _) returned _ { kept == removed }
+        and any io.Folder.save_new(_, _, kept, _, _) returned _ { kept == removed }
     }
   }
 
@@ -374,7 +377,9 @@ fn publish(folder: Path, take draft: Draft) -> (ActivityTime?, Receipt) {
 
   // The head that's saved is the amended one, and the log that was synced has just its bytes.
   claim before save_head(to, head) {
-    to.display() == folder.display()
+    (any io.Folder.open_to_edit(opened) returned folder {
+      opened.display() == path.display() and to.name == folder.name
+    })
       and any Head.amend(amended, _, _) returned prepared {
         head == amended and any io.Appender.sync(log) returned _ {
           log.added == prepared.appended and log.synced_size == head.index.size
@@ -388,14 +393,19 @@ fn publish(folder: Path, take draft: Draft) -> (ActivityTime?, Receipt) {
 
   claim never uses files except [
     files.read,
-    io.open_appender,
-    io.sync_parent,
-    io.save_new,
+    io.Folder.open_to_edit,
+    io.Folder.open_appender,
+    io.Folder.sync,
+    io.Folder.save_new,
     io.Appender.cut_to,
     io.Appender.add,
     io.Appender.sync,
     save_head,
   ]
+
+  folder = io.Folder.open_to_edit(path) catch io.Error { reason: :missing | :not_folder, .. } {
+    fail FolderProblem.has_no_plan
+  }
 
   require_plan(folder)
   var log = take_turn(folder)
@@ -405,7 +415,7 @@ fn publish(folder: Path, take draft: Draft) -> (ActivityTime?, Receipt) {
 
   // A run that was killed may not have synced its head. A retry is about to be told that its
   // activity is already planned, and a power cut mustn't leave the head two amendments behind.
-  io.sync_parent(head_path(folder))
+  folder.sync()
 
   var start: ActivityTime? = none
   var edits = match take draft {
@@ -437,15 +447,15 @@ fn publish(folder: Path, take draft: Draft) -> (ActivityTime?, Receipt) {
 
 // Copies the log's bytes from `start` on to a new file, since they may be saved amendments. It says
 // so at once, because only that message has `start`, and the edit may yet fail or be killed.
-fn keep_left_out(folder: Path, log: io.Appender, start: Size) {
+fn keep_left_out(folder: io.Folder, log: io.Appender, start: Size) {
   left_out = log.file.read_exact(start, log.size - start) else fail log.file.error(:changed)
   var number = 1
-  while io.exists("{folder}/left-out-{number}") { number += 1 }
-  path: Path = "{folder}/left-out-{number}"
-  io.save_new(path, left_out)
+  while folder.exists("left-out-{number}") { number += 1 }
+  name = "left-out-{number}"
+  folder.save_new(name, left_out)
 
-  name = system.unquoted_line(path.display())
-  Log.line("replan: kept the log's left-out bytes, from byte {start} on, in {name}")
+  path = system.unquoted_line(folder.name_of(name))
+  Log.line("replan: kept the log's left-out bytes, from byte {start} on, in {path}")
 }
 
 // Works out an amendment without writing anything, and leaves the edits in the order they're
@@ -556,9 +566,9 @@ fn refuse_conflicts(head: Head, log: io.File, edits: [Edit]) {
 }
 
 // Publishes every whole amendment in the log, up to the first that's partial or damaged.
-pub fn recover(folder: Path, settings: Settings) -> Summary {
+pub fn recover(path: Path, settings: Settings) -> Summary {
   // It starts from the published head or an empty one, once it's this writer's turn.
-  claim before readable_head(_) { io.open_appender returned _ }
+  claim before readable_head(_) { io.Folder.open_appender returned _ }
   claim before starting_head(published, given) {
     given == settings and last readable_head returned loaded and published == loaded
   }
@@ -573,24 +583,28 @@ pub fn recover(folder: Path, settings: Settings) -> Summary {
   // It publishes in one step, when the head has caught up and been verified, and the log is synced.
   claim save_head.calls.size <= 1
   claim before save_head(to, head) {
-    to.display() == folder.display()
+    (any io.Folder.open_to_edit(opened) returned folder {
+      opened.display() == path.display() and to.name == folder.name
+    })
       and (any Head.catch_up(recovered, _) returned _ { head == recovered })
       and (any Head.verify(verified, _) returned _ { head == verified })
       and io.Appender.sync returned _
   }
 
   // It never changes the log.
-  claim before io.open_appender(_, _, _, append_only) { append_only }
+  claim before io.Folder.open_appender(_, _, _, _, _, append_only) { append_only }
   claim never uses files except [
     files.read,
-    io.open_appender,
-    io.sync_parent,
+    io.Folder.open_to_edit,
+    io.Folder.open_appender,
+    io.Folder.sync,
     io.Appender.sync,
     save_head,
   ]
 
+  folder = io.Folder.open_to_edit(path) catch e { fail io.error("{path}/{log_name}", e.reason) }
   var log = take_turn(folder, append_only: true)
-  io.sync_parent(head_path(folder))  // A run that was killed may not have synced its head.
+  folder.sync()  // A run that was killed may not have synced its head.
   published = readable_head(folder)
   var head = starting_head(published, settings)
   head.index.require_own_log(log.file)
@@ -605,13 +619,13 @@ pub fn recover(folder: Path, settings: Settings) -> Summary {
 }
 
 // Other writers wait until the result is dropped.
-fn take_turn(folder: Path, append_only: Bool = false) -> io.Appender {
-  _ = io.open(log_path(folder))  // This fails if the log is missing, where a turn would create it.
-  io.open_appender(log_path(folder), append_only: append_only)
+fn take_turn(folder: io.Folder, append_only: Bool = false) -> io.Appender {
+  _ = folder.open(log_name)  // This fails if the log is missing, where a turn would create it.
+  folder.open_appender(log_name, append_only: append_only)
 }
 
 // Returns none if the head is missing or damaged, but fails if the disk does.
-fn readable_head(folder: Path) -> Head? {
+fn readable_head(folder: io.Folder) -> Head? {
   load_head(folder) catch failure {
     match failure {
       Unreadable(_) | io.Error { reason: :missing, .. } => return none
@@ -816,9 +830,10 @@ pub fn Store.history(self) -> List<List<Edit>> { @head.index.history(@log) }
 pub fn Store.verify(self) -> Totals { @head.verify(@log) }
 
 // Checks the plan, and counts the bytes that follow it in the log.
-pub fn verify(folder: Path) -> Summary {
+pub fn verify(path: Path) -> Summary {
+  folder = folder_to_read(path)
   loop {
-    store = open(folder)
+    store = open_in(folder)
     left_out = store.log.size() - store.head.index.size
 
     // Writers may have overtaken this reader and published those bytes.
@@ -852,8 +867,14 @@ fn Head.verify(self, log: io.File) -> Totals {
   Totals { amendments: @index.count, activities: plan.size, snapshots: @timeline.snapshots.size }
 }
 
-fn require_plan(folder: Path) {
-  if not io.exists(head_path(folder)) { fail FolderProblem.has_no_plan }
+fn folder_to_read(path: Path) -> io.Folder {
+  io.Folder.open_to_read(path) catch io.Error { reason: :missing | :not_folder, .. } {
+    fail FolderProblem.has_no_plan
+  }
+}
+
+fn require_plan(folder: io.Folder) {
+  if not folder.exists(head_name) { fail FolderProblem.has_no_plan }
 }
 
 // The head is sealed by a checksum, which comes first.
@@ -863,33 +884,33 @@ spec fn is_sealed(saved: [u8], head: Head) -> Bool {
     and bytes.spells(saved[4..], head)
 }
 
-fn save_head(folder: Path, head: Head) {
+fn save_head(folder: io.Folder, head: Head) {
   // The file is replaced in one step, which survives a power cut.
-  claim before io.save(_, saved, durable) { durable and is_sealed(saved, head) }
-  claim if succeeds { io.save returned _ }
-  claim never uses files except [io.save]
+  claim before io.Folder.save(_, _, saved, _, durable) { durable and is_sealed(saved, head) }
+  claim if succeeds { io.Folder.save returned _ }
+  claim never uses files except [io.Folder.save]
 
   body = bytes.encode(head)
-  io.save(head_path(folder), concat([crc.crc32c(0, body).le_bytes(), body])) catch cause {
+  folder.save(head_name, concat([crc.crc32c(0, body).le_bytes(), body])) catch cause {
     fail Unconfirmed { cause }
   }
 }
 
-fn load_head(folder: Path) -> Head {
+fn load_head(folder: io.Folder) -> Head {
   // It gives back the head that was saved, and nothing whose checksum is wrong.
-  claim every io.read(_, _) returned saved {
+  claim every io.Folder.read(_, _, _) returned saved {
     every head: Head {
       if is_sealed(saved, head) { succeeds and result == head }
     }
   }
 
   claim if succeeds {
-    any io.read(_, _) returned saved {
+    any io.Folder.read(_, _, _) returned saved {
       saved.size >= 4 and little_endian(saved[..4]) == crc.crc32c_of(0, saved[4..])
     }
   }
 
-  saved = io.read(head_path(folder))
+  saved = folder.read(head_name)
   if saved.size < 4 or saved.le32(0) != crc.crc32c(0, saved[4..]) {
     fail Unreadable { reason: "the snapshots are damaged" }
   }

@@ -13,6 +13,8 @@ const drill = Activity { time: 5, name: "drill", energy: 30 }
 const drive = Activity { time: 45, name: "drive", energy: 10 }
 const nap = Activity { time: 45, name: "nap" }
 
+fn plan_folder() -> io.Folder { io.Folder.open_to_edit("plan") }
+
 fn create_with_drill() {
   create("plan", small, 10)
   _ = amend("plan", [:insert(drill)])
@@ -148,7 +150,7 @@ test "an amendment that's in the log without its snapshots was never published" 
 data Backup { head: List<u8>, log: List<u8>, plan: List<Activity> }
 
 fn back_up(folder: Path, plan: [Activity]) -> Backup {
-  Backup { head: io.read(head_path(folder)), log: io.read(log_path(folder)), plan }
+  Backup { head: io.read("{folder}/snapshots"), log: io.read("{folder}/amendments"), plan }
 }
 
 // Makes a plan with an amendment for each sample, and returns a backup from after each one.
@@ -296,10 +298,10 @@ test "snapshots in another format are refused, even under a right checksum" {
 
 test "a log that contradicts itself gives no state" {
   create_with_drill()
-  var head = load_head("plan")
+  var head = load_head(plan_folder())
   Fs.files["plan/amendments"] =
     io.read("plan/amendments") + head.index.add_amendment([:insert(drill)])
-  save_head("plan", head)
+  save_head(plan_folder(), head)
   expect open("plan").state_at(5) fails Unreadable {
     reason: "the log contradicts itself: drill is already planned at 5",
   }
@@ -343,9 +345,9 @@ test "whatever condition the two files are in, a command that's refused leaves t
 
 test "verify finds a snapshot that's sealed but stale" {
   create_with_drill()
-  stale = load_head("plan").timeline
+  stale = load_head(plan_folder()).timeline
   _ = amend("plan", [:withdraw(5, "drill")])
-  save_head("plan", Head { ..load_head("plan"), timeline: stale })
+  save_head(plan_folder(), Head { ..load_head(plan_folder()), timeline: stale })
   expect open("plan").verify() fails Unreadable {
     reason: "the snapshot at tick 10 doesn't match a full replay",
   }
@@ -355,9 +357,9 @@ test "verify finds a stale snapshot after some that are right" {
   create_with_drill()
   late = each(drive, Activity { ..nap, record: 1 }, Activity { ..nap, moves_arm: :raised })
   _ = amend("plan", [:insert(late)])
-  stale = load_head("plan").timeline
+  stale = load_head(plan_folder()).timeline
   _ = amend("plan", [:withdraw(late.time, late.name)])
-  save_head("plan", Head { ..load_head("plan"), timeline: stale })
+  save_head(plan_folder(), Head { ..load_head(plan_folder()), timeline: stale })
   expect open("plan").verify() fails Unreadable {
     reason: "the snapshot at tick 50 doesn't match a full replay",
   }
@@ -365,9 +367,9 @@ test "verify finds a stale snapshot after some that are right" {
 
 test "verify finds snapshots that end before the plan does" {
   create_with_drill()
-  stale = load_head("plan").timeline
+  stale = load_head(plan_folder()).timeline
   _ = amend("plan", [:insert(drive)])
-  save_head("plan", Head { ..load_head("plan"), timeline: stale })
+  save_head(plan_folder(), Head { ..load_head(plan_folder()), timeline: stale })
   expect open("plan").verify() fails Unreadable {
     reason: "the snapshots end before the activity at tick 45",
   }
@@ -476,7 +478,7 @@ test "the first version's amendments are recovered if snapshots or a later finge
 
 test "recover refuses a whole amendment that contradicts an earlier one" {
   create_with_drill()
-  var index = load_head("plan").index
+  var index = load_head(plan_folder()).index
   Fs.files["plan/amendments"] =
     io.read("plan/amendments") + index.add_whole_amendment([:insert(drill)])
   expect recover("plan", :absent) fails Unreadable {
@@ -498,7 +500,7 @@ test "recover writes nothing to a plan that's up to date" {
 
 test "an amendment that a killed edit never synced survives a power cut once it's recovered" {
   create_with_drill()
-  var index = load_head("plan").index
+  var index = load_head(plan_folder()).index
   io.open_to_write("plan/amendments").add(index.add_whole_amendment([:insert(drive)]))
   _ = recover("plan", :absent)
   Disk.restart(each(0..10))
@@ -555,7 +557,7 @@ test "saving a sequence leaves the files as amend would with the model's edits, 
 
 test "a search doesn't wait for a writer" {
   create_with_drill()
-  _turn = take_turn("plan")
+  _turn = take_turn(plan_folder())
   search = Search.new([:insert(Activity { ..drive, energy: 80 })], 5, 100, 0)
   expect open("plan").fit(search).0 == 15
 }
