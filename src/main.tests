@@ -350,6 +350,19 @@ test "amendments that follow old snapshots are reported by verify, and kept by t
   })
 }
 
+test "six amendments are recovered, though the first one's fingerprint is damaged" with scenarios {
+  with_plan(() => {
+    first_size = saved_log().size
+    for time in 2..=6 { _ = printed("plan insert {time} nap") }
+    var log = saved_log()
+    log[first_size - 1] ^= 1
+    write_file("plan/amendments", log)
+    remove_file("plan/snapshots")
+    expect printed("plan recover {settings}")
+      == ["recovered: amendments=6 activities=9 snapshots=5"]
+  })
+}
+
 // Every answer and every later report comes from the two files, so they'd all be the same too.
 test "from any older snapshots, or damaged ones or none, recover gives back the same two files" (
   setup: model.Setup,
