@@ -388,7 +388,7 @@ fn three_backups() -> List<Backup> {
   backups + [back_up("plan", [drive, nap])]
 }
 
-test "wherever the log is cut or damaged, recover publishes just the amendments before that" {
+test "wherever the log is cut or damaged, recover publishes just the amendments that are whole" {
   backups = three_backups()
   change = each(none, some(u8(1)), some(u8(0x20)), some(u8(0xff)))
   for at in 0..backups[2].log.size {
@@ -396,7 +396,9 @@ test "wherever the log is cut or damaged, recover publishes just the amendments 
     if change is some(bits) { log[at] ^= bits } else { log.truncate(at) }
     restore([], log)
 
-    whole = backups.filter(backup => backup.log.size <= at)
+    is_covered =
+      change is not none and backups[..2].any(backup => backup.log.size - 8 <= at < backup.log.size)
+    whole = backups.filter(backup => is_covered or backup.log.size <= at)
     recovery = recover("plan", own_settings)
     expect recovery.totals.amendments == whole.size
     expect recovery.left_out == log.size - (whole.last()?.log.size else 0)
@@ -404,6 +406,60 @@ test "wherever the log is cut or damaged, recover publishes just the amendments 
     if whole.last() is some(last) { expect io.read("plan/snapshots") == last.head }
     expect amend("plan", [:insert(Activity { ..nap, time: 1 })]).number == whole.size + 1
   }
+}
+
+// An amendment's fingerprint is overwritten, or a bit of its records is flipped.
+type Damage = fingerprint([u8; 8]) | record(position: u16)
+type FewDamages = List<(u8, Damage)> where it.size <= 3
+
+test "the whole amendments end at the last good fingerprint that comes before any damaged record" (
+  setup: Setup,
+  amendments: FewDrawn,
+  damages: FewDamages,
+) {
+  if amendments.is_empty() { return }
+  backups = every_backup("plan", setup, amendments)
+  ends = backups.map(backup => backup.log.size)
+  saved = backups[amendments.size].log
+  var log = copy saved
+  for (position, damage) in damages {
+    earlier = Int(position) % amendments.size
+    (start, records_end) = (ends[earlier], ends[earlier + 1] - 8)
+    match damage {
+      :fingerprint(garbage) => for at, byte in garbage { log[records_end + at] = byte }
+      :record(offset) => log[start + Int(offset) % (records_end - start)] ^= 1
+    }
+  }
+
+  var whole = 0
+  for number in 1..ends.size {
+    (start, end) = (ends[number - 1], ends[number])
+    if log[start..end - 8] != saved[start..end - 8] { break }
+    if log[start..end] == saved[start..end] { whole = number }
+  }
+
+  for count, backup in backups[..=whole] {
+    restore(backup.head, log)
+    if whole - count >= 2 {
+      expect amend("plan", [:insert(nap)]) fails FolderProblem.has_old_snapshots
+    } else {
+      expect verify("plan").totals.amendments == count
+    }
+
+    expect recover("plan", :absent).left_out == log.size - ends[whole]
+    expect io.read("plan/snapshots") == backups[whole].head and io.read("plan/amendments") == log
+  }
+}
+
+test "a damaged fingerprint isn't taken for a record, even if it reads as one" {
+  backups = three_backups()
+  var log = copy backups[2].log
+
+  // A record's own first bytes, and a whole record that has just a number and no edits.
+  garbage = each(backups[2].log[..8], [0x82, 0x33, 0x3d, 0x0e, 0xd6, 0x60, u8(each(1..=3)), 0][..])
+  for at, byte in garbage { log[backups[0].log.size - 8 + at] = byte }
+  restore([], log)
+  expect recover("plan", own_settings).totals.amendments == 3
 }
 
 test "recover refuses damage to any record that the snapshots describe" {
