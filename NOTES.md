@@ -34,6 +34,7 @@
 17. Every byte that an edit removes from the log, other than its own, is kept in the plan's folder, even
     through a kill or a power cut.
 18. A command never writes to one plan what it worked out from another.
+19. One damaged fingerprint, unless it's the log's last, costs `recover` no amendment.
 
 ## Other rules
 - An activity happens at one tick, and has no duration. It may use energy, record data, send data,
@@ -82,8 +83,8 @@
 - A `snapshots` that describes records which the log doesn't have is refused, with exit code 3.
 - If the last amendment's fingerprint is damaged, or is missing as in a plan that the first version
   wrote, each command checks the whole log instead, until the next amendment. Neither `verify` nor
-  `recover` reports a damaged fingerprint that `snapshots` describes, since no data is lost. One that
-  it doesn't describe makes its amendment damaged, so `recover` stops there.
+  `recover` reports a damaged fingerprint that `snapshots` describes or a later one covers, since no data
+  is lost. Any other makes its amendment damaged, so `recover` stops there.
 - `verify` doesn't wait for an edit that's under way, so it may count that edit's bytes as left out. It
   never counts those of an amendment that was already published.
 - `verify` also reports damage if an activity comes after the last snapshot.

@@ -174,6 +174,8 @@ recovered: amendments=3 activities=4 snapshots=4
   It refuses an interval only if the log's records don't fit it.
 - It never changes the log, and doesn't repair it. If it prints `left out: bytes=N`, the next edit
   moves those bytes out of the log, with any amendments that follow a damaged one.
+- An amendment whose only damage is in its fingerprint counts as whole, if a later amendment's fingerprint
+  covers it. That goes for refusing an old `snapshots` too.
 - It exits 3 if the log is missing, if `snapshots` belongs to another log, or if a record that
   `snapshots` describes is damaged.
 - The program's first version wrote no fingerprints. Its amendments are left out, and don't stop an
@@ -232,7 +234,8 @@ holds tens or hundreds of activities. With a million activities, an edit that so
 10 ms with 2,500 snapshots, and 50 ms with 250,000. Loading them all, or an edit that never rejoins,
 takes about a second. Recovering them takes one or two, and with 250,000 snapshots, 3 ms more for each
 amendment. Every command also reads any unpublished bytes of the log, which takes 0.2 s if a killed
-edit left a million activities there.
+edit left a million activities there. If one of their records is damaged, it may try the fingerprint of
+every amendment after that, at 1 ms each with 250,000 snapshots.
 
 ## What's proved
 

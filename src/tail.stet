@@ -2,7 +2,7 @@
 // edit left, or amendments that were saved after the index was.
 //
 // A record has no checksum of its own, so an amendment is whole only if a fingerprint vouches for
-// it. The program's first version left none, so its amendments rely on a later one's.
+// it. If its own is damaged, or is missing as in the program's first version, a later one will do.
 part of amendments
 
 // An amendment in the tail, which may be partial or damaged.
@@ -56,7 +56,7 @@ pub fn Index.catch_up(edit self, log: io.File) -> List<Edit> {
 }
 
 // Adds the log's next amendment, and returns its edits. If the interval fits that amendment, making
-// it again gives the same bytes.
+// it again gives the same records. Its fingerprint is passed over, since that may be damaged.
 fn Index.add_found(edit self, log: io.File, take amendment: Found) -> List<Edit> {
   claim if succeeds {
     every contents: List<u8> {
@@ -67,9 +67,27 @@ fn Index.add_found(edit self, log: io.File, take amendment: Found) -> List<Edit>
   start = @size
   has_fingerprint = amendment.fingerprint is not none
   edits = amendment.into_edits()
-  expected = if has_fingerprint { @add_whole_amendment(edits) } else { @add_amendment(edits) }
-  if log.read_exact(start, expected.size) != expected {
+  records = @add_amendment(edits)
+  spec recorded = self
+  if has_fingerprint { _ = @add_fingerprint() }
+  if not (log.read_exact(start, @size - start) is some(saved) and saved.starts_with(records)) {
     fail Unreadable { reason: "the log's records don't fit an interval of {@interval}" }
+  }
+
+  prove every contents: List<u8>, history: List<Edit> {
+    if io.holds(log.name, contents) and (old self).describes(contents, history) {
+      @size <= contents.size and @describes(contents[..@size], history + edits)
+    }
+  } by {
+    prove @size <= contents.size
+    prove contents[..start] + records == contents[..recorded.size]
+    unlinked_bytes_add_nothing(
+      recorded,
+      self,
+      contents[..recorded.size],
+      contents[..@size],
+      history + edits,
+    )
   }
 
   edits
@@ -87,22 +105,20 @@ fn Index.read_tail(self, log: io.File) -> List<Found> {
   while at < tail.size {
     start = at
     is_open = found.last() is some(last) and last.fingerprint is none
-    record = bytes.try_decode_at<Record>(tail, edit at) else {
+    number = @count + found.size
+
+    // A damaged fingerprint may read as a record, but not as one that has edits and is in order.
+    if bytes.try_decode_at<Record>(tail, edit at) is some(record)
+        and not record.edits.is_empty()
+        and (record.amendment == number + 1 or (is_open and record.amendment == number)) {
+      if record.amendment > number { found.push(Found {}) }
+      found[found.size - 1].records.push((link_to(tail[start..at], @size + start), record))
+    } else {
       if not is_open { break }
       fingerprint = (tail.le64(start) else break).le_bytes()
       found[found.size - 1].fingerprint = fingerprint
       at = start + fingerprint.size
-      continue
     }
-
-    number = @count + found.size
-    if record.amendment == number + 1 {
-      found.push(Found {})
-    } else if not (is_open and record.amendment == number) {
-      break
-    }
-
-    found[found.size - 1].records.push((link_to(tail[start..at], @size + start), record))
   }
 
   found
@@ -119,8 +135,7 @@ fn Index.count_whole(self, log: io.File, found: [Found], enough: Size) -> Size {
   for earlier, amendment in found {
     if whole >= enough or not link_records(edit chains, amendment.records) { break }
     fingerprint = amendment.fingerprint else continue
-    if fingerprint != fingerprint_of(chains) { break }
-    whole = earlier + 1
+    if fingerprint == fingerprint_of(chains) { whole = earlier + 1 }
   }
 
   whole
@@ -133,12 +148,12 @@ fn edited_tick(log: io.File, chain: Chain) -> ActivityTime {
   record.edits[0].time()
 }
 
-// Adds an amendment's records to their chains. Returns false if one has no edits, or follows a
-// record that isn't the latest of its chain.
+// Adds an amendment's records to their chains. Returns false if one follows a record that isn't
+// the latest of its chain.
 fn link_records(edit chains: List<Chain>, records: [(Link, Record)]) -> Bool {
   var opened = List<Chain>()
   for (latest, record) in records {
-    time = record.edits.first()?.time() else return false
+    time = record.edits[0].time()
     previous = record.previous else {
       opened.push(Chain { end: time, latest })
       continue
