@@ -897,6 +897,7 @@ test "an undo is saved as the next amendment, with just the edits that are neede
       "replayed: 2 of 2 snapshots",
       "changed: ticks 130 to 275",
       "now impossible: 150 drive (not enough charge)",
+      "already back: 230 drill",
     ]
     expect refused("plan undo 5") == refusal(1, "there is no amendment 5")
     expect printed("plan history")
@@ -907,6 +908,34 @@ test "an undo is saved as the next amendment, with just the edits that are neede
         "withdraw 260 downlink",
         "insert 260 downlink energy=10 send=50",
       ]
+  })
+}
+
+test "a drill outlasts being left out, and the undo of its first move says what it skipped"
+    with scenarios {
+  scenarios.run(main, autostart: false, () => {
+    expect printed("plan init --battery 100 --memory 50") == []
+    write_file("plan/amendments", "insert 110 drill energy=40\n")
+    expect printed("plan verify")
+      == ["ok: amendments=0 activities=0 snapshots=0", "left out: bytes=27"]
+    expect refused("plan withdraw 110 drill") == refusal(1, "drill isn't planned at 110")
+
+    replayed = "replayed: 1 of 1 snapshot"
+    expect printed_after_keeping(0, "plan insert 160 drive energy=80")
+      == ["saved amendment 1", replayed, "changed: ticks 160 to 239"]
+    expect printed("plan amend plan/left-out-1")
+      == ["saved amendment 2", replayed, "changed: ticks 110 to 149"]
+    expect printed("plan amend -", input: "withdraw 110 drill\ninsert 130 drill energy=40\n")
+      == ["saved amendment 3", replayed, "changed: ticks 110 to 249"]
+    expect printed("plan amend -", input: "withdraw 130 drill\ninsert 150 drill energy=40\n") == [
+      "saved amendment 4",
+      replayed,
+      "changed: ticks 130 to 249",
+      "now impossible: 160 drive (not enough charge)",
+    ]
+    expect printed("plan undo 3")
+      == ["saved amendment 5", replayed, "changed: ticks 110 to 149", "already back: 130 drill"]
+    expect printed("plan history").last_items(2) == ["# amendment 5", "insert 110 drill energy=40"]
   })
 }
 
