@@ -939,6 +939,43 @@ test "a drill outlasts being left out, and the undo of its first move says what 
   })
 }
 
+// What's planned with one time and name, as an amendment found it and as it left it.
+type Planned = absent | light | heavy
+data Fate { found: Planned, left: Planned, is_put_back: Bool }
+
+fn change_lines(activity: Str, from: Planned, to: Planned) -> Text {
+  if from == to { return "" }
+  withdrawal = if from is :absent { "" } else { "withdraw {activity}\n" }
+  withdrawal + if to is :absent { "" } else { "insert {activity} energy={Int(to)}\n" }
+}
+
+test "whatever an amendment changed, its undo either edits it or names it at the end of the report" (
+  fates: [Fate; 4],
+) with scenarios {
+  activities = ["9 drill", "10 aim", "10 drill", "500 aim"]
+
+  // Each amendment has a marker, so none is empty, and the undo always has an edit to make.
+  var inputs = [1, 2, 3].map(number => "insert {number} marker\n"), needed = "withdraw 2 marker\n"
+  var skipped = List<Text>()
+  for at, fate in fates {
+    inputs[0].insert(0, change_lines(activities[at], :absent, fate.found))
+    inputs[1].insert(0, change_lines(activities[at], fate.found, fate.left))
+    putting_back = change_lines(activities[at], fate.left, fate.found)
+    if fate.is_put_back { inputs[2].add(putting_back) } else { needed.add(putting_back) }
+    if fate.is_put_back and fate.left != fate.found {
+      skipped.push("already back: {activities[at]}")
+    }
+  }
+
+  scenarios.run(main, autostart: false, () => {
+    _ = printed("plan init --battery 3")
+    for input in inputs { _ = printed("plan amend -", input: input) }
+    copy_plan("plan", "twin")
+    expect printed("plan undo 2") == printed("twin amend -", input: needed) + skipped
+    expect files_in("plan") == files_in("twin")
+  })
+}
+
 test "an undo can be undone but not repeated, and recover finds both" with scenarios {
   with_amended_plan(() => {
     (third, list) = (saved_snapshots(), printed("plan list"))
