@@ -140,7 +140,8 @@ $ ./replan sol undo 2
 replan: there is nothing to undo in amendment 2
 ```
 
-- One that's already back needs no edit. If none needs one, the undo is refused.
+- One that's already back needs no edit. The report ends with a line for each, by time and then name:
+  `already back: 130 drill`. If none needs an edit, the undo is refused.
 - One that's as the amendment left it is put back, whatever happened to it in between.
 - If one is neither, the whole undo is refused, and the first such one is named, by time and then name:
   `260 downlink has changed since amendment 1`.
@@ -148,6 +149,10 @@ replan: there is nothing to undo in amendment 2
 It's also refused if there's no such amendment. A refusal exits 1 and changes no file. The checks and
 the save are one writer's turn, and the result is an ordinary amendment, which may make activities
 impossible and can itself be undone.
+
+**An undo can double an activity,** because the plan can't know that a withdrawal and an insertion are
+one activity that moved. If you move a drill from 110 to 130, then to 150, and undo the first move, you
+have a drill at both 110 and 150. The only sign is `already back: 130 drill`. So undo later moves first.
 
 With a million activities and 250,000 snapshots, undoing a small, recent amendment takes 40 ms, and
 undoing one that inserted them all takes a second and 200 MB. As with `amend`, that grows with the
@@ -252,6 +257,7 @@ with that log, and that nothing else replaces the folder's files during a comman
 | `Report.is_exact` in src/report.stet | The changed period, and the activities that became impossible or possible, from a full replay of each plan. |
 | `fits` in src/fit.stet | A start keeps `fit`'s three rules, by a full replay of the present plan and the amended one. |
 | `is_undo_of` in src/undo.stet | Some edits are just those that an undo needs, by time and then name, and no later change is in the way. |
+| `is_already_back_of` in src/undo.stet | A list has just the times and names that an amendment changed, and that are now as it found them. |
 | `Head.is_right` in src/store.stet | The two files agree: the log's bytes hold the edits where the index says, every edit applies, and the snapshots equal a full replay and reach the last activity. |
 
 **The rover.** A possible activity changes the charge, the data and the arm by exactly its effects,
@@ -282,6 +288,7 @@ later edits of the same activities. Finding them is only tested.
   What was added since stays, and what was removed since doesn't come back.
 - Undoing the latest amendment gives back the plan from just before it, and so its `list` and states.
 - It has just the edits that are needed, in order, and at least one. They're never refused as a conflict.
+- It lists just the activities that the amendment changed and that are already back, in order.
 - If it's refused because of a later change, it names the first activity that's in the way. That never
   happens to the latest amendment. It says there's nothing to undo only if no edit is needed.
 

@@ -207,7 +207,10 @@ fn run(folder: Path, command: Command) -> Text {
     :withdraw(time, name) => amend(folder, [:withdraw(time, name)])
     :amend(file) => amend(folder, read_edits(file))
     :fit(file, options) => fit_sequence(folder, read_edits(file), options)
-    :undo(number) => output.receipt(store.save_undo(folder, number))
+    :undo(number) => {
+      (receipt, already_back) = store.save_undo(folder, number)
+      output.receipt(receipt) + output.already_back(already_back)
+    }
     :state(time) => output.state(store.open(folder).state_at(time))
     :list(range) =>
       output.activities(store.open(folder).outcomes(range.from, range.to else largest))

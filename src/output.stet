@@ -5,6 +5,7 @@ import ./report { Outcome, Period, Report }
 import ./rover { ActivityTime, State }
 import ./store { Receipt, Summary }
 import ./syntax { activity_text, edit_text }
+import ./undo { AlreadyBack }
 
 pub fn state(state: State) -> Text {
   "charge={state.charge} stored={state.stored} arm={state.arm.name}\n"
@@ -20,6 +21,12 @@ pub fn receipt(receipt: Receipt) -> Text {
 pub fn changes(report: Report) -> Text {
   var text = "changed: {period_text(report.period)}\n"
   for outcome in report.flipped { text.add(flip_line(outcome)) }
+  text
+}
+
+pub fn already_back(activities: AlreadyBack) -> Text {
+  var text = ""
+  for (time, name) in activities { text.add("already back: {time} {name}\n") }
   text
 }
 

@@ -26,7 +26,10 @@ import ./timeline {
   Interval, Plan, Stretch, Timeline, Unreadable, Version, are_in_order, cover_changes,
   differ_only_at, interval_end,
 }
-import ./undo { AmendmentNumber, NoUndo, excerpt_is_enough, is_excerpt, is_undo_of }
+import ./undo {
+  AlreadyBack, AmendmentNumber, NoUndo, Undo, excerpt_is_enough, is_already_back_of, is_excerpt,
+  is_undo_of,
+}
 
 data Head { timeline: Timeline, index: Index }
 Head is Bytes { is_saved = true }
@@ -38,6 +41,9 @@ pub data Receipt { number: Size, report: Report, replayed: List<Stretch>, snapsh
 
 // What a writer is to save: these edits, a sequence at the earliest start that fits, or an undo.
 type Draft = exact(List<Edit>) | fitted(Search) | undo(AmendmentNumber)
+
+// What a search or an undo found, besides its edits.
+data Findings { start: ActivityTime? = none, already_back: AlreadyBack = [] }
 
 // An amendment that has been worked out, and the bytes that it adds to the log.
 data Prepared { appended: List<u8>, receipt: Receipt }
@@ -275,27 +281,31 @@ pub fn save_fit(path: Path, take search: Search) -> (ActivityTime, Receipt) {
 
   claim publish.calls.size <= 1
   claim if succeeds {
-    last publish returned saved and saved.0 == result.0 and saved.1 == result.1
+    last publish returned saved and saved.0.start == result.0 and saved.1 == result.1
   }
 
   claim never uses files except [publish]
 
-  (start, receipt) = publish(path, :fitted(search))
-  (start else panic("a sequence that's saved has a start"), receipt)
+  (findings, receipt) = publish(path, :fitted(search))
+  (findings.start else panic("a sequence that's saved has a start"), receipt)
 }
 
 // Takes back an amendment, by saving another.
-pub fn save_undo(path: Path, number: AmendmentNumber) -> Receipt {
+pub fn save_undo(path: Path, number: AmendmentNumber) -> (Receipt, AlreadyBack) {
   claim before publish(to, draft) { to.display() == path.display() and draft == :undo(number) }
   claim publish.calls.size <= 1
-  claim if succeeds { last publish returned saved and result == saved.1 }
+  claim if succeeds {
+    last publish returned saved and result == (saved.1, saved.0.already_back)
+  }
+
   claim never uses files except [publish]
 
-  publish(path, :undo(number)).1
+  (findings, receipt) = publish(path, :undo(number))
+  (receipt, findings.already_back)
 }
 
-// Saves one amendment. If that took a search, it also returns the start that was found.
-fn publish(path: Path, take draft: Draft) -> (ActivityTime?, Receipt) {
+// Saves one amendment.
+fn publish(path: Path, take draft: Draft) -> (Findings, Receipt) {
   // The head is replaced only when its snapshots are up to date and its amendment is on the disk.
   claim before save_head(_, _) { Timeline.amend returned _ and io.Appender.sync returned _ }
   claim before save_head(_, _) { io.Appender.add returned _ }
@@ -326,16 +336,20 @@ fn publish(path: Path, take draft: Draft) -> (ActivityTime?, Receipt) {
   }
 
   claim if succeeds and draft is :fitted(_) {
-    last Head.earliest_start returned start and result.0 == start
+    last Head.earliest_start returned start and result.0.start == start
   }
 
   // An undo is worked out from that same head too.
   claim before Head.amend(head, file, given) {
     if draft is :undo(number) {
-      any Head.edits_to_undo(checked, log, asked) returned edits {
-        checked == head and log.name == file.name and asked == number and given == edits
+      any Head.work_out_undo(checked, log, asked) returned found {
+        checked == head and log.name == file.name and asked == number and given == found.edits
       }
     }
+  }
+
+  claim if succeeds and draft is :undo(_) {
+    last Head.work_out_undo returned found and result.0.already_back == found.already_back
   }
 
   // Nothing is cut or added on the word of a head that hasn't been checked against this log.
@@ -417,15 +431,19 @@ fn publish(path: Path, take draft: Draft) -> (ActivityTime?, Receipt) {
   // activity is already planned, and a power cut mustn't leave the head two amendments behind.
   folder.sync()
 
-  var start: ActivityTime? = none
+  var findings = Findings {}
   var edits = match take draft {
     :exact(given) => given
     :fitted(search) => {
       found = head.earliest_start(log.file, search)
-      start = found
+      findings.start = found
       search.edits_for(found)
     }
-    :undo(number) => head.edits_to_undo(log.file, number)
+    :undo(number) => {
+      found = head.work_out_undo(log.file, number)
+      findings.already_back = take found.already_back
+      take found.edits
+    }
   }
 
   published_size = head.index.size
@@ -442,7 +460,7 @@ fn publish(path: Path, take draft: Draft) -> (ActivityTime?, Receipt) {
   log.add(prepared.appended)
   log.sync()
   save_head(folder, head)
-  (start, prepared.receipt)
+  (findings, prepared.receipt)
 }
 
 // Copies the log's bytes from `start` on to a new file, since they may be saved amendments. It says
@@ -783,7 +801,7 @@ fn Head.earliest_start(self, log: io.File, search: Search) -> ActivityTime {
   fit.earliest_start(@timeline.rover, Snapshot { time, state }, plan, search)
 }
 
-fn Head.edits_to_undo(self, log: io.File, number: AmendmentNumber) -> List<Edit> {
+fn Head.work_out_undo(self, log: io.File, number: AmendmentNumber) -> Undo {
   claim never uses files except [files.read]
   claim before Index.split_at(index, file, asked) {
     index == @index and file.name == log.name and asked == number <= @index.count
@@ -791,8 +809,10 @@ fn Head.edits_to_undo(self, log: io.File, number: AmendmentNumber) -> List<Edit>
 
   // That `split_at` gives an excerpt of the history is only tested.
   claim if succeeds {
-    not result.is_empty() and last Index.split_at returned split and every whole: Split {
-      if is_excerpt(split, whole) { is_undo_of(result, whole) }
+    not result.edits.is_empty() and last Index.split_at returned split and every whole: Split {
+      if is_excerpt(split, whole) {
+        is_undo_of(result.edits, whole) and is_already_back_of(result.already_back, whole)
+      }
     }
   }
 
@@ -813,6 +833,9 @@ fn Head.edits_to_undo(self, log: io.File, number: AmendmentNumber) -> List<Edit>
       (every edits: List<Edit> {
         if is_undo_of(edits, split) { is_undo_of(edits, whole) }
       })
+        and (every listed: AlreadyBack {
+          if is_already_back_of(listed, split) { is_already_back_of(listed, whole) }
+        })
         and every reason: undo.Reason {
           if reason.holds_of(split) { reason.holds_of(whole) }
         }
@@ -821,7 +844,7 @@ fn Head.edits_to_undo(self, log: io.File, number: AmendmentNumber) -> List<Edit>
     excerpt_is_enough(split, whole)
   }
 
-  undo.edits_for(number, split)
+  undo.work_out(number, split)
 }
 
 // Returns each amendment's edits, oldest first.

@@ -9,6 +9,11 @@ import ./rover { Activity, ActivityTime, Name, largest }
 
 pub type AmendmentNumber = Int where 1 <= it <= largest, "must be from 1 to 10^18"
 
+pub data Undo { edits: List<Edit>, already_back: AlreadyBack = [] }
+
+// The times and names that an amendment changed, and that its undo needn't edit.
+pub type AlreadyBack = List<(ActivityTime, Name)>
+
 pub data NoUndo { number: AmendmentNumber, reason: Reason }
 
 pub type Reason = no_such_amendment | nothing_to_undo | has_changed(time: ActivityTime, name: Name)
@@ -37,6 +42,11 @@ spec fn needs_undoing(split: Split, time: Int, name: Str) -> Bool {
   versions.left != versions.found and versions.now != versions.found
 }
 
+spec fn is_already_back(split: Split, time: Int, name: Str) -> Bool {
+  versions = versions_of(split, time, name)
+  versions.left != versions.found and versions.now == versions.found
+}
+
 spec fn blocks_undo(split: Split, time: Int, name: Str) -> Bool {
   versions = versions_of(split, time, name)
   needs_undoing(split, time, name) and versions.now != versions.left
@@ -58,6 +68,15 @@ pub spec fn is_undo_of(edits: [Edit], split: Split) -> Bool {
     not blocks_undo(split, time, name)
       and edits_of(edits, time, name) == needed_edits(split, time, name)
   }
+}
+
+// Whether these are just the ones that are already back, by time and then by name.
+pub spec fn is_already_back_of(listed: [(ActivityTime, Name)], split: Split) -> Bool {
+  opaque
+  listed.strictly_sorted((a, b) => (a.0, a.1[..]) < (b.0, b.1[..]))
+    and every time: ActivityTime, name: Name {
+      listed.has((time, name)) == is_already_back(split, time, name)
+    }
 }
 
 pub spec fn Reason.holds_of(self, split: Split) -> Bool {
@@ -142,9 +161,13 @@ pub proof fn undoing_applies(edits: [Edit], split: Split) {
   replacing_applies(history, edits)
 }
 
-// Returns the edits that undo the amendment that `split` is around, by time and then by name.
-pub fn edits_for(number: AmendmentNumber, take split: Split) -> List<Edit> {
-  claim if succeeds { is_undo_of(result, old split) and not result.is_empty() }
+// Works out the undo of the amendment that `split` is around, by time and then by name.
+pub fn work_out(number: AmendmentNumber, take split: Split) -> Undo {
+  claim if succeeds {
+    is_undo_of(result.edits, old split) and not result.edits.is_empty()
+  }
+
+  claim if succeeds { is_already_back_of(result.already_back, old split) }
   claim if fails NoUndo(refusal) {
     refusal.number == number and refusal.reason.holds_of(old split)
   }
@@ -156,7 +179,7 @@ pub fn edits_for(number: AmendmentNumber, take split: Split) -> List<Edit> {
     versions_of(split, time, name) == versions_of(old split, time, name)
   }
 
-  var edits = List<Edit>()
+  var edits = List<Edit>(), already_back: AlreadyBack = []
   for done, change in split.own {
     invariant is_by_activity(edits)
     invariant every made in edits, later in done..split.own.size {
@@ -164,11 +187,13 @@ pub fn edits_for(number: AmendmentNumber, take split: Split) -> List<Edit> {
     }
 
     invariant is_undone_except(edits, split, split.own[done..])
+    invariant is_listed_except(already_back, split, split.own[done..])
 
     time = change.time()
     name = change.name()
     if split.own.get(done + 1) is some(next) and next.time() == time and next.name() == name {
       proof repeat_is_no_activity(edits, split, done)
+      proof repeat_lists_nothing(already_back, split, done)
       continue
     }
 
@@ -178,12 +203,18 @@ pub fn edits_for(number: AmendmentNumber, take split: Split) -> List<Edit> {
     prove not blocks_undo(split, time, name)
     prove needed == needed_edits(split, time, name)
     proof one_more_activity(edits, needed, split, done)
+    spec listed = already_back
+    if needed.is_empty() and last_edit(split.earlier, time, name)?.inserted() != change.inserted() {
+      already_back.push((time, name))
+    }
+
+    proof one_more_listed(listed, already_back, split, done)
     edits.append(needed)
   }
 
   // An amendment with no edits would have no records, so `recover` couldn't find it.
   if edits.is_empty() { fail NoUndo { number, reason: :nothing_to_undo } }
-  edits
+  Undo { edits, already_back }
 }
 
 // Returns the edits that one activity needs. `change` is the amendment's last edit of it.

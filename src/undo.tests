@@ -12,26 +12,28 @@ fn replacement(activity: Activity) -> List<Edit> { [withdrawal(activity), :inser
 test "what was added, removed or given other effects is put back, by time and then by name" {
   earlier: List<Edit> = [:insert(drill), :insert(aim)]
   own = replacement(deeper) + [withdrawal(aim), :insert(wake)]
-  expect edits_for(2, Split { earlier, own })
-    == [withdrawal(wake), :insert(aim)] + replacement(drill)
+  expect work_out(2, Split { earlier, own })
+    == Undo { edits: [withdrawal(wake), :insert(aim)] + replacement(drill) }
 }
 
 test "one that's already back needs no edit, and one that's as it was left is put back" {
   own: List<Edit> = [:insert(drill), :insert(aim)]
   later = [withdrawal(aim)] + replacement(deeper) + replacement(drill)
-  expect edits_for(1, Split { own, later }) == [withdrawal(drill)]
+  expect work_out(1, Split { own, later })
+    == Undo { edits: [withdrawal(drill)], already_back: [(5, "aim")] }
 }
 
 test "one that the amendment left as it found it is ignored, even if it has changed since" {
   own = replacement(drill) + [:insert(aim), withdrawal(aim), :insert(wake)]
   later = replacement(deeper) + [:insert(aim)]
-  expect edits_for(2, Split { earlier: [:insert(drill)], own, later }) == [withdrawal(wake)]
+  expect work_out(2, Split { earlier: [:insert(drill)], own, later })
+    == Undo { edits: [withdrawal(wake)] }
 }
 
 test "the first later change, by time and then by name, refuses the undo" {
   own: List<Edit> = [:insert(drill), :insert(aim), :insert(wake)]
   later = replacement(deeper) + replacement(Activity { ..aim, needs_arm: :raised })
-  expect edits_for(1, Split { own, later }) fails NoUndo {
+  expect work_out(1, Split { own, later }) fails NoUndo {
     number: 1,
     reason: :has_changed(5, "aim"),
   }
@@ -41,7 +43,7 @@ test "a later withdrawal or insertion isn't overwritten" {
   (own, later): (List<Edit>, List<Edit>) =
     each((replacement(deeper), [withdrawal(drill)]), ([withdrawal(drill)], [:insert(deeper)]))
   split = Split { earlier: [:insert(drill)], own, later }
-  expect edits_for(2, split) fails NoUndo { number: 2, reason: :has_changed(5, "drill") }
+  expect work_out(2, split) fails NoUndo { number: 2, reason: :has_changed(5, "drill") }
 }
 
 test "an undo that needs no edits is refused" {
@@ -49,5 +51,5 @@ test "an undo that needs no edits is refused" {
     Split { earlier: [:insert(drill)], own: replacement(drill) },
     Split { own: [:insert(drill)], later: [withdrawal(drill)] },
   )
-  expect edits_for(2, split) fails NoUndo { number: 2, reason: :nothing_to_undo }
+  expect work_out(2, split) fails NoUndo { number: 2, reason: :nothing_to_undo }
 }
