@@ -607,6 +607,66 @@ test "whenever a folder is switched, a command acts on just one plan, as it woul
   })
 }
 
+// A backup's log may be shorter than the plan's, or of another history that's as long or longer.
+table Backup | inserted: List<Text> {
+  shorter    | []
+  as_long    | ["7 b"]
+  longer     | ["7 b", "8 b"]
+}
+
+// Copies the backup's files over the plan's, as `cp` does, or puts new files in their place.
+fn restore_backup(is_in_place: Bool) {
+  main_host().run_function(
+    () => for name in ["amendments", "snapshots"] {
+      saved = io.read("backup/{name}")
+      if is_in_place {
+        file = io.open_to_write("plan/{name}")
+        file.resize(0)
+        file.add(saved)
+      } else {
+        io.save("plan/{name}", saved)
+      }
+    }
+  )
+}
+
+// Restores a backup before each file operation of a command. If that changes the restored files, it
+// has to leave a plan that lists `activity`, or else say to restore again.
+fn check_restore_during(command: Str, activity: Str) {
+  is_in_place = each(true, false)
+  result = run_with_pause("plan {command}", () => restore_backup(is_in_place)) else return
+  if result.exit_code != 0 { expect result.exit_code == 3 and result.stdout == "" }
+  if saved_files() == files_in("backup")[..2] { return }
+  if result.exit_code == 0 {
+    expect printed("plan verify").size == 1 and printed("plan list").has(activity)
+  } else {
+    expect result.stderr.ends_with("restore again\n")
+  }
+}
+
+fn make_backup(backup: Backup) {
+  copy_plan("plan", "backup")
+  for activity in backup.inserted { _ = printed("backup insert {activity}") }
+  _ = printed("plan insert 7 a")
+}
+
+test "whenever a backup is restored, an edit leaves it whole, is really saved or says to restore again"
+    with scenarios {
+  with_plan(() => {
+    make_backup(each(Backup.all))
+    if each(false, true) { leave_out_an_amendment() }
+    check_restore_during("insert 5 nap", "5 nap")
+  })
+}
+
+test "the same holds of recover" with scenarios {
+  with_plan(() => {
+    make_backup(each(Backup.all))
+    leave_out_an_amendment()
+    check_restore_during("recover", "900 nap")
+  })
+}
+
 test "of two plans created at once in one folder, one is refused" with scenarios {
   scenarios.run(main, autostart: false, () => {
     check_concurrent("plan init --battery 1", "plan init --battery 2", reads: ["plan state 0"])

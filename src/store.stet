@@ -401,6 +401,22 @@ fn publish(path: Path, take draft: Draft) -> (Findings, Receipt) {
       }
   }
 
+  // A restore takes no turn. So it succeeds only if, once the head is replaced, the file that's now
+  // the log has the amendment's bytes where the head says.
+  claim if succeeds {
+    last Head.amend returned prepared and after save_head(to, head) returned _ {
+      any io.Folder.open(within, name) returned log {
+        within.name == to.name
+          and name == log_name
+          and any io.File.read_exact(file, at, count) returned some(found) {
+            file.name == log.name
+              and at + count == head.index.size
+              and found.ends_with(prepared.appended)
+          }
+      }
+    }
+  }
+
   claim if succeeds {
     last Head.amend returned prepared and result.1 == prepared.receipt
   }
