@@ -35,6 +35,7 @@
     through a kill or a power cut.
 18. A command never writes to one plan what it worked out from another.
 19. One damaged fingerprint, unless it's the log's last, costs `recover` no amendment.
+20. An edit says `saved` only if the log still has its amendment once `snapshots` has been replaced.
 
 ## Other rules
 - An activity happens at one tick, and has no duration. It may use energy, record data, send data,
@@ -94,6 +95,10 @@
   gives them the other plan.
 - If `amendments` or `snapshots` is a symbolic link, even to a file beside it, commands exit 3. To change
   a plan, the user has to be allowed to list its folder.
+- Any command that finds the plan's files changing under it says to restore again, even if it has written
+  nothing. A restore may also just make it report damage, and then it has written nothing.
+- A copy takes no turn. So a longer log that's restored in the instant before an edit cuts the log is cut
+  too, and those bytes aren't kept, in spite of rule 17. The backup still has them.
 - A missing log is never replaced by an empty one. `init` refuses a folder that has `snapshots`, or
   whose log has anything in it.
 - `recover` reports a missing log before it asks for options or refuses them. It counts a `snapshots`

@@ -161,6 +161,10 @@ activity, it takes two or three times as long.
 
 ## Restoring a plan
 
+**Stop all edits before restoring,** and any `recover`, since a copy takes no turn. An edit says `saved`
+only if the log still has its amendment once `snapshots` has been replaced. Otherwise it exits 3, and says
+to restore again, because it may have written over what was restored. `recover` does the same.
+
 **Run `recover` after every restore, and before any edit.** If `snapshots` is two or more whole
 amendments behind the log, every read and edit is refused until you do. But just one amendment more
 can't be told from a killed edit. It stays unpublished, `verify` counts its bytes as left out, and the
@@ -306,6 +310,7 @@ later edits of the same activities. Finding them is only tested.
   file only once the amendment has been worked out, so not if it's refused.
 - An amendment replaces `snapshots` only after it has synced the log, and succeeds only if that file was
   saved. The new file has the amended snapshots and the log's index, and reads back as it was written.
+- Every edit then checks that the log still has its amendment, and succeeds only if it has.
 - `recover` never cuts the log or adds to it. It replaces `snapshots` at most once, after it has run
   `verify`'s check on the result and synced the log.
 
@@ -325,6 +330,7 @@ those in a crash. They don't say that a command succeeds. So these are only test
   failure leaves the plan as it was or fully recovered.
 - Commands that run at once, and so that no other edit comes between `fit`'s search or `undo`'s checks
   and the save.
+- A restore during an edit or `recover`, at each of their file operations.
 - That an open folder stays the same one when it's renamed, or a link to it is switched.
 - That an edit reads only the intervals that it needs.
 - `verify`, damaged files, two files that don't belong together, and files that the first version wrote.

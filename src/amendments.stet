@@ -263,6 +263,13 @@ fn Index.has_fingerprint_in(self, log: io.File) -> Bool {
   at >= 0 and log.read_exact(at, expected.size) is some(found) and found[..] == expected[..]
 }
 
+// Returns the last of the bytes that this describes. They tell its log from any other, since
+// they're the fingerprint if there is one.
+pub fn Index.ending_in(self, log: io.File) -> List<u8> {
+  size = min(@size, 8)
+  log.read_exact(@size - size, size) else fail log.error(:changed)
+}
+
 // Returns the edits whose times are after `start`, up to and including `end`. Those that have the
 // same time are oldest first.
 pub fn Index.edits_between(self, log: io.File, start: Time, end: Time) -> List<Edit> {

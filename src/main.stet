@@ -240,6 +240,8 @@ fn main() -> u8 {
       Unreadable(problem) => stop(:bad_store, problem.reason)
       Unconfirmed(problem) =>
         stop(:bad_store, "the change may or may not be saved: {problem.cause}")
+      io.Error { reason: :changed, .. } =>
+        stop(:bad_store, "the plan's files were overwritten, so stop all edits and restore again")
       io.Error(cause) => stop(:bad_store, "{cause}")
     }
   }

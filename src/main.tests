@@ -661,9 +661,10 @@ test "whenever a backup is restored, an edit leaves it whole, is really saved or
 
 test "the same holds of recover" with scenarios {
   with_plan(() => {
+    head = saved_snapshots()
     make_backup(each(Backup.all))
-    leave_out_an_amendment()
-    check_restore_during("recover", "900 nap")
+    write_file("plan/snapshots", head)
+    check_restore_during("recover", "7 a")
   })
 }
 

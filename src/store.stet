@@ -59,7 +59,8 @@ pub type SettingsProblem = needed | unwanted
 
 pub type FolderProblem = has_no_plan | has_plan | has_old_snapshots
 
-// Replacing the head failed, which may have been after the new one took its place.
+// The disk failed as the head was being replaced, which may have been after the new one took its
+// place.
 pub data Unconfirmed { cause: io.Error }
 
 // Reads a plan from the log. `draft` has the edits that aren't published yet, in order of time.
@@ -463,6 +464,7 @@ fn publish(path: Path, take draft: Draft) -> (Findings, Receipt) {
   }
 
   published_size = head.index.size
+  published_ending = head.index.ending_in(log.file)
   prepared = head.amend(log.file, edit edits)
 
   // A killed run or `recover` may have left unpublished bytes. Without this sync, a power cut could
@@ -476,7 +478,22 @@ fn publish(path: Path, take draft: Draft) -> (Findings, Receipt) {
   log.add(prepared.appended)
   log.sync()
   save_head(folder, head)
+
+  // A restore just before the cut or the add leaves the amendment in place, but after another log.
+  require_in_log(folder, published_ending, end: published_size)
+  require_in_log(folder, prepared.appended, end: head.index.size)
   (findings, prepared.receipt)
+}
+
+// Fails with `changed` if a restore has taken these bytes out of the log. It opens the log again,
+// since that may be another file by now.
+fn require_in_log(folder: io.Folder, expected: [u8], end: Size) {
+  found = folder.open(log_name).read_exact(end - expected.size, expected.size) catch cause {
+    if cause.reason is not :missing { fail Unconfirmed { cause } }
+    none
+  }
+
+  if found != expected { fail folder.error(log_name, :changed) }
 }
 
 // Copies the log's bytes from `start` on to a new file, since they may be saved amendments. It says
@@ -625,6 +642,11 @@ pub fn recover(path: Path, settings: Settings) -> Summary {
       and io.Appender.sync returned _
   }
 
+  // It then checks that a restore hasn't replaced the log.
+  claim if succeeds {
+    after save_head(_, _) returned _ { require_in_log returned _ }
+  }
+
   // It never changes the log.
   claim before io.Folder.open_appender(_, _, _, _, _, append_only) { append_only }
   claim never uses files except [
@@ -643,13 +665,16 @@ pub fn recover(path: Path, settings: Settings) -> Summary {
   var head = starting_head(published, settings)
   head.index.require_own_log(log.file)
   _ = head.catch_up(log.file)
+  left_out = Size.of(log.size - head.index.size) else fail log.file.error(:changed)
+  ending = head.index.ending_in(log.file)
   totals = head.verify(log.file)
   if published != head {
     log.sync()  // An edit that was killed may not have synced its amendment.
     save_head(folder, head)
+    require_in_log(folder, ending, end: head.index.size)
   }
 
-  Summary { totals, left_out: log.size - head.index.size }
+  Summary { totals, left_out }
 }
 
 // Other writers wait until the result is dropped.
