@@ -375,13 +375,10 @@ fn publish(path: Path, take draft: Draft) -> (Findings, Receipt) {
     (last load_head returned loaded and size == loaded.index.size) and not io.Appender.add called
   }
 
-  // Whatever is cut has first been saved in a new file, and `save_new` survives a power cut.
+  // Whatever is cut has first been kept.
   claim before io.Appender.cut_to(log, size) {
-    any io.File.read_exact(file, at, count) returned some(removed) {
-      file.name == log.file.name
-        and at == size
-        and at + count == log.size
-        and any io.Folder.save_new(_, _, kept, _, _) returned _ { kept == removed }
+    any keep_left_out(_, copied, start) returned _ {
+      copied.file.name == log.file.name and copied.size == log.size and start == size
     }
   }
 
@@ -402,18 +399,12 @@ fn publish(path: Path, take draft: Draft) -> (Findings, Receipt) {
       }
   }
 
-  // A restore takes no turn. So it succeeds only if, once the head is replaced, the file that's now
-  // the log has the amendment's bytes where the head says.
+  // A restore takes no turn. So it succeeds only if, once the head is replaced, the log has the
+  // amendment's bytes where the head says.
   claim if succeeds {
     last Head.amend returned prepared and after save_head(to, head) returned _ {
-      any io.Folder.open(within, name) returned log {
-        within.name == to.name
-          and name == log_name
-          and any io.File.read_exact(file, at, count) returned some(found) {
-            file.name == log.name
-              and at + count == head.index.size
-              and found.ends_with(prepared.appended)
-          }
+      any require_in_log(within, expected, end) returned _ {
+        within.name == to.name and expected == prepared.appended and end == head.index.size
       }
     }
   }
@@ -488,6 +479,17 @@ fn publish(path: Path, take draft: Draft) -> (Findings, Receipt) {
 // Fails with `changed` if a restore has taken these bytes out of the log. It opens the log again,
 // since that may be another file by now.
 fn require_in_log(folder: io.Folder, expected: [u8], end: Size) {
+  claim never uses files except [files.read]
+  claim if succeeds {
+    any io.Folder.open(within, name) returned log {
+      within.name == folder.name and name == log_name and every contents: List<u8> {
+        if io.holds(log.name, contents) and not expected.is_empty() {
+          end <= contents.size and contents[..end].ends_with(expected)
+        }
+      }
+    }
+  }
+
   found = folder.open(log_name).read_exact(end - expected.size, expected.size) catch cause {
     if cause.reason is not :missing { fail Unconfirmed { cause } }
     none
@@ -499,7 +501,19 @@ fn require_in_log(folder: io.Folder, expected: [u8], end: Size) {
 // Copies the log's bytes from `start` on to a new file, since they may be saved amendments. It says
 // so at once, because only that message has `start`, and the edit may yet fail or be killed.
 fn keep_left_out(folder: io.Folder, log: io.Appender, start: Size) {
-  left_out = log.file.read_exact(start, log.size - start) else fail log.file.error(:changed)
+  // The new file has just those bytes, and survives a power cut.
+  claim if succeeds {
+    any read_between(file, from, to) returned found {
+      file.name == log.file.name
+        and from == start
+        and to == log.size
+        and any io.Folder.save_new(within, _, kept, _, durable) returned _ {
+          within.name == folder.name and kept == found and durable
+        }
+    }
+  }
+
+  left_out = read_between(log.file, start, log.size)
   var number = 1
   while folder.exists("left-out-{number}") { number += 1 }
   name = "left-out-{number}"
@@ -507,6 +521,17 @@ fn keep_left_out(folder: io.Folder, log: io.Appender, start: Size) {
 
   path = system.unquoted_line(folder.name_of(name))
   Log.line("replan: kept the log's left-out bytes, from byte {start} on, in {path}")
+}
+
+fn read_between(log: io.File, start: Size, end: Size) -> List<u8> {
+  claim never uses files except [files.read]
+  claim every contents: List<u8> {
+    if succeeds and io.holds(log.name, contents) and start < end {
+      end <= contents.size and result == contents[start..end]
+    }
+  }
+
+  log.read_exact(start, end - start) else fail log.error(:changed)
 }
 
 // Works out an amendment without writing anything, and leaves the edits in the order they're
