@@ -1,9 +1,7 @@
 # Notes
 
 ## Open questions
-- What should `undo` do if it needs no edits, because the amendment changed nothing or all of it is
-  already back? For now it's refused: exit 1, `there is nothing to undo in amendment 2`. An amendment
-  with no edits has no records, so `recover` would lose it and all that follow it, against rule 9.
+None.
 
 ## Rules that must always hold
 1. The state at any time equals a full replay of the amended plan, in whole units.
@@ -67,6 +65,8 @@
 - `fit`'s search isn't an edit's replay. It reads the plan from `--from` or the first withdrawal to the
   end, so a damaged record anywhere in that part stops it. With `--save`, other writers wait for it.
 - `undo` reports bad input first, then trouble with the plan's files, then a missing amendment.
+- An undo that needs no edits, because the amendment changed nothing or all of it is already back, is
+  refused with exit 1, and lists nothing as already back.
 - `undo` compares effects by value, so `energy=0` is the same as no energy. An activity that has only
   become possible or impossible hasn't changed.
 - To find its amendment, `undo` reads the intervals that it or a later one edited, and the most recently

@@ -117,9 +117,12 @@ turn, and the result is an ordinary amendment.
 
 A search remembers the states from which each part of the plan turns out the same way, and jumps over
 those parts. With a million activities, it takes 350 MB, and half a second for 10,000 starts of a short
-sequence. It's slower for a long one (7 s for 1,000 insertions spread over the plan), or if each start
-makes a different set of impossible activities possible, all through the plan (14 s in the worst case
-that was tried).
+sequence. **Two kinds of search can take minutes,** and with `--save`, other writers wait for them.
+REVIEWS.md has a script for each, with 10,000 starts on a million activities:
+
+- A long sequence that's spread over the plan took 7 s with 1,000 insertions, and 3 minutes with 10,000.
+- One whose starts each make a different set of impossible activities possible, all through the plan,
+  took over 2 minutes.
 
 ## Undoing an amendment
 
