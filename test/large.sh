@@ -55,3 +55,11 @@ rm plan/snapshots
 "$PROGRAM" plan recover --battery 1000 --memory 1000 --recharge 1 --charge 1000 --interval 100 > out
 echo "recovered: amendments=2 activities=1000001 snapshots=250000" | diff - out
 cmp plan/snapshots latest
+
+# An edit keeps an amendment of a million activities that the snapshots don't describe.
+"$PROGRAM" behind init
+"$PROGRAM" behind amend edits > /dev/null
+cp behind/amendments log
+cp empty behind/snapshots
+"$PROGRAM" behind insert 5 nap > /dev/null 2>&1
+cmp log behind/left-out-1

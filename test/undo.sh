@@ -23,3 +23,8 @@ for spacing in 25 0; do
   timeout 60 "$PROGRAM" plan undo 4 > /dev/null
   "$PROGRAM" plan list | cmp - before
 done
+
+# All but one of them is already back.
+sed '1d; s/^insert/withdraw/; s/ energy=20//' edits | "$PROGRAM" plan amend - > /dev/null
+timeout 60 "$PROGRAM" plan undo 1 > out
+[ "$(grep -c '^already back: ' out)" = 999999 ]
