@@ -79,8 +79,6 @@ fn Index.add_found(edit self, log: io.File, take amendment: Found) -> List<Edit>
       @size <= contents.size and @describes(contents[..@size], history + edits)
     }
   } by {
-    prove @size <= contents.size
-    prove contents[..start] + records == contents[..recorded.size]
     unlinked_bytes_add_nothing(
       recorded,
       self,
