@@ -238,7 +238,15 @@ pub fn create(path: Path, rover: Rover, interval: Interval) {
   save_head(folder, Head.new(rover, interval))
 }
 
-pub fn open(path: Path) -> Store { open_in(folder_to_read(path)) }
+pub fn open(path: Path) -> Store {
+  claim if succeeds {
+    any open_in returned opened {
+      result.head == opened.head and result.log.name == opened.log.name
+    }
+  }
+
+  open_in(folder_to_read(path))
+}
 
 fn open_in(folder: io.Folder) -> Store {
   claim if succeeds { last load_head returned loaded and result.head == loaded }
