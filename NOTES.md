@@ -1,7 +1,9 @@
 # Notes
 
 ## Open questions
-None.
+- Is rule 17 meant to hold during a restore? It can't, since a copy takes no turn. A longer log that's
+  restored in the instant before an edit cuts the log is cut too, and those bytes aren't kept. The backup
+  still has them. For now, README.md says to stop all edits before restoring.
 
 ## Rules that must always hold
 1. The state at any time equals a full replay of the amended plan, in whole units.
@@ -97,8 +99,6 @@ None.
   a plan, the user has to be allowed to list its folder.
 - Any command that finds the plan's files changing under it says to restore again, even if it has written
   nothing. A restore may also just make it report damage, and then it has written nothing.
-- A copy takes no turn. So a longer log that's restored in the instant before an edit cuts the log is cut
-  too, and those bytes aren't kept, in spite of rule 17. The backup still has them.
 - A missing log is never replaced by an empty one. `init` refuses a folder that has `snapshots`, or
   whose log has anything in it.
 - `recover` reports a missing log before it asks for options or refuses them. It counts a `snapshots`

@@ -313,7 +313,7 @@ later edits of the same activities. Finding them is only tested.
   file only once the amendment has been worked out, so not if it's refused.
 - An amendment replaces `snapshots` only after it has synced the log, and succeeds only if that file was
   saved. The new file has the amended snapshots and the log's index, and reads back as it was written.
-- Every edit then checks that the log still has its amendment, and succeeds only if it has.
+- After that, every edit reads its amendment back from the log, and succeeds only if it's still there.
 - `recover` never cuts the log or adds to it. It replaces `snapshots` at most once, after it has run
   `verify`'s check on the result and synced the log.
 
