@@ -50,10 +50,23 @@ ok: amendments=3 activities=4 snapshots=4
 | `verify` | Reads the whole log, and checks every snapshot against a full replay. If bytes follow the published amendments, it adds `left out: bytes=N`, and still exits 0. |
 | `recover [OPTION...]` | Publishes every whole amendment in the log, up to the first that's partial or damaged. If `snapshots` is missing or damaged, it needs all five of `init`'s options. Otherwise it takes none. |
 
-The effects are `energy=N`, `record=N`, `send=N`, `needs-arm=POSITION` and `moves-arm=POSITION`, where
-a position is `stowed`, `raised` or `placed`. An activity is impossible if the arm isn't where it's
-needed, the charge is too low or the recording doesn't fit. It then stays in the plan and does
-nothing. Numbers are whole, up to 10^18. Tick 0 is the starting state, so activities begin at tick 1.
+An activity happens at one tick, and has no duration. Of two at one tick, the one whose name sorts first
+goes first. Its effects are any of these, where a position is `stowed`, `raised` or `placed`:
+
+| Effect | What the activity does |
+|-|-|
+| `energy=N` | It uses that much charge. The battery regains some each tick, up to its capacity. |
+| `record=N` | It stores that much data. |
+| `send=N` | It sends that much data, or all that's stored if that's less. |
+| `needs-arm=POSITION` | It needs the arm to be there. |
+| `moves-arm=POSITION` | It moves the arm there. |
+
+An activity is impossible if the arm isn't where it's needed, the charge is too low or the recording
+doesn't fit. It then stays in the plan and does nothing, so a later edit can make it possible again. An
+edit that makes one impossible is still saved. Inserting a time and name that's already planned is
+refused, and so is withdrawing one that isn't. To change or move an activity, withdraw it and insert it
+in one amendment. Numbers are whole, up to 10^18. Tick 0 is the starting state, so activities begin at
+tick 1.
 
 The exit code is 1 if the plan refuses the command, 2 for bad input, 3 if the plan's files are
 missing, damaged or can't be written, and 4 if the command succeeded but its output was lost.
@@ -234,7 +247,8 @@ checksum. Replacing that one file publishes an amendment and its snapshots toget
 turns, and readers never wait. To back up a plan that's in use, copy `snapshots` first and then
 `amendments`. Only `snapshots` has the plan's settings.
 
-`FOLDER` may be a link, but the two files may not. A command stays with the folder that it opened, even
+`FOLDER` may be a symbolic link, but commands exit 3 if one of the two files is. To change a plan, you have
+to be allowed to list its folder. A command stays with the folder that it opened, even
 if that's renamed or the link is switched meanwhile.
 
 Each amendment ends with a fingerprint of the log so far. By that, every command refuses a
