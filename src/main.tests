@@ -149,6 +149,76 @@ test "a rover can start with a battery that isn't full" with scenarios {
   })
 }
 
+test "activities at one tick run by name, and the first obstacle is the one that's named"
+    with scenarios {
+  sol = [
+    "# Sol 1",
+    "",
+    "insert 10 unstow energy=5 moves-arm=placed",
+    "insert 10 drill energy=20 record=20 needs-arm=placed",
+    "insert 25 drill energy=20 record=20 needs-arm=placed",
+    "insert 30 photo energy=5 record=15 send=30",
+    "insert 32 drive energy=60",
+    "insert 70 downlink energy=10 record=5 send=50",
+  ]
+  scenarios.run(main, autostart: false, () => {
+    expect printed("plan init --battery 60 --memory 30 --recharge 2 --charge 10 --interval 20")
+      == []
+    write_file("sol", sol.join("\r\n") + "\r\n")
+    expect printed("plan amend sol") == [
+      "saved amendment 1",
+      "replayed: 3 of 3 snapshots",
+      "changed: from tick 10 on",
+      "now impossible: 10 drill (the arm is in the wrong position)",
+      "now impossible: 30 photo (not enough free memory)",
+      "now impossible: 32 drive (not enough charge)",
+    ]
+    expect printed("plan state 30") == ["charge=45 stored=20 arm=placed"]
+    expect printed("plan list --from 10 --to 32") == [
+      "10 drill energy=20 record=20 needs-arm=placed (impossible: the arm is in the wrong position)",
+      "10 unstow energy=5 moves-arm=placed",
+      "25 drill energy=20 record=20 needs-arm=placed",
+      "30 photo energy=5 record=15 send=30 (impossible: not enough free memory)",
+      "32 drive energy=60 (impossible: not enough charge)",
+    ]
+    expect printed("plan insert 45 climb energy=61 record=31 needs-arm=stowed") == [
+      "saved amendment 2",
+      "replayed: 1 of 4 snapshots",
+      "changed: nothing",
+      "now impossible: 45 climb (the arm is in the wrong position)",
+    ]
+    expect printed("plan insert 100 ping energy=2")
+      == ["saved amendment 3", "replayed: 1 of 5 snapshots", "changed: tick 100"]
+    expect refused("plan init") == refusal(1, "plan already has a plan")
+    expect printed("plan state 1000000000000000000") == ["charge=60 stored=0 arm=placed"]
+  })
+}
+
+test "a path that isn't a folder has no plan, though recover names the log that it needs"
+    with scenarios {
+  with_plan(() => {
+    write_file("file", "")
+    (path, reason) = each(("nowhere", "no such file or folder"), ("file", "it isn't a folder"))
+    for command in ["list", "verify", "insert 5 nap", "undo 1"] {
+      expect run_command("{path} {command}")
+        == refusal(3, "{path} has no plan, or has lost its snapshots")
+    }
+
+    expect run_command("{path} recover") == refusal(3, "\"{path}/amendments\": {reason}")
+  })
+}
+
+test "snapshots that are a symbolic link to the log are refused, even by recover" with scenarios {
+  with_plan(() => {
+    remove_file("plan/snapshots")
+    main_host().run_function(() => file_details.make_symlink("amendments", "plan/snapshots"))
+    for command in ["list", "insert 5 nap", "recover {settings}"] {
+      expect refused("plan {command}")
+        == refusal(3, "\"plan/snapshots\": it's a symbolic link, which isn't followed")
+    }
+  })
+}
+
 test "each kind of failure has its exit code, and saves nothing" with scenarios {
   with_plan(() => {
     expect run_command("plan init") == refusal(1, "plan already has a plan")
