@@ -157,8 +157,8 @@ fn fit_sequence(folder: Path, edits: [Edit], options: Fitting) -> Text {
 
   search = Search.new(edits, options.from, options.to, options.reserve)
   if options.save {
-    (start, receipt) = store.save_fit(folder, search)
-    return output.fits_at(start) + output.receipt(receipt)
+    saved = store.save_fit(folder, search)
+    return output.fits_at(saved.start) + output.receipt(saved.receipt)
   }
 
   (start, report) = store.open(folder).fit(search)
@@ -208,8 +208,8 @@ fn run(folder: Path, command: Command) -> Text {
     :amend(file) => amend(folder, read_edits(file))
     :fit(file, options) => fit_sequence(folder, read_edits(file), options)
     :undo(number) => {
-      (receipt, already_back) = store.save_undo(folder, number)
-      output.receipt(receipt) + output.already_back(already_back)
+      saved = store.save_undo(folder, number)
+      output.receipt(saved.receipt) + output.already_back(saved.already_back)
     }
     :state(time) => output.state(store.open(folder).state_at(time))
     :list(range) =>

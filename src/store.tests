@@ -601,7 +601,7 @@ test "saving a sequence leaves the files as amend would with the model's edits, 
   tried = request.try_all(setup.rover(), plan)
   search = Search.new(tried[0].edits, none, tried[tried.size - 1].start, request.reserve)
   if tried.first_where(one => one.misfit is none) is some(earliest) {
-    (start, receipt) = save_fit("plan", search)
+    SavedFit { receipt, start } = save_fit("plan", search)
     expect start == earliest.start and receipt == amend("twin", earliest.edits)
     expect receipt.report.flipped.all(outcome => outcome.obstacle is none)
   } else {
@@ -646,7 +646,7 @@ test "an undo leaves the files as amend would with the model's edits, or is refu
         continue
       }
 
-      expect save_undo("plan", number).0 == amend("twin", made)
+      expect save_undo("plan", number).receipt == amend("twin", made)
       if number == latest { expect undone == plans[latest - 1] }
       plan = undone
     }
@@ -664,7 +664,7 @@ fn undo_refusal(number: AmendmentNumber) -> NoUndo? {
 
 test "an amendment that the first version saved can be undone" {
   for (name, saved) in first_version { Fs.files["plan/{name}"] = saved }
-  expect save_undo("plan", 3).0.number == 4 and open("plan").history()[3] == [:insert(drive)]
+  expect save_undo("plan", 3).receipt.number == 4 and open("plan").history()[3] == [:insert(drive)]
 }
 
 test "an undo doesn't read the whole log, and damage that it reads stops it" {
@@ -676,5 +676,5 @@ test "an undo doesn't read the whole log, and damage that it reads stops it" {
 
   before = copy Fs.files
   expect save_undo("plan", 1) fails Unreadable { .. }
-  expect Fs.files == before and save_undo("plan", 3).0.number == 4
+  expect Fs.files == before and save_undo("plan", 3).receipt.number == 4
 }

@@ -1,6 +1,8 @@
 // Searching a saved plan for where a sequence fits, and saving it there.
 part of store
 
+pub data SavedFit { receipt: Receipt, start: ActivityTime }
+
 // Returns the earliest start that fits, and what saving the sequence there would change.
 pub fn Store.fit(self, search: Search) -> (ActivityTime, Report) {
   claim never uses files except [files.read]
@@ -24,19 +26,36 @@ pub fn Store.fit(self, search: Search) -> (ActivityTime, Report) {
   (start, head.amend(@log, edit edits).receipt.report)
 }
 
-// Saves the sequence at the earliest start that fits, and returns that start.
-pub fn save_fit(path: Path, take search: Search) -> (ActivityTime, Receipt) {
-  claim before publish(to, draft) { to.display() == path.display() and draft == :fitted(search) }
+// Saves the sequence at the earliest start that fits.
+pub fn save_fit(path: Path, search: Search) -> SavedFit {
+  claim open_writer.calls.size <= 1 and Writer.publish.calls.size <= 1
+  claim before refuse_conflicts(_, _, _) { io.Folder.sync returned _ }
 
-  claim publish.calls.size <= 1
-  claim if succeeds {
-    last publish returned saved and saved.0.start == result.0 and saved.1 == result.1
+  // The sequence goes where a search of the writer's own head put it, so no other edit comes
+  // between.
+  claim before Writer.publish(writer, given) {
+    writer.was_opened_at(path)
+      and any Head.earliest_start(searched, log, asked) returned start {
+        searched == writer.head
+          and log.name == writer.log.file.name
+          and asked == search
+          and given == search.edits_at(start)
+      }
   }
 
-  claim never uses files except [publish]
+  claim if succeeds {
+    last Head.earliest_start returned start and result.start == start
+  }
 
-  (findings, receipt) = publish(path, :fitted(search))
-  (findings.start else panic("a sequence that's saved has a start"), receipt)
+  claim if succeeds {
+    last Writer.publish returned receipt and result.receipt == receipt
+  }
+
+  claim never uses files except [files.read, open_writer, Writer.publish]
+
+  writer = open_writer(path)
+  start = writer.head.earliest_start(writer.log.file, search)
+  SavedFit { receipt: writer.publish(search.edits_for(start)), start }
 }
 
 // Fails with a Conflict if a withdrawal doesn't apply.

@@ -48,19 +48,17 @@ pub fn open(path: Path) -> Store {
   open_in(folder_to_read(path))
 }
 
+// Whether this head was found to belong to the log, and not to be missing saved amendments.
+spec fn Head.was_checked_against(self, log: io.File) -> Bool {
+  (any Index.require_own_log(index, file) returned _ { index == @index and file.name == log.name })
+    and any Index.is_outdated(index, file) returned is_outdated {
+      not is_outdated and index == @index and file.name == log.name
+    }
+}
+
 fn open_in(folder: io.Folder) -> Store {
   claim if succeeds { last load_head returned loaded and result.head == loaded }
-  claim if succeeds {
-    any Index.require_own_log(index, file) returned _ {
-      index == result.head.index and file.name == result.log.name
-    }
-  }
-
-  claim if succeeds {
-    any Index.is_outdated(index, file) returned is_outdated {
-      not is_outdated and index == result.head.index and file.name == result.log.name
-    }
-  }
+  claim if succeeds { result.head.was_checked_against(result.log) }
 
   require_plan(folder)
   loop {

@@ -1,18 +1,37 @@
 // Finding an amendment in a saved plan, and saving its undo.
 part of store
 
+pub data SavedUndo { receipt: Receipt, already_back: AlreadyBack }
+
 // Takes back an amendment, by saving another.
-pub fn save_undo(path: Path, number: AmendmentNumber) -> (Receipt, AlreadyBack) {
-  claim before publish(to, draft) { to.display() == path.display() and draft == :undo(number) }
-  claim publish.calls.size <= 1
-  claim if succeeds {
-    last publish returned saved and result == (saved.1, saved.0.already_back)
+pub fn save_undo(path: Path, number: AmendmentNumber) -> SavedUndo {
+  claim open_writer.calls.size <= 1 and Writer.publish.calls.size <= 1
+  claim before refuse_conflicts(_, _, _) { io.Folder.sync returned _ }
+
+  // The undo is worked out from the writer's own head, so no other edit comes between.
+  claim before Writer.publish(writer, given) {
+    writer.was_opened_at(path)
+      and any Head.work_out_undo(checked, log, asked) returned found {
+        checked == writer.head
+          and log.name == writer.log.file.name
+          and asked == number
+          and given == found.edits
+      }
   }
 
-  claim never uses files except [publish]
+  claim if succeeds {
+    last Head.work_out_undo returned found and result.already_back == found.already_back
+  }
 
-  (findings, receipt) = publish(path, :undo(number))
-  (receipt, findings.already_back)
+  claim if succeeds {
+    last Writer.publish returned receipt and result.receipt == receipt
+  }
+
+  claim never uses files except [files.read, open_writer, Writer.publish]
+
+  writer = open_writer(path)
+  Undo { edits, already_back } = writer.head.work_out_undo(writer.log.file, number)
+  SavedUndo { receipt: writer.publish(edits), already_back }
 }
 
 fn Head.work_out_undo(self, log: io.File, number: AmendmentNumber) -> Undo {
