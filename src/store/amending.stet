@@ -46,13 +46,8 @@ fn Head.amend(edit self, log: io.File, edit edits: List<Edit>) -> Prepared {
     }
   }
 
-  sort_by_time(edit edits)
-  proof sorting_keeps_conflicts(old edits, edits)
-  refuse_conflicts(self, log, edits)
-  edited = edits.map(change => change.time())
-  proof plans_differ_only_where_edited(old edits, edits, edited)
+  replayed = @replay_edits(log, edit edits)
   plan = LoggedPlan { index: @index, log, draft: edits }
-  replayed = plan.amend_timeline(edit @timeline, edited)
   changes = plan.compare(@timeline.rover, replayed)
   appended = @index.add_whole_amendment(edits)
   receipt = Receipt {
@@ -63,6 +58,18 @@ fn Head.amend(edit self, log: io.File, edit edits: List<Edit>) -> Prepared {
   }
 
   Prepared { appended, receipt }
+}
+
+// Sorts the edits by time, checks that they apply and brings the snapshots up to date with them.
+// Returns the stretches that it replayed. The caller has to add the edits to the index.
+fn Head.replay_edits(edit self, log: io.File, edit edits: List<Edit>) -> List<Stretch> {
+  sort_by_time(edit edits)
+  proof sorting_keeps_conflicts(old edits, edits)
+  refuse_conflicts(self, log, edits)
+  edited = edits.map(change => change.time())
+  proof plans_differ_only_where_edited(old edits, edits, edited)
+  plan = LoggedPlan { index: @index, log, draft: edits }
+  plan.amend_timeline(edit @timeline, edited)
 }
 
 // Fails with a Conflict unless every edit applies. They are in order of time.

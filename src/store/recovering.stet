@@ -121,13 +121,7 @@ fn Head.catch_up(edit self, log: io.File) -> List<Edit> {
   var index = @index
   added = index.catch_up(log)
   var edits = copy added
-  sort_by_time(edit edits)
-  proof sorting_keeps_conflicts(added, edits)
-  refuse_conflicts(self, log, edits) catch Conflict(conflict) { fail contradiction(conflict) }
-  edited = edits.map(change => change.time())
-  proof plans_differ_only_where_edited(added, edits, edited)
-  plan = LoggedPlan { index: @index, log, draft: edits }
-  _ = plan.amend_timeline(edit @timeline, edited)
+  _ = @replay_edits(log, edit edits) catch Conflict(conflict) { fail contradiction(conflict) }
   @index = index
   added
 }
