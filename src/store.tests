@@ -44,7 +44,7 @@ test "after each amendment, the saved plan is the model's" (
     expect store.outcomes(1, horizon) == after.outcomes
     expect store.outcomes(7, 23)
       == after.outcomes.filter(outcome => 7 <= outcome.activity.time <= 23)
-    expect store.verify().activities == plan.size
+    expect verify("plan").totals.activities == plan.size
   }
 }
 
@@ -80,7 +80,7 @@ test "the first and the last tick can be edited, whatever the interval" {
   store = open("plan")
   expect store.state_at(largest) == State { charge: largest - 1, stored: 0, arm: :stowed }
   expect store.outcomes(largest, largest) == changes.flipped
-  expect store.verify().activities == 2
+  expect verify("plan").totals.activities == 2
 }
 
 // The program's first version wrote these files. Don't make them again.
@@ -89,7 +89,7 @@ const first_version = embed "golden/"
 test "a plan that the first version saved can be read and amended" {
   for (name, saved) in first_version { Fs.files["plan/{name}"] = saved }
   store = open("plan")
-  expect store.verify() == Totals { amendments: 3, activities: 1, snapshots: 2 }
+  expect verify("plan").totals == Totals { amendments: 3, activities: 1, snapshots: 2 }
   expect store.state_at(5) == State { charge: 70, stored: 5, arm: :placed }
   expect store.history()[1..] == [[:insert(drive)], [:withdraw(45, "drive")]]
   expect amend("plan", [:insert(drive)]).number == 4
@@ -113,7 +113,7 @@ test "a plan whose fingerprint is damaged is checked by its records, and still w
   Fs.files["plan/amendments"] = log
   expect open("plan").state_at(5).charge == 70
   _ = amend("plan", [:insert(drive)])
-  expect open("plan").verify().activities == 2
+  expect verify("plan").totals.activities == 2
 }
 
 test "an amendment with one bad edit changes nothing" {
@@ -187,7 +187,7 @@ test "snapshots are used just if the log starts with the one that they were save
     } else if log.starts_with(backup.log) {
       expect open("plan").state_at(horizon) == trace_of(setup.rover(), backup.plan).states[horizon]
       _ = amend("plan", [:insert(nap)])
-      expect open("plan").verify().activities == backup.plan.size + 1
+      expect verify("plan").totals.activities == backup.plan.size + 1
     } else {
       expect open("plan") fails Unreadable { .. }
       expect amend("plan", [:insert(nap)]) fails Unreadable { .. }
@@ -348,7 +348,7 @@ test "verify finds a snapshot that's sealed but stale" {
   stale = load_head(plan_folder()).timeline
   _ = amend("plan", [:withdraw(5, "drill")])
   save_head(plan_folder(), Head { ..load_head(plan_folder()), timeline: stale })
-  expect open("plan").verify() fails Unreadable {
+  expect verify("plan") fails Unreadable {
     reason: "the snapshot at tick 10 doesn't match a full replay",
   }
 }
@@ -360,7 +360,7 @@ test "verify finds a stale snapshot after some that are right" {
   stale = load_head(plan_folder()).timeline
   _ = amend("plan", [:withdraw(late.time, late.name)])
   save_head(plan_folder(), Head { ..load_head(plan_folder()), timeline: stale })
-  expect open("plan").verify() fails Unreadable {
+  expect verify("plan") fails Unreadable {
     reason: "the snapshot at tick 50 doesn't match a full replay",
   }
 }
@@ -370,7 +370,7 @@ test "verify finds snapshots that end before the plan does" {
   stale = load_head(plan_folder()).timeline
   _ = amend("plan", [:insert(drive)])
   save_head(plan_folder(), Head { ..load_head(plan_folder()), timeline: stale })
-  expect open("plan").verify() fails Unreadable {
+  expect verify("plan") fails Unreadable {
     reason: "the snapshots end before the activity at tick 45",
   }
 }
@@ -519,7 +519,7 @@ test "other settings are accepted just if they would have written the same log" 
 test "the first version's amendments are recovered if snapshots or a later fingerprint cover them" {
   for (name, saved) in first_version { Fs.files["plan/{name}"] = saved }
   first = back_up("plan", [])
-  expect recover("plan", :absent) == Summary { totals: open("plan").verify(), left_out: 0 }
+  expect recover("plan", :absent) == Summary { totals: verify("plan").totals, left_out: 0 }
 
   _ = amend("plan", [:insert(drive)])
   amended = back_up("plan", [])
@@ -560,7 +560,7 @@ test "an amendment that a killed edit never synced survives a power cut once it'
   io.open_to_write("plan/amendments").add(index.add_whole_amendment([:insert(drive)]))
   _ = recover("plan", :absent)
   Disk.restart(each(0..10))
-  expect open("plan").verify().amendments == 2
+  expect verify("plan").totals.amendments == 2
 }
 
 test "a search of a saved plan gives the model's start and report, and changes no file" (

@@ -27,7 +27,7 @@ pub fn recover(path: Path, settings: Settings) -> Summary {
       opened.display() == path.display() and to.name == folder.name
     })
       and (any Head.catch_up(recovered, _) returned _ { head == recovered })
-      and (any Head.verify(verified, _) returned _ { head == verified })
+      and (any Head.check_by_replay(verified, _) returned _ { head == verified })
       and io.Appender.sync returned _
   }
 
@@ -56,7 +56,7 @@ pub fn recover(path: Path, settings: Settings) -> Summary {
   _ = head.catch_up(log.file)
   left_out = Size.of(log.size - head.index.size) else fail log.file.error(:changed)
   ending = head.index.ending_in(log.file)
-  totals = head.verify(log.file)
+  totals = head.check_by_replay(log.file)
   if published != head {
     log.sync()  // An edit that was killed may not have synced its amendment.
     save_head(folder, head)

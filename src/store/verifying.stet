@@ -6,8 +6,6 @@ pub data Totals { amendments: Size, activities: Size, snapshots: Size }
 // `left_out` is how many bytes the log has after the amendments that are published.
 pub data Summary { totals: Totals, left_out: Size }
 
-pub fn Store.verify(self) -> Totals { @head.verify(@log) }
-
 // Checks the plan, and counts the bytes that follow it in the log.
 pub fn verify(path: Path) -> Summary {
   folder = folder_to_read(path)
@@ -17,14 +15,14 @@ pub fn verify(path: Path) -> Summary {
 
     // Writers may have overtaken this reader and published those bytes.
     if left_out == 0 or (left_out > 0 and load_head(folder) == store.head) {
-      return Summary { totals: store.verify(), left_out }
+      return Summary { totals: store.head.check_by_replay(store.log), left_out }
     }
   }
 }
 
 // Replays the whole log from tick 0, and fails unless every snapshot matches and the last one
 // reaches the end of the plan.
-fn Head.verify(self, log: io.File) -> Totals {
+fn Head.check_by_replay(self, log: io.File) -> Totals {
   var edits = List<Edit>()
   for amendment in take @index.history(log) { edits.append(amendment) }
   plan = logged_activities(edits)
