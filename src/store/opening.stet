@@ -73,9 +73,24 @@ fn open_in(folder: io.Folder) -> Store {
 }
 
 fn folder_to_read(path: Path) -> io.Folder {
-  io.Folder.open_to_read(path) catch io.Error { reason: :missing | :not_folder, .. } {
-    fail FolderProblem.has_no_plan
-  }
+  io.Folder.open_to_read(path) catch cause { fail_without_folder(cause) }
+}
+
+fn folder_to_edit(path: Path) -> io.Folder {
+  io.Folder.open_to_edit(path) catch cause { fail_without_folder(cause) }
+}
+
+// A path that leads to no folder has no plan. Any other failure is passed on as it is.
+fn fail_without_folder(cause: io.Error) -> never {
+  if cause.reason is :missing | :not_folder { fail FolderProblem.has_no_plan }
+  fail cause
+}
+
+// `recover` is what a planner runs on being told that a folder has no plan or has lost its
+// snapshots, so saying that again wouldn't help. It needs only the log, and so it names the log
+// that it couldn't reach, just as it does when the folder is there and the log isn't.
+fn folder_to_recover(path: Path) -> io.Folder {
+  io.Folder.open_to_edit(path) catch cause { fail io.error("{path}/{log_name}", cause.reason) }
 }
 
 fn require_plan(folder: io.Folder) {

@@ -51,10 +51,7 @@ fn open_writer(path: Path) -> Writer {
     io.Folder.sync,
   ]
 
-  folder = io.Folder.open_to_edit(path) catch io.Error { reason: :missing | :not_folder, .. } {
-    fail FolderProblem.has_no_plan
-  }
-
+  folder = folder_to_edit(path)
   require_plan(folder)
   log = take_turn(folder)
   head = load_head(folder)

@@ -47,7 +47,7 @@ pub fn recover(path: Path, settings: Settings) -> Summary {
     save_head,
   ]
 
-  folder = io.Folder.open_to_edit(path) catch e { fail io.error("{path}/{log_name}", e.reason) }
+  folder = folder_to_recover(path)
   var log = take_turn(folder, append_only: true)
   folder.sync()  // A run that was killed may not have synced its head.
   published = readable_head(folder)
