@@ -1,7 +1,10 @@
-// The log of amendments, which only grows. An amendment has one record for each interval that it
-// edits, and each record links to that interval's previous one. So an edit is written once, and an
-// interval is read without reading any other. After an amendment's records comes a fingerprint of
-// the whole log so far.
+// The log of amendments. An amendment has one record for each interval that it edits, and each
+// record links to that interval's previous one. So an edit is written once, and an interval is read
+// without reading any other. After an amendment's records comes a fingerprint of the whole log so
+// far.
+//
+// The published part of the log only grows. Any bytes after it are its tail, which an edit cuts off
+// before it appends its own.
 part tail, proofs/amendments
 
 import bytes { Bytes }
@@ -17,6 +20,10 @@ data Link { offset: Size, size: Size, checksum: u32 }
 
 data Record { amendment: Size, previous: Link?, edits: List<Edit> }
 Record is Bytes { is_saved = true }
+
+pub const fingerprint_size = 8
+
+pub type Fingerprint = [u8; fingerprint_size]
 
 // The records of the interval whose last tick is `end`.
 data Chain { end: ActivityTime, latest: Link }
@@ -82,8 +89,8 @@ pub fn Index.new(interval: Interval) -> Index {
   Index { count: 0, size: 0, interval, chains: [] }
 }
 
-// Returns an amendment's records, to append to the log.
-pub fn Index.add_amendment(edit self, edits: [Edit]) -> List<u8> {
+// Begins an amendment, and returns its records. Its fingerprint has to follow them in the log.
+pub fn Index.add_records(edit self, edits: [Edit]) -> List<u8> {
   proved require is_by_time(edits)
   claim @count == old @count + 1 and @size == old @size + result.size
   claim every log: List<u8>, history: List<Edit> {
@@ -193,27 +200,30 @@ fn link_to(saved: [u8], offset: Size) -> Link {
 }
 
 // This depends on every record, since each holds the checksum of the one before it in its chain.
-fn fingerprint_of(chains: [Chain]) -> [u8; 8] {
+fn fingerprint_of<T>(chains: [T], latest_of: fn(T) -> Link) -> Fingerprint {
   var links = List<u8>()
   for chain in chains {
-    links.put_le64(u64(chain.latest.offset))
-    links.put_le32(chain.latest.checksum)
+    latest = latest_of(chain)
+    links.put_le64(u64(latest.offset))
+    links.put_le32(latest.checksum)
   }
 
   xxh.xxh64(links).le_bytes()
 }
 
+fn Index.fingerprint(self) -> Fingerprint { fingerprint_of(@chains, chain => chain.latest) }
+
 // Ends an amendment, and returns the bytes to append after its records.
 fn Index.add_fingerprint(edit self) -> List<u8> {
   claim self == Index { ..old self, size: old @size + result.size }
 
-  fingerprint = fingerprint_of(@chains)
+  fingerprint = @fingerprint()
   @size += fingerprint.size
   copy fingerprint[..]
 }
 
 // Returns all that an amendment appends to the log: its records, and then its fingerprint.
-pub fn Index.add_whole_amendment(edit self, edits: [Edit]) -> List<u8> {
+pub fn Index.add_amendment(edit self, edits: [Edit]) -> List<u8> {
   proved require is_by_time(edits)
   claim @count == old @count + 1 and @size == old @size + result.size
   claim every log: List<u8>, history: List<Edit> {
@@ -222,7 +232,7 @@ pub fn Index.add_whole_amendment(edit self, edits: [Edit]) -> List<u8> {
     }
   }
 
-  var appended = @add_amendment(edits)
+  var appended = @add_records(edits)
   spec records = appended
   spec recorded = self
   appended.append(@add_fingerprint())
@@ -258,7 +268,7 @@ pub fn Index.require_own_log(self, log: io.File) {
 }
 
 fn Index.has_fingerprint_in(self, log: io.File) -> Bool {
-  expected = fingerprint_of(@chains)
+  expected = @fingerprint()
   at = @size - expected.size
   at >= 0 and log.read_exact(at, expected.size) is some(found) and found[..] == expected[..]
 }
@@ -266,7 +276,7 @@ fn Index.has_fingerprint_in(self, log: io.File) -> Bool {
 // Returns the last of the bytes that this describes. They tell its log from any other, since
 // they're the fingerprint if there is one.
 pub fn Index.ending_in(self, log: io.File) -> List<u8> {
-  size = min(@size, 8)
+  size = min(@size, fingerprint_size)
   log.read_exact(@size - size, size) else fail log.error(:changed)
 }
 

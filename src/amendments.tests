@@ -14,7 +14,7 @@ const second: List<Edit> = [:withdraw(10, "drill"), :insert(Activity { time: 11,
 // Writes both amendments to the file "log".
 fn write_log() -> Index {
   var index = Index.new(10)
-  Fs.files["log"] = index.add_amendment(first) + index.add_amendment(second)
+  Fs.files["log"] = index.add_records(first) + index.add_records(second)
   index
 }
 
@@ -54,7 +54,7 @@ test "a split has the edits before, in and after an amendment, in just the inter
   var plan = List<Activity>(), history = List<List<Edit>>()
   for drawn in amendments {
     made = take_steps(edit plan, drawn.steps + [:insert(drawn.last)])
-    saved.append(index.add_whole_amendment(by_time(made)))
+    saved.append(index.add_amendment(by_time(made)))
     history.push(made)
   }
 

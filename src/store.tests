@@ -1,4 +1,5 @@
 import system { FakeDisk }
+import ./amendments { Fingerprint, fingerprint_size }
 import ./edits { Conflict }
 import ./fit { NoFit }
 import ./model {
@@ -54,7 +55,8 @@ test "an edit reads no record outside the stretches that it replays" {
 
   // Every record is erased, which leaves the fingerprint.
   log = io.read("plan/amendments")
-  Fs.files["plan/amendments"] = List.filled(log.size - 8, u8(0)) + log.last_items(8)
+  Fs.files["plan/amendments"] =
+    List.filled(log.size - fingerprint_size, u8(0)) + log.last_items(fingerprint_size)
   expect amend("plan", [:insert(Activity { time: 11, name: "ping", energy: 9 })]).replayed.size == 1
 
   // This one doesn't rejoin at tick 20, so it needs a damaged record, and nothing is written.
@@ -300,7 +302,7 @@ test "a log that contradicts itself gives no state" {
   create_with_drill()
   var head = load_head(plan_folder())
   Fs.files["plan/amendments"] =
-    io.read("plan/amendments") + head.index.add_amendment([:insert(drill)])
+    io.read("plan/amendments") + head.index.add_records([:insert(drill)])
   save_head(plan_folder(), head)
   expect open("plan").state_at(5) fails Unreadable {
     reason: "the log contradicts itself: drill is already planned at 5",
@@ -396,8 +398,8 @@ test "wherever the log is cut or damaged, recover publishes just the amendments 
     if change is some(bits) { log[at] ^= bits } else { log.truncate(at) }
     restore([], log)
 
-    is_covered =
-      change is not none and backups[..2].any(backup => backup.log.size - 8 <= at < backup.log.size)
+    is_covered = change is not none
+      and backups[..2].any(backup => backup.log.size - fingerprint_size <= at < backup.log.size)
     whole = backups.filter(backup => is_covered or backup.log.size <= at)
     recovery = recover("plan", own_settings)
     expect recovery.totals.amendments == whole.size
@@ -409,7 +411,7 @@ test "wherever the log is cut or damaged, recover publishes just the amendments 
 }
 
 // An amendment's fingerprint is overwritten, or a bit of its records is flipped.
-type Damage = fingerprint([u8; 8]) | record(position: u16)
+type Damage = fingerprint(Fingerprint) | record(position: u16)
 type FewDamages = List<(u8, Damage)> where it.size <= 3
 
 test "the whole amendments end at the last good fingerprint that comes before any damaged record" (
@@ -424,7 +426,7 @@ test "the whole amendments end at the last good fingerprint that comes before an
   var log = copy saved
   for (position, damage) in damages {
     earlier = Int(position) % amendments.size
-    (start, records_end) = (ends[earlier], ends[earlier + 1] - 8)
+    (start, records_end) = (ends[earlier], ends[earlier + 1] - fingerprint_size)
     match damage {
       :fingerprint(garbage) => for at, byte in garbage { log[records_end + at] = byte }
       :record(offset) => log[start + Int(offset) % (records_end - start)] ^= 1
@@ -434,7 +436,7 @@ test "the whole amendments end at the last good fingerprint that comes before an
   var whole = 0
   for number in 1..ends.size {
     (start, end) = (ends[number - 1], ends[number])
-    if log[start..end - 8] != saved[start..end - 8] { break }
+    if log[start..end - fingerprint_size] != saved[start..end - fingerprint_size] { break }
     if log[start..end] == saved[start..end] { whole = number }
   }
 
@@ -456,8 +458,11 @@ test "a damaged fingerprint isn't taken for a record, even if it reads as one" {
   var log = copy backups[2].log
 
   // A record's own first bytes, and a whole record that has just a number and no edits.
-  garbage = each(backups[2].log[..8], [0x82, 0x33, 0x3d, 0x0e, 0xd6, 0x60, u8(each(1..=3)), 0][..])
-  for at, byte in garbage { log[backups[0].log.size - 8 + at] = byte }
+  garbage = each(
+    backups[2].log[..fingerprint_size],
+    [0x82, 0x33, 0x3d, 0x0e, 0xd6, 0x60, u8(each(1..=3)), 0][..],
+  )
+  for at, byte in garbage { log[backups[0].log.size - fingerprint_size + at] = byte }
   restore([], log)
   expect recover("plan", own_settings).totals.amendments == 3
 }
@@ -465,7 +470,7 @@ test "a damaged fingerprint isn't taken for a record, even if it reads as one" {
 test "recover refuses damage to any record that the snapshots describe" {
   backups = three_backups()
   head = backups[each(0..3)].head
-  for at in 0..backups[0].log.size - 8 {
+  for at in 0..backups[0].log.size - fingerprint_size {
     var log = copy backups[2].log
     log[at] ^= 1
     restore(head, log)
@@ -535,8 +540,7 @@ test "the first version's amendments are recovered if snapshots or a later finge
 test "recover refuses a whole amendment that contradicts an earlier one" {
   create_with_drill()
   var index = load_head(plan_folder()).index
-  Fs.files["plan/amendments"] =
-    io.read("plan/amendments") + index.add_whole_amendment([:insert(drill)])
+  Fs.files["plan/amendments"] = io.read("plan/amendments") + index.add_amendment([:insert(drill)])
   expect recover("plan", :absent) fails Unreadable {
     reason: "the log contradicts itself: drill is already planned at 5",
   }
@@ -557,7 +561,7 @@ test "recover writes nothing to a plan that's up to date" {
 test "an amendment that a killed edit never synced survives a power cut once it's recovered" {
   create_with_drill()
   var index = load_head(plan_folder()).index
-  io.open_to_write("plan/amendments").add(index.add_whole_amendment([:insert(drive)]))
+  io.open_to_write("plan/amendments").add(index.add_amendment([:insert(drive)]))
   _ = recover("plan", :absent)
   Disk.restart(each(0..10))
   expect verify("plan").totals.amendments == 2

@@ -6,7 +6,7 @@
 part of amendments
 
 // An amendment in the tail, which may be partial or damaged.
-data Found { records: List<(Link, Record)> = [], fingerprint: [u8; 8]? = none }
+data Found { records: List<(Link, Record)> = [], fingerprint: Fingerprint? = none }
 
 fn Found.into_edits(take self) -> List<Edit> {
   claim is_by_time(result)
@@ -67,7 +67,7 @@ fn Index.add_found(edit self, log: io.File, take amendment: Found) -> List<Edit>
   start = @size
   has_fingerprint = amendment.fingerprint is not none
   edits = amendment.into_edits()
-  records = @add_amendment(edits)
+  records = @add_records(edits)
   spec recorded = self
   if has_fingerprint { _ = @add_fingerprint() }
   if not (log.read_exact(start, @size - start) is some(saved) and saved.starts_with(records)) {
@@ -122,18 +122,22 @@ fn Index.read_tail(self, log: io.File) -> List<Found> {
   found
 }
 
+// A chain that's known by its latest record and any one of its ticks, which is all that it takes to
+// keep the chains in order.
+data ChainTip { tick: ActivityTime, latest: Link }
+
 // Returns how many of the amendments are whole, before the first that isn't. It may stop early once
 // it has counted `enough`.
 //
 // This mustn't use the index's interval, which is the wrong one if the index is of another plan
-// that began with the same log, as every empty plan does. So a chain's `end` is here any of its
-// ticks, which is all that it takes to keep the chains in order.
+// that began with the same log, as every empty plan does. So it can't tell where a chain ends.
 fn Index.count_whole(self, log: io.File, found: [Found], enough: Size) -> Size {
-  var chains = @chains.map(chain => Chain { ..chain, end: edited_tick(log, chain) }), whole = 0
+  var tips = @chains.map(chain => ChainTip { tick: edited_tick(log, chain), latest: chain.latest })
+  var whole = 0
   for earlier, amendment in found {
-    if whole >= enough or not link_records(edit chains, amendment.records) { break }
+    if whole >= enough or not link_records(edit tips, amendment.records) { break }
     fingerprint = amendment.fingerprint else continue
-    if fingerprint == fingerprint_of(chains) { whole = earlier + 1 }
+    if fingerprint == fingerprint_of(tips, tip => tip.latest) { whole = earlier + 1 }
   }
 
   whole
@@ -148,23 +152,23 @@ fn edited_tick(log: io.File, chain: Chain) -> ActivityTime {
 
 // Adds an amendment's records to their chains. Returns false if one follows a record that isn't
 // the latest of its chain.
-fn link_records(edit chains: List<Chain>, records: [(Link, Record)]) -> Bool {
-  var opened = List<Chain>()
+fn link_records(edit tips: List<ChainTip>, records: [(Link, Record)]) -> Bool {
+  var opened = List<ChainTip>()
   for (latest, record) in records {
     time = record.edits[0].time()
     previous = record.previous else {
-      opened.push(Chain { end: time, latest })
+      opened.push(ChainTip { tick: time, latest })
       continue
     }
 
     // Its chain is the nearest on one side of that time or the other.
-    after = chains.partition_point(chain => chain.end < time)
-    at = if chains.get(after)?.latest == previous { after } else { after - 1 }
-    if chains.get(at)?.latest != previous { return false }
-    chains[at].latest = latest
+    after = tips.partition_point(tip => tip.tick < time)
+    at = if tips.get(after)?.latest == previous { after } else { after - 1 }
+    if tips.get(at)?.latest != previous { return false }
+    tips[at].latest = latest
   }
 
-  chains.append(opened)
-  chains.sort_by(chain => chain.end)
+  tips.append(opened)
+  tips.sort_by(tip => tip.tick)
   true
 }

@@ -49,7 +49,7 @@ fn Head.amend(edit self, log: io.File, edit edits: List<Edit>) -> Prepared {
   replayed = @replay_edits(log, edit edits)
   plan = LoggedPlan { index: @index, log, draft: edits }
   changes = plan.compare(@timeline.rover, replayed)
-  appended = @index.add_whole_amendment(edits)
+  appended = @index.add_amendment(edits)
   receipt = Receipt {
     number: @index.count,
     report: changes,
