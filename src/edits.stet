@@ -34,13 +34,6 @@ pub fn Edit.inserted(self) -> Activity? {
   if self is :insert(activity) { activity } else { none }
 }
 
-pub fn Conflict.message(self) -> Text {
-  match self {
-    :already_planned(time, name) => "{name} is already planned at {time}"
-    :not_planned(time, name) => "{name} isn't planned at {time}"
-  }
-}
-
 pub spec fn is_by_time(edits: [Edit]) -> Bool { edits.sorted((a, b) => a.time() < b.time()) }
 
 pub spec fn is_by_activity(edits: [Edit]) -> Bool {

@@ -1,7 +1,6 @@
 // The command that drives the store. README.md describes it.
 import cli
 import io
-import system
 import ./edits { Conflict, Edit }
 import ./fit { NoFit }
 import ./output
@@ -89,6 +88,11 @@ table Exit    | code: u8 {
   lost_output | 4
 }
 
+table exit_for(problem: FolderProblem) -> Exit {
+  :has_plan                          => :refused
+  :has_no_plan or :has_old_snapshots => :bad_store
+}
+
 fn create(folder: Path, setup: Setup) {
   rover = Rover {
     battery: setup.battery,
@@ -121,13 +125,7 @@ fn LostSetup.missing_options(self) -> List<Text> {
 
 fn recover(folder: Path, setup: LostSetup) -> Text {
   summary = store.recover(folder, setup.settings()) catch SettingsProblem(problem) {
-    missing = setup.missing_options().join(", ")
-    fail Mistake {
-      message: match problem {
-        :needed => "the snapshots are missing or damaged, so recover needs {missing}"
-        :unwanted => "the snapshots have the plan's settings, so recover takes no options"
-      },
-    }
+    fail Mistake { message: output.settings_problem(problem, setup.missing_options()) }
   }
 
   output.recovered(summary)
@@ -135,16 +133,7 @@ fn recover(folder: Path, setup: LostSetup) -> Text {
 
 fn read_edits(file: cli.FileOrDash) -> List<Edit> {
   contents = io.reader_or_stdin(file.path()).read_all() catch e { fail Mistake { message: "{e}" } }
-  if contents.last() is some(last) and last != '\n' {
-    fail Mistake {
-      message: "the edits don't end with a line break, so they may have been cut short",
-    }
-  }
-
-  edits =
-    syntax.parse_edits(contents.utf8() else fail Mistake { message: "the edits aren't UTF-8" })
-  if edits.is_empty() { fail Mistake { message: "there are no edits" } }
-  edits
+  syntax.parse_file(contents)
 }
 
 fn amend(folder: Path, take edits: List<Edit>) -> Text {
@@ -220,35 +209,26 @@ fn run(folder: Path, command: Command) -> Text {
   }
 }
 
-fn stop(exit: Exit, message: Str) -> u8 {
-  io.report(exit.code, "replan: {system.unquoted_line(message)}")
-}
+fn stop(exit: Exit, message: Str) -> u8 { io.report(exit.code, output.error_line(message)) }
 
 fn main() -> u8 {
   options = cli.read<Options>("replan") catch e { return cli.report(e) }
   text = run(options.folder.path(), options.command) catch failure {
     return match failure {
-      Conflict(conflict) => stop(:refused, conflict.message())
+      Conflict(conflict) => stop(:refused, output.conflict(conflict))
       NoFit(no_fit) => stop(:refused, output.no_fit(no_fit))
-      NoUndo(no_undo) => stop(:refused, no_undo.message())
-      FolderProblem(:has_plan) => stop(:refused, "{options.folder.text()} already has a plan")
-      FolderProblem(:has_no_plan) =>
-        stop(:bad_store, "{options.folder.text()} has no plan, or has lost its snapshots")
-      FolderProblem(:has_old_snapshots) =>
-        stop(:bad_store, "the log has amendments that the snapshots don't describe, so run recover")
+      NoUndo(no_undo) => stop(:refused, output.no_undo(no_undo))
+      FolderProblem(problem) =>
+        stop(exit_for(problem), output.folder_problem(problem, options.folder.text()))
       Mistake(mistake) => stop(:bad_input, mistake.message)
       Unreadable(problem) => stop(:bad_store, problem.reason)
-      Unconfirmed(problem) =>
-        stop(:bad_store, "the change may or may not be saved: {problem.cause}")
-      io.Error { reason: :changed, .. } =>
-        stop(:bad_store, "the plan's files were overwritten, so stop all edits and restore again")
+      Unconfirmed(problem) => stop(:bad_store, output.unconfirmed(problem))
+      io.Error(cause) if store.shows_a_restore(cause) => stop(:bad_store, output.restore_again)
       io.Error(cause) => stop(:bad_store, "{cause}")
     }
   }
 
-  io.write_stdout(text) catch e {
-    return stop(:lost_output, "the command succeeded, but its output was lost: {e}")
-  }
+  io.write_stdout(text) catch e { return stop(:lost_output, output.lost_output(e)) }
 
   0
 }

@@ -28,11 +28,7 @@ pub data Activity {
 }
 
 // Why an activity is impossible.
-pub table Obstacle | message: Str {
-  arm              | "the arm is in the wrong position"
-  charge           | "not enough charge"
-  memory           | "not enough free memory"
-}
+pub type Obstacle = arm | charge | memory
 
 // `recharge` is the charge that the battery gains in each tick.
 pub data Rover { battery: Units, memory: Units, recharge: Units, starting_charge: Units }

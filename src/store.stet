@@ -12,13 +12,13 @@ part store/fitting, store/undoing, store/verifying, store/recovering, proofs/sto
 import bytes { Bytes }
 import crc
 import io
-import system
 import ./amendments { Index, fits_in_a_list, one_group_for_each_interval }
 import ./edits {
   Conflict, Edit, Split, activities_after, all_apply, apply_at, apply_tick_by_tick, edits_at,
   is_by_time, is_plan_of, same_edits_same_tick, same_ticks_same_plan, sort_by_time,
 }
 import ./fit { NoFit, fitting_edits_keep_rules, is_earliest, keeps_rules, never_fits }
+import ./output
 import ./replay { Snapshot, activities_at, agree, full_replay }
 import ./report { Outcome, Report, outcomes_between }
 import ./rover { Activity, ActivityTime, Rover, State, Time, largest }
@@ -41,6 +41,12 @@ pub type Store { head: Head, log: io.File }
 // The disk failed as the head was being replaced, which may have been after the new one took its
 // place.
 pub data Unconfirmed { cause: io.Error }
+
+// Whether a command failed because the plan's files were overwritten while it ran. Writers take
+// turns, so that's the work of a restore, which takes none. std's file calls report it as
+// `:changed`, and the store's own checks use the same reason, so that callers have one case to
+// test.
+pub fn shows_a_restore(cause: io.Error) -> Bool { cause.reason is :changed }
 
 pub fn Store.state_at(self, time: Time) -> State {
   claim never uses files except [files.read]

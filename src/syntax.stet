@@ -7,6 +7,19 @@ import ./rover { Activity, ActivityTime, Arm, Name, Units }
 
 pub data Mistake { message: Text }
 
+// Reads all of a file of edits, which has to have at least one.
+pub fn parse_file(contents: [u8]) -> List<Edit> {
+  if contents.last() is some(last) and last != '\n' {
+    fail Mistake {
+      message: "the edits don't end with a line break, so they may have been cut short",
+    }
+  }
+
+  edits = parse_edits(contents.utf8() else fail Mistake { message: "the edits aren't UTF-8" })
+  if edits.is_empty() { fail Mistake { message: "there are no edits" } }
+  edits
+}
+
 // Reads a line for each edit. Blank lines and those that start with # are skipped.
 pub fn parse_edits(text: Str) -> List<Edit> {
   var edits = List<Edit>()

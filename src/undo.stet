@@ -18,14 +18,6 @@ pub data NoUndo { number: AmendmentNumber, reason: Reason }
 
 pub type Reason = no_such_amendment | nothing_to_undo | has_changed(time: ActivityTime, name: Name)
 
-pub fn NoUndo.message(self) -> Text {
-  match @reason {
-    :no_such_amendment => "there is no amendment {@number}"
-    :nothing_to_undo => "there is nothing to undo in amendment {@number}"
-    :has_changed(time, name) => "{time} {name} has changed since amendment {@number}"
-  }
-}
-
 // One time and name: as an amendment found it, as it left it, and as it is now.
 spec data Versions { found: Activity?, left: Activity?, now: Activity? }
 

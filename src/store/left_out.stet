@@ -21,9 +21,7 @@ fn keep_left_out(folder: io.Folder, log: io.Appender, start: Size) {
   while folder.exists("left-out-{number}") { number += 1 }
   name = "left-out-{number}"
   folder.save_new(name, left_out)
-
-  path = system.unquoted_line(folder.name_of(name))
-  Log.line("replan: kept the log's left-out bytes, from byte {start} on, in {path}")
+  Log.line(output.kept_left_out(start, folder.name_of(name)))
 }
 
 fn read_between(log: io.File, start: Size, end: Size) -> List<u8> {

@@ -114,5 +114,5 @@ fn logged_activities(take edits: List<Edit>) -> List<Activity> {
 
 // An edit is checked before it's logged, so a conflict in the log isn't the planner's mistake.
 fn contradiction(conflict: Conflict) -> Unreadable {
-  Unreadable { reason: "the log contradicts itself: {conflict.message()}" }
+  Unreadable { reason: "the log contradicts itself: {output.conflict(conflict)}" }
 }

@@ -159,8 +159,8 @@ fn append_at(folder: io.Folder, edit log: io.Appender, size: Size, data: [u8]) {
   log.sync()
 }
 
-// Fails with `changed` if a restore has taken these bytes out of the log. It opens the log again,
-// since that may be another file by now.
+// Fails with an error that `shows_a_restore` if these bytes are no longer in the log. It opens the
+// log again, since that may be another file by now.
 fn require_in_log(folder: io.Folder, expected: [u8], end: Size) {
   claim never uses files except [files.read]
   claim if succeeds {
