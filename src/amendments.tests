@@ -1,5 +1,5 @@
 import system { FakeDisk }
-import ./model { FewDrawn, Setup, take_steps }
+import ./model { FewDrawn, Setup, history_of }
 import ./rover { Activity }
 
 with Fs, Disk, FileInfo, FileControl = FakeDisk.new()
@@ -51,13 +51,8 @@ test "a split has the edits before, in and after an amendment, in just the inter
   amendments: FewDrawn,
 ) {
   var index = Index.new(setup.interval), saved = List<u8>()
-  var plan = List<Activity>(), history = List<List<Edit>>()
-  for drawn in amendments {
-    made = take_steps(edit plan, drawn.steps + [:insert(drawn.last)])
-    saved.append(index.add_amendment(by_time(made)))
-    history.push(made)
-  }
-
+  history = history_of(amendments)
+  for made in history { saved.append(index.add_amendment(by_time(made))) }
   Fs.files["log"] = saved
   for at, own in history {
     split = index.split_at(io.open("log"), at + 1)

@@ -6,7 +6,7 @@ import server/scenarios {
   CommandResult, check_all_or_nothing, check_concurrent, main_host, power_loss, read_file_bytes,
   remove_file, run_command, start_command, write_file,
 }
-import ./model { FewDrawn, take_steps }
+import ./model { FewDrawn, history_of }
 
 const sols = """
   # Two drives, with a downlink between them.
@@ -260,8 +260,7 @@ test "wherever a pipe or a file is cut, only whole lines are saved" (
   is_file: Bool,
   position: u16,
 ) with scenarios {
-  var plan = List<rover.Activity>()
-  edits = take_steps(edit plan, drawn.steps + [:insert(drawn.last)])
+  edits = history_of([drawn])[0]
   lines = edits.map(change => syntax.edit_text(change))
   ending = if has_cr { "\r\n" } else { "\n" }
   whole = "{lines.join(ending)}{ending}# 5 °C{ending}"
@@ -442,9 +441,8 @@ test "from any older snapshots, or damaged ones or none, recover gives back the 
     + "--charge {setup.rover().starting_charge} --interval {setup.interval}"
   scenarios.run(main, autostart: false, () => {
     _ = printed("plan init {options}")
-    var plan = List<rover.Activity>(), backups: List<List<u8>> = [saved_snapshots()]
-    for drawn in amendments {
-      edits = take_steps(edit plan, drawn.steps + [:insert(drawn.last)])
+    var backups: List<List<u8>> = [saved_snapshots()]
+    for edits in history_of(amendments) {
       _ = printed("plan amend -", input: output.history([edits]))
       backups.push(saved_snapshots())
     }

@@ -102,6 +102,12 @@ pub fn take_steps(edit plan: List<Activity>, steps: [Step]) -> List<Edit> {
   edits
 }
 
+// Makes the amendments to an empty plan, and returns the edits of each.
+pub fn history_of(amendments: [Drawn]) -> List<List<Edit>> {
+  var plan = List<Activity>()
+  amendments.map(drawn => take_steps(edit plan, drawn.steps + [:insert(drawn.last)]))
+}
+
 pub fn Sample.activity(self) -> Activity {
   Activity {
     time: @time,

@@ -3,8 +3,8 @@ import ./amendments { Fingerprint, fingerprint_size }
 import ./edits { Conflict }
 import ./fit { NoFit }
 import ./model {
-  Action, Drawn, FewDrawn, Request, Sample, Setup, Step, expected_replays, expected_report,
-  expected_undo, horizon, take_steps, trace_of,
+  Action, FewDrawn, Request, Sample, Setup, Step, expected_replays, expected_report, expected_undo,
+  history_of, horizon, take_steps, trace_of,
 }
 
 with Fs, Disk, FileInfo, FileControl = FakeDisk.new()
@@ -14,11 +14,57 @@ const drill = Activity { time: 5, name: "drill", energy: 30 }
 const drive = Activity { time: 45, name: "drive", energy: 10 }
 const nap = Activity { time: 45, name: "nap" }
 
+// The second of these has two records.
+const three_amendments: List<List<Edit>> = [
+  [:insert(drill)],
+  [:withdraw(5, "drill"), :insert(drive)],
+  [:insert(nap)],
+]
+
+// The settings of `create_with_drill`.
+const own_settings = Settings.complete(small, 10)
+
+// The program's first version wrote these files. Don't make them again.
+const first_version = embed "golden/"
+
 fn plan_folder() -> io.Folder { io.Folder.open_to_edit("plan") }
 
 fn create_with_drill() {
   create("plan", small, 10)
   _ = amend("plan", [:insert(drill)])
+}
+
+// A folder's two files.
+data Backup { head: List<u8>, log: List<u8> }
+
+fn back_up(folder: Path) -> Backup {
+  Backup { head: io.read("{folder}/snapshots"), log: io.read("{folder}/amendments") }
+}
+
+// Makes a plan, and returns a backup for each count of its amendments, starting with none.
+fn backups_of(
+  folder: Path,
+  rover: Rover,
+  interval: Interval,
+  history: [List<Edit>],
+) -> List<Backup> {
+  create(folder, rover, interval)
+  var backups: List<Backup> = [back_up(folder)]
+  for edits in history {
+    _ = amend(folder, edits)
+    backups.push(back_up(folder))
+  }
+
+  backups
+}
+
+fn restore(head: [u8], log: [u8]) {
+  Fs.files["plan/snapshots"] = head
+  Fs.files["plan/amendments"] = log
+}
+
+fn restore_first_version() {
+  for (name, saved) in first_version { Fs.files["plan/{name}"] = saved }
 }
 
 test "after each amendment, the saved plan is the model's" (
@@ -85,11 +131,8 @@ test "the first and the last tick can be edited, whatever the interval" {
   expect verify("plan").totals.activities == 2
 }
 
-// The program's first version wrote these files. Don't make them again.
-const first_version = embed "golden/"
-
 test "a plan that the first version saved can be read and amended" {
-  for (name, saved) in first_version { Fs.files["plan/{name}"] = saved }
+  restore_first_version()
   store = open("plan")
   expect verify("plan").totals == Totals { amendments: 3, activities: 1, snapshots: 2 }
   expect store.state_at(5) == State { charge: 70, stored: 5, arm: :placed }
@@ -101,7 +144,7 @@ test "the first version's snapshots are refused beside another log" {
   create_with_drill()
   for time in 1..=5 { _ = amend("plan", [:insert(Activity { ..nap, time })]) }
   log = io.read("plan/amendments")
-  for (name, saved) in first_version { Fs.files["plan/{name}"] = saved }
+  restore_first_version()
   Fs.files["plan/amendments"] = log
   expect open("plan") fails Unreadable {
     reason: "the log is damaged in the record at byte 0, or the snapshots belong to another log",
@@ -148,26 +191,18 @@ test "an amendment that's in the log without its snapshots was never published" 
   expect store.state_at(5).charge == 70 and store.state_at(45).charge == 90
 }
 
-// A folder's two files, and the activities that they held.
-data Backup { head: List<u8>, log: List<u8>, plan: List<Activity> }
+type FewSamples = List<Sample> where it.size <= 4
 
-fn back_up(folder: Path, plan: [Activity]) -> Backup {
-  Backup { head: io.read("{folder}/snapshots"), log: io.read("{folder}/amendments"), plan }
-}
-
-// Makes a plan with an amendment for each sample, and returns a backup from after each one.
-fn backups_of(folder: Path, setup: Setup, samples: [Sample]) -> List<Backup> {
-  create(folder, setup.rover(), setup.interval)
-  var plan = List<Activity>(), backups = List<Backup>()
+// Returns an amendment for each sample, and the plan after each count of them, starting with none.
+fn one_by_one(samples: [Sample]) -> (List<List<Edit>>, List<List<Activity>>) {
+  var plan = List<Activity>(), history = List<List<Edit>>(), plans: List<List<Activity>> = [[]]
   for sample in samples {
-    _ = amend(folder, take_steps(edit plan, [:insert(sample)]))
-    backups.push(back_up(folder, plan))
+    history.push(take_steps(edit plan, [:insert(sample)]))
+    plans.push(plan)
   }
 
-  backups
+  (history, plans)
 }
-
-type FewSamples = List<Sample> where it.size <= 4
 
 // The histories differ in one amendment. If that's only by a name, their records have the same
 // sizes, and the later ones may be the same in every byte.
@@ -179,40 +214,26 @@ test "snapshots are used just if the log starts with the one that they were save
   later: FewSamples,
 ) {
   renamed = Sample { ..ours, label: if ours.label is :a { :b } else { :a } }
-  own = backups_of("ours", setup, earlier + [ours] + later)
-  foreign = backups_of("theirs", setup, earlier + [theirs else renamed] + later)
+  (our_history, our_plans) = one_by_one(earlier + [ours] + later)
+  (their_history, their_plans) = one_by_one(earlier + [theirs else renamed] + later)
+  own = backups_of("ours", setup.rover(), setup.interval, our_history)
+  foreign = backups_of("theirs", setup.rover(), setup.interval, their_history)
   log = io.read("ours/amendments")
-  for backup in own + foreign {
+  plans = our_plans + their_plans
+  for at, backup in own + foreign {
     restore(backup.head, log)
     if log.starts_with(backup.log) and not own.last_items(2).has(backup) {
       expect open("plan") fails FolderProblem.has_old_snapshots
     } else if log.starts_with(backup.log) {
-      expect open("plan").state_at(horizon) == trace_of(setup.rover(), backup.plan).states[horizon]
+      expect open("plan").state_at(horizon) == trace_of(setup.rover(), plans[at]).states[horizon]
       _ = amend("plan", [:insert(nap)])
-      expect verify("plan").totals.activities == backup.plan.size + 1
+      expect verify("plan").totals.activities == plans[at].size + 1
     } else {
       expect open("plan") fails Unreadable { .. }
       expect amend("plan", [:insert(nap)]) fails Unreadable { .. }
-      expect io.read("plan/amendments") == log and io.read("plan/snapshots") == backup.head
+      expect back_up("plan") == Backup { head: backup.head, log }
     }
   }
-}
-
-// Makes a plan, and returns a backup for each count of amendments, starting with none.
-fn every_backup(folder: Path, setup: Setup, amendments: [Drawn]) -> List<Backup> {
-  create(folder, setup.rover(), setup.interval)
-  var plan = List<Activity>(), backups: List<Backup> = [back_up(folder, [])]
-  for drawn in amendments {
-    _ = amend(folder, take_steps(edit plan, drawn.steps + [:insert(drawn.last)]))
-    backups.push(back_up(folder, plan))
-  }
-
-  backups
-}
-
-fn restore(head: [u8], log: [u8]) {
-  Fs.files["plan/snapshots"] = head
-  Fs.files["plan/amendments"] = log
 }
 
 // A plan with other settings starts with the same log, and may keep it for an amendment or more.
@@ -221,9 +242,10 @@ test "whichever older snapshots are restored, an edit removes one whole amendmen
   other: Setup,
   amendments: FewDrawn,
 ) {
-  own = every_backup("ours", setup, amendments)
+  history = history_of(amendments)
+  own = backups_of("ours", setup.rover(), setup.interval, history)
   log = io.read("ours/amendments")
-  for backups in [own, every_backup("theirs", other, amendments)] {
+  for backups in [own, backups_of("theirs", other.rover(), other.interval, history)] {
     for count, backup in backups.filter(backup => log.starts_with(backup.log)) {
       restore(backup.head, log)
       if amendments.size - count <= 1 {
@@ -253,7 +275,7 @@ test "old snapshots are refused even if they have another interval, and the same
 
 test "old snapshots are refused even if what they describe is damaged" {
   create_with_drill()
-  backup = back_up("plan", [drill])
+  backup = back_up("plan")
   for activity in [drive, Activity { ..nap, time: 6 }] { _ = amend("plan", [:insert(activity)]) }
   var log = io.read("plan/amendments")
   log[each(0..backup.log.size)] ^= 1
@@ -263,7 +285,7 @@ test "old snapshots are refused even if what they describe is damaged" {
 
 test "one whole amendment and any part of another are unpublished" {
   create_with_drill()
-  backup = back_up("plan", [drill])
+  backup = back_up("plan")
   for activity in [drive, nap] { _ = amend("plan", [:insert(activity)]) }
   log = io.read("plan/amendments")
   for size in backup.log.size..log.size {
@@ -275,7 +297,7 @@ test "one whole amendment and any part of another are unpublished" {
 
 test "the first version's amendments don't hide those that follow them" {
   create("empty", small, 10)
-  for (name, saved) in first_version { Fs.files["plan/{name}"] = saved }
+  restore_first_version()
   for activity in [drive, nap] { _ = amend("plan", [:insert(activity)]) }
   Fs.files["plan/snapshots"] = io.read("empty/snapshots")
   expect amend("plan", [:insert(drive)]) fails FolderProblem.has_old_snapshots
@@ -377,36 +399,21 @@ test "verify finds snapshots that end before the plan does" {
   }
 }
 
-// The settings of `create_with_drill`.
-const own_settings = Settings.complete(small, 10)
-
-// Makes three amendments, and returns a backup from after each. The second has two records.
-fn three_backups() -> List<Backup> {
-  create_with_drill()
-  var backups: List<Backup> = [back_up("plan", [drill])]
-  _ = amend("plan", [:withdraw(5, "drill"), :insert(drive)])
-  backups.push(back_up("plan", [drive]))
-  _ = amend("plan", [:insert(nap)])
-  backups + [back_up("plan", [drive, nap])]
-}
-
 test "wherever the log is cut or damaged, recover publishes just the amendments that are whole" {
-  backups = three_backups()
+  backups = backups_of("plan", small, 10, three_amendments)
+  ends = backups.map(backup => backup.log.size)
   change = each(none, some(u8(1)), some(u8(0x20)), some(u8(0xff)))
-  for at in 0..backups[2].log.size {
-    var log = copy backups[2].log
+  for at in 0..ends[3] {
+    var log = copy backups[3].log
     if change is some(bits) { log[at] ^= bits } else { log.truncate(at) }
     restore([], log)
 
-    is_covered = change is not none
-      and backups[..2].any(backup => backup.log.size - fingerprint_size <= at < backup.log.size)
-    whole = backups.filter(backup => is_covered or backup.log.size <= at)
+    is_covered = change is not none and ends[1..3].any(end => end - fingerprint_size <= at < end)
+    whole = ends[1..].count(end => is_covered or end <= at)
     recovery = recover("plan", own_settings)
-    expect recovery.totals.amendments == whole.size
-    expect recovery.left_out == log.size - (whole.last()?.log.size else 0)
-    expect io.read("plan/amendments") == log
-    if whole.last() is some(last) { expect io.read("plan/snapshots") == last.head }
-    expect amend("plan", [:insert(Activity { ..nap, time: 1 })]).number == whole.size + 1
+    expect recovery.totals.amendments == whole and recovery.left_out == log.size - ends[whole]
+    expect back_up("plan") == Backup { head: backups[whole].head, log }
+    expect amend("plan", [:insert(Activity { ..nap, time: 1 })]).number == whole + 1
   }
 }
 
@@ -420,7 +427,7 @@ test "the whole amendments end at the last good fingerprint that comes before an
   damages: FewDamages,
 ) {
   if amendments.is_empty() { return }
-  backups = every_backup("plan", setup, amendments)
+  backups = backups_of("plan", setup.rover(), setup.interval, history_of(amendments))
   ends = backups.map(backup => backup.log.size)
   saved = backups[amendments.size].log
   var log = copy saved
@@ -454,24 +461,24 @@ test "the whole amendments end at the last good fingerprint that comes before an
 }
 
 test "a damaged fingerprint isn't taken for a record, even if it reads as one" {
-  backups = three_backups()
-  var log = copy backups[2].log
+  backups = backups_of("plan", small, 10, three_amendments)
+  var log = copy backups[3].log
 
   // A record's own first bytes, and a whole record that has just a number and no edits.
   garbage = each(
-    backups[2].log[..fingerprint_size],
+    backups[3].log[..fingerprint_size],
     [0x82, 0x33, 0x3d, 0x0e, 0xd6, 0x60, u8(each(1..=3)), 0][..],
   )
-  for at, byte in garbage { log[backups[0].log.size - fingerprint_size + at] = byte }
+  for at, byte in garbage { log[backups[1].log.size - fingerprint_size + at] = byte }
   restore([], log)
   expect recover("plan", own_settings).totals.amendments == 3
 }
 
 test "recover refuses damage to any record that the snapshots describe" {
-  backups = three_backups()
-  head = backups[each(0..3)].head
-  for at in 0..backups[0].log.size - fingerprint_size {
-    var log = copy backups[2].log
+  backups = backups_of("plan", small, 10, three_amendments)
+  head = backups[each(1..=3)].head
+  for at in 0..backups[1].log.size - fingerprint_size {
+    var log = copy backups[3].log
     log[at] ^= 1
     restore(head, log)
     before = copy Fs.files
@@ -484,7 +491,7 @@ test "recover refuses damage to any record that the snapshots describe" {
 }
 
 test "a copy of the log's own last bytes is never taken for another amendment" {
-  latest = three_backups()[2]
+  latest = backups_of("plan", small, 10, three_amendments)[3]
   for size in 1..=latest.log.size {
     restore(latest.head, latest.log + latest.log.last_items(size))
     expect recover("plan", :absent).left_out == size and io.read("plan/snapshots") == latest.head
@@ -497,8 +504,9 @@ test "other settings are accepted just if they would have written the same log" 
   amendments: FewDrawn,
   has_empty_snapshots: Bool,
 ) {
-  log = every_backup("ours", setup, amendments)[amendments.size].log
-  theirs = every_backup("theirs", other, amendments)
+  history = history_of(amendments)
+  log = backups_of("ours", setup.rover(), setup.interval, history)[amendments.size].log
+  theirs = backups_of("theirs", other.rover(), other.interval, history)
   restore(if has_empty_snapshots { theirs[0].head } else { [] }, log)
   given: Settings = if has_empty_snapshots {
     :absent
@@ -522,16 +530,16 @@ test "other settings are accepted just if they would have written the same log" 
 }
 
 test "the first version's amendments are recovered if snapshots or a later fingerprint cover them" {
-  for (name, saved) in first_version { Fs.files["plan/{name}"] = saved }
-  first = back_up("plan", [])
+  restore_first_version()
+  first = back_up("plan")
   expect recover("plan", :absent) == Summary { totals: verify("plan").totals, left_out: 0 }
 
   _ = amend("plan", [:insert(drive)])
-  amended = back_up("plan", [])
+  amended = back_up("plan")
   restore(first.head, amended.log)
-  expect recover("plan", :absent).totals.amendments == 4 and back_up("plan", []) == amended
+  expect recover("plan", :absent).totals.amendments == 4 and back_up("plan") == amended
   restore([], amended.log)
-  expect recover("plan", own_settings).totals.amendments == 4 and back_up("plan", []) == amended
+  expect recover("plan", own_settings).totals.amendments == 4 and back_up("plan") == amended
 
   restore([], first.log)
   expect recover("plan", own_settings).left_out == first.log.size
@@ -612,7 +620,7 @@ test "saving a sequence leaves the files as amend would with the model's edits, 
     expect save_fit("plan", search) fails NoFit { .. }
   }
 
-  expect back_up("plan", []) == back_up("twin", [])
+  expect back_up("plan") == back_up("twin")
 }
 
 test "a search doesn't wait for a writer" {
@@ -646,7 +654,7 @@ test "an undo leaves the files as amend would with the model's edits, or is refu
       latest = max(plans.size - 1, 1)
       number = if action is :undo(position) { Int(position) % plans.size + 1 } else { latest }
       (made, undone) = expected_undo(plans, number) catch refusal {
-        expect undo_refusal(number) == refusal and back_up("plan", []) == back_up("twin", [])
+        expect undo_refusal(number) == refusal and back_up("plan") == back_up("twin")
         continue
       }
 
@@ -655,7 +663,7 @@ test "an undo leaves the files as amend would with the model's edits, or is refu
       plan = undone
     }
 
-    expect back_up("plan", []) == back_up("twin", [])
+    expect back_up("plan") == back_up("twin")
     expect open("plan").outcomes(1, horizon) == trace_of(setup.rover(), plan).outcomes
     plans.push(plan)
   }
@@ -667,7 +675,7 @@ fn undo_refusal(number: AmendmentNumber) -> NoUndo? {
 }
 
 test "an amendment that the first version saved can be undone" {
-  for (name, saved) in first_version { Fs.files["plan/{name}"] = saved }
+  restore_first_version()
   expect save_undo("plan", 3).receipt.number == 4 and open("plan").history()[3] == [:insert(drive)]
 }
 
