@@ -8,8 +8,11 @@ import server/scenarios {
 }
 import ./model { FewDrawn, history_of }
 
-const sols = """
-  # Two drives, with a downlink between them.
+// The machine and its plan.
+
+// Two drives with a downlink between them, and then a third.
+const drives = """
+  # amendment 1
   insert 150 drive energy=90 needs-arm=stowed
   insert 260 downlink energy=10 send=50
   insert 350 drive energy=90 needs-arm=stowed
@@ -17,30 +20,58 @@ const sols = """
 
   """
 
-// The real main, with one more command. `plan totals` is `plan verify` without the count of
-// left-out bytes, which shows how far an edit has got, and so is neither the old state nor the new
-// one.
+const sample = """
+  insert 120 unstow energy=5 moves-arm=placed
+  insert 130 drill energy=40 record=25 needs-arm=placed
+  insert 140 stow energy=5 moves-arm=stowed
+
+  """
+
+const move = "withdraw 150 drive\ninsert 1 drive energy=90 needs-arm=stowed\n"
+
+// The settings of `with_plan`, as `recover` takes them.
+const settings = "--battery 100 --memory 50 --recharge 1 --charge 100 --interval 100"
+
+fn with_no_plan(scene: fn()) { scenarios.run(main, autostart: false, scene) }
+
+// Runs a test's commands on a plan in the folder "plan". `history` is its amendments, as the
+// command of that name prints them. The machine also has the files of edits "nap", "sample" and
+// "move".
+fn with_plan(history: Str, scene: fn()) {
+  files = [("nap", "insert 5 nap\n".bytes), ("sample", sample.bytes), ("move", move.bytes)]
+  scenarios.run(main_with_totals, autostart: false, files: files, () => {
+    expect run_command("plan init --battery 100 --memory 50") == CommandResult {}
+    for amendment in history.split('#').list()[1..] {
+      _ = printed("plan amend -", input: "#{amendment}")
+    }
+
+    scene()
+  })
+}
+
+// This isn't a real command, and works only in `with_plan`. It prints the first line of
+// `plan verify`. The second counts left-out bytes, which shows how far an edit has got, and so is
+// neither the old state nor the new one.
+const print_totals = "--test-only-totals"
+
 fn main_with_totals() -> u8 {
-  if Env.args().map(argument => argument.text()).join(" ") != "plan totals" { return main() }
+  if Env.args().map(argument => argument.text()).join(" ") != print_totals { return main() }
   summary = store.verify("plan") catch e { return stop(:bad_store, "{e}") }
   Console.print(output.verified(summary).lines()[0])
   0
 }
 
-// Runs a test's commands on a machine that has those activities in the folder "plan".
-fn with_plan(scene: fn()) {
-  scenarios.run(main_with_totals, autostart: false, files: [("sols", sols)], () => {
-    expect run_command("plan init --battery 100 --memory 50") == CommandResult {}
-    _ = printed("plan amend sols")
-    scene()
-  })
-}
+// The plan's files.
 
-// Runs a command that has to succeed, and returns its lines.
-fn printed(arguments: Str, input: Str = "") -> List<Text> {
-  result = run_command(arguments, input: input)
-  expect result.exit_code == 0 and result.stderr == ""
-  result.stdout.lines().map(line => "{line}")
+// What a plan's folder holds. `left_out` has the first four files that edits may add.
+data PlanFiles { log: List<u8>?, snapshots: List<u8>?, left_out: List<List<u8>?> }
+
+fn files_in(folder: Str) -> PlanFiles {
+  PlanFiles {
+    log: read_file_bytes("{folder}/amendments"),
+    snapshots: read_file_bytes("{folder}/snapshots"),
+    left_out: [1, 2, 3, 4].map(number => read_file_bytes("{folder}/left-out-{number}")),
+  }
 }
 
 fn saved_snapshots() -> List<u8> {
@@ -51,21 +82,51 @@ fn saved_log() -> List<u8> {
   read_file_bytes("plan/amendments") else panic("the plan has a log")
 }
 
-fn saved_files() -> List<List<u8>?> {
-  [read_file_bytes("plan/amendments"), read_file_bytes("plan/snapshots")]
+fn copy_plan(from: Str, to: Str) {
+  for name in ["amendments", "snapshots"] {
+    write_file("{to}/{name}", read_file_bytes("{from}/{name}") else panic("a plan has both files"))
+  }
 }
 
-// Runs a command that has to leave the plan's files as they were.
-fn refused(arguments: Str, input: [u8] = []) -> CommandResult {
-  before = saved_files()
+// Leaves a saved amendment in the log, and puts back the snapshots from before it.
+fn leave_out_an_amendment() {
+  head = saved_snapshots()
+  _ = printed(Editor.amend_input.arguments, input: Editor.amend_input.input)
+  write_file("plan/snapshots", head)
+}
+
+// Saves two more amendments, and then puts back the snapshots from before them.
+fn restore_old_snapshots() {
+  first = saved_snapshots()
+  _ = printed("plan insert 510 drill record=25")
+  _ = printed("plan withdraw 350 drive")
+  write_file("plan/snapshots", first)
+}
+
+// Commands, and what they print.
+
+// Every kind of edit, each of which succeeds on `drives`.
+table Editor       | arguments: Str | input: Str = "" {
+  idle_insert      | "plan insert 5 nap"
+  rejoining_insert | "plan insert 130 drill energy=40 record=25"
+  lasting_insert   | "plan insert 20 unstow moves-arm=raised"
+  withdraw         | "plan withdraw 150 drive"
+  amend_file       | "plan amend nap"
+  amend_input      | "plan amend -" | "withdraw 150 drive\ninsert 490 drive energy=90\ninsert 900 nap\n"
+  fit              | "plan fit nap --save"
+  undo             | "plan undo 1"
+}
+
+// Between them, these show the log, the snapshots and whether the two agree.
+const reads: List<Text> = ["plan history", print_totals, "plan state 200", "plan state 500"]
+
+fn lines_of(text: Str) -> List<Text> { text.lines().map(line => "{line}") }
+
+// Runs a command that has to succeed, and returns its lines.
+fn printed(arguments: Str, input: Str = "") -> List<Text> {
   result = run_command(arguments, input: input)
-  expect saved_files() == before
-  result
-}
-
-// What an edit says on standard error, once it has kept the bytes that it's about to remove.
-fn kept_notice(name: Str, start: Int) -> Text {
-  "replan: kept the log's left-out bytes, from byte {start} on, in plan/{name}\n"
+  expect result.exit_code == 0 and result.stderr == ""
+  lines_of(result.stdout)
 }
 
 // Like `printed`, for the first edit that finds left-out bytes, which begin at `start`.
@@ -74,15 +135,45 @@ fn printed_after_keeping(start: Int, arguments: Str) -> List<Text> {
   result = run_command(arguments)
   expect result.exit_code == 0 and result.stderr == kept_notice("left-out-1", start)
   expect read_file_bytes("plan/left-out-1") == log[start..]
-  result.stdout.lines().map(line => "{line}")
+  lines_of(result.stdout)
+}
+
+// What an edit says on standard error, once it has kept the bytes that it's about to remove.
+fn kept_notice(name: Str, start: Int) -> Text {
+  "replan: kept the log's left-out bytes, from byte {start} on, in plan/{name}\n"
+}
+
+// Runs a command that has to leave the plan's files as they were.
+fn refused(arguments: Str, input: [u8] = []) -> CommandResult {
+  before = files_in("plan")
+  result = run_command(arguments, input: input)
+  expect files_in("plan") == before
+  result
 }
 
 fn refusal(exit_code: Int, message: Str) -> CommandResult {
   CommandResult { exit_code, stderr: "replan: {message}\n" }
 }
 
+fn cut_short() -> CommandResult {
+  refusal(2, "the edits don't end with a line break, so they may have been cut short")
+}
+
+// Runs a command, and calls `meanwhile` just before one of its file operations. The test is run for
+// each of those. Returns none, in place of the command's result, once there are no more.
+fn run_with_pause(arguments: Str, meanwhile: concurrent fn()) -> CommandResult? {
+  operation = each(1..=max_operations)
+  (result, paused) =
+    sim.pause_at_file_operation(operation, 1m, () => run_command(arguments), _ => meanwhile())
+  if paused is none { return none }
+  expect operation < max_operations
+  result
+}
+
+const max_operations = 100
+
 test "an insertion in the past is reported, and so is its withdrawal" with scenarios {
-  with_plan(() => {
+  with_plan(drives, () => {
     expect printed("plan state 150") == ["charge=10 stored=0 arm=stowed"]
     expect printed("plan insert 130 drill energy=40 record=25") == [
       "saved amendment 2",
@@ -103,7 +194,7 @@ test "an insertion in the past is reported, and so is its withdrawal" with scena
 }
 
 test "a change may last for no ticks, for one or for good" with scenarios {
-  with_plan(() => {
+  with_plan(drives, () => {
     expect printed("plan insert 5 image record=51")[2..]
       == ["changed: nothing", "now impossible: 5 image (not enough free memory)"]
     expect printed("plan insert 5 ping energy=1")[2..] == ["changed: tick 5"]
@@ -115,14 +206,14 @@ test "a change may last for no ticks, for one or for good" with scenarios {
 }
 
 test "one amendment moves an activity" with scenarios {
-  with_plan(() => {
+  with_plan(drives, () => {
     expect printed("plan amend -", input: "withdraw 150 drive\ninsert 20 drive energy=90\n")
       == ["saved amendment 2", "replayed: 3 of 5 snapshots", "changed: ticks 20 to 239"]
   })
 }
 
 test "list marks what's impossible, and history keeps what was withdrawn" with scenarios {
-  with_plan(() => {
+  with_plan(drives, () => {
     _ = printed("plan insert 130 drill energy=40")
     _ = printed("plan withdraw 450 drive")
     expect printed("plan list --from 150 --to 260") == [
@@ -142,7 +233,7 @@ test "list marks what's impossible, and history keeps what was withdrawn" with s
 }
 
 test "a rover can start with a battery that isn't full" with scenarios {
-  with_plan(() => {
+  with_plan(drives, () => {
     _ = printed("other init --charge 7 --recharge 3")
     expect printed("other state 0") == ["charge=7 stored=0 arm=stowed"]
     expect printed("other state 10") == ["charge=37 stored=0 arm=stowed"]
@@ -161,7 +252,7 @@ test "activities at one tick run by name, and the first obstacle is the one that
     "insert 32 drive energy=60",
     "insert 70 downlink energy=10 record=5 send=50",
   ]
-  scenarios.run(main, autostart: false, () => {
+  with_no_plan(() => {
     expect printed("plan init --battery 60 --memory 30 --recharge 2 --charge 10 --interval 20")
       == []
     write_file("sol", sol.join("\r\n") + "\r\n")
@@ -196,7 +287,7 @@ test "activities at one tick run by name, and the first obstacle is the one that
 
 test "a path that isn't a folder has no plan, though recover names the log that it needs"
     with scenarios {
-  with_plan(() => {
+  with_plan(drives, () => {
     write_file("file", "")
     (path, reason) = each(("nowhere", "no such file or folder"), ("file", "it isn't a folder"))
     for command in ["list", "verify", "insert 5 nap", "undo 1"] {
@@ -209,7 +300,7 @@ test "a path that isn't a folder has no plan, though recover names the log that 
 }
 
 test "snapshots that are a symbolic link to the log are refused, even by recover" with scenarios {
-  with_plan(() => {
+  with_plan(drives, () => {
     remove_file("plan/snapshots")
     main_host().run_function(() => file_details.make_symlink("amendments", "plan/snapshots"))
     for command in ["list", "insert 5 nap", "recover {settings}"] {
@@ -220,7 +311,7 @@ test "snapshots that are a symbolic link to the log are refused, even by recover
 }
 
 test "each kind of failure has its exit code, and saves nothing" with scenarios {
-  with_plan(() => {
+  with_plan(drives, () => {
     expect run_command("plan init") == refusal(1, "plan already has a plan")
     expect run_command("plan insert 150 drive") == refusal(1, "drive is already planned at 150")
     expect run_command("plan withdraw 151 drive") == refusal(1, "drive isn't planned at 151")
@@ -244,12 +335,8 @@ test "each kind of failure has its exit code, and saves nothing" with scenarios 
   })
 }
 
-fn cut_short() -> CommandResult {
-  refusal(2, "the edits don't end with a line break, so they may have been cut short")
-}
-
 test "input that stops partway through a number isn't saved" with scenarios {
-  with_plan(() => {
+  with_plan(drives, () => {
     expect refused("plan amend -", input: "insert 4 b energy=1\ninsert 5 a energy=4") == cut_short()
   })
 }
@@ -265,7 +352,7 @@ test "wherever a pipe or a file is cut, only whole lines are saved" (
   ending = if has_cr { "\r\n" } else { "\n" }
   whole = "{lines.join(ending)}{ending}# 5 °C{ending}"
   input = whole.bytes[..whole.size - Int(position) % whole.size]
-  with_plan(() => {
+  with_plan(drives, () => {
     write_file("edits", input)
     command = if is_file { "plan amend edits" } else { "plan amend -" }
     if input.last() == '\n' {
@@ -279,7 +366,7 @@ test "wherever a pipe or a file is cut, only whole lines are saved" (
 }
 
 test "an amendment stands even if its report is lost" with scenarios {
-  with_plan(() => {
+  with_plan(drives, () => {
     process = start_command("plan insert 5 ping energy=1")
     process.close_output()
     expect process.wait_for_exit(1m) == 4
@@ -288,7 +375,7 @@ test "an amendment stands even if its report is lost" with scenarios {
 }
 
 test "snapshots from a history that was abandoned are refused, and erase nothing" with scenarios {
-  with_plan(() => {
+  with_plan(drives, () => {
     (first, first_size) = (saved_snapshots(), saved_log().size)
     _ = printed("plan insert 510 drill record=25")
     abandoned = saved_snapshots()
@@ -308,7 +395,7 @@ test "snapshots from a history that was abandoned are refused, and erase nothing
 }
 
 test "snapshots that are two amendments old are refused, and erase nothing" with scenarios {
-  with_plan(() => {
+  with_plan(drives, () => {
     first = saved_snapshots()
     _ = printed("plan insert 510 drill record=25")
     _ = printed("plan insert 520 image record=1")
@@ -316,8 +403,8 @@ test "snapshots that are two amendments old are refused, and erase nothing" with
 
     message = "the log has amendments that the snapshots don't describe, so run recover"
     for command in [
-      "verify", "history", "list", "state 5", "insert 5 nap", "withdraw 150 drive", "amend sols",
-      "fit sols", "fit sols --save", "undo 1", "undo 3",
+      "verify", "history", "list", "state 5", "insert 5 nap", "withdraw 150 drive", "amend nap",
+      "fit nap", "fit nap --save", "undo 1", "undo 3",
     ] {
       expect refused("plan {command}") == refusal(3, message)
     }
@@ -325,7 +412,7 @@ test "snapshots that are two amendments old are refused, and erase nothing" with
 }
 
 test "a log that's missing is reported, and isn't replaced by an empty one" with scenarios {
-  with_plan(() => {
+  with_plan(drives, () => {
     write_file("lost/snapshots", saved_snapshots())
     expect run_command("lost init") == refusal(1, "lost already has a plan")
     expect run_command("lost insert 1 a")
@@ -334,10 +421,8 @@ test "a log that's missing is reported, and isn't replaced by an empty one" with
   })
 }
 
-const settings = "--battery 100 --memory 50 --recharge 1 --charge 100 --interval 100"
-
 test "a plan that has lost its snapshots is recovered from its log" with scenarios {
-  with_plan(() => {
+  with_plan(drives, () => {
     _ = printed("plan insert 130 drill energy=40 record=25")
     history = printed("plan history")
     remove_file("plan/snapshots")
@@ -349,7 +434,7 @@ test "a plan that has lost its snapshots is recovered from its log" with scenari
 }
 
 test "recover needs every option without snapshots, and takes none with them" with scenarios {
-  with_plan(() => {
+  with_plan(drives, () => {
     for options in [settings, "--interval 100"] {
       expect refused("plan recover {options}")
         == refusal(2, "the snapshots have the plan's settings, so recover takes no options")
@@ -367,7 +452,7 @@ test "recover needs every option without snapshots, and takes none with them" wi
 }
 
 test "recover refuses a log that's missing, or that isn't the snapshots' own" with scenarios {
-  with_plan(() => {
+  with_plan(drives, () => {
     missing = refusal(3, "\"lost/amendments\": no such file or folder")
     expect run_command("lost recover {settings}") == missing
     write_file("lost/snapshots", saved_snapshots())
@@ -384,7 +469,7 @@ test "recover refuses a log that's missing, or that isn't the snapshots' own" wi
 }
 
 test "recover says how many bytes it left out, and the next edit removes them" with scenarios {
-  with_plan(() => {
+  with_plan(drives, () => {
     write_file("plan/amendments", concat([saved_log(), "torn"]))
     expect printed("plan recover")
       == ["recovered: amendments=1 activities=4 snapshots=4", "left out: bytes=4"]
@@ -395,7 +480,7 @@ test "recover says how many bytes it left out, and the next edit removes them" w
 
 test "amendments that follow old snapshots are reported by verify, and kept by the next edit"
     with scenarios {
-  with_plan(() => {
+  with_plan(drives, () => {
     (first, published) = (saved_snapshots(), saved_log())
 
     // Either there's just one more, or the third of six is damaged.
@@ -420,7 +505,7 @@ test "amendments that follow old snapshots are reported by verify, and kept by t
 }
 
 test "six amendments are recovered, though the first one's fingerprint is damaged" with scenarios {
-  with_plan(() => {
+  with_plan(drives, () => {
     first_size = saved_log().size
     for time in 2..=6 { _ = printed("plan insert {time} nap") }
     var log = saved_log()
@@ -439,7 +524,7 @@ test "from any older snapshots, or damaged ones or none, recover gives back the 
 ) with scenarios {
   options = "--battery {setup.battery} --memory {setup.memory} --recharge {setup.recharge} "
     + "--charge {setup.rover().starting_charge} --interval {setup.interval}"
-  scenarios.run(main, autostart: false, () => {
+  with_no_plan(() => {
     _ = printed("plan init {options}")
     var backups: List<List<u8>> = [saved_snapshots()]
     for edits in history_of(amendments) {
@@ -447,54 +532,32 @@ test "from any older snapshots, or damaged ones or none, recover gives back the 
       backups.push(saved_snapshots())
     }
 
-    files = saved_files()
+    files = files_in("plan")
     totals = printed("plan verify")[0].replace("ok", "recovered")
     for backup in backups {
       write_file("plan/snapshots", backup)
-      expect printed("plan recover") == [totals] and saved_files() == files
+      expect printed("plan recover") == [totals] and files_in("plan") == files
     }
 
     write_file("plan/snapshots", saved_snapshots()[1..])
-    expect printed("plan recover {options}") == [totals] and saved_files() == files
+    expect printed("plan recover {options}") == [totals] and files_in("plan") == files
     remove_file("plan/snapshots")
-    expect printed("plan recover {options}") == [totals] and saved_files() == files
+    expect printed("plan recover {options}") == [totals] and files_in("plan") == files
   })
-}
-
-// Between them, these show the log, the snapshots and whether the two agree.
-const reads: List<Text> = ["plan history", "plan totals", "plan state 200", "plan state 500"]
-
-table Amendment | arguments: Str | input: Str = "" {
-  rejoins       | "plan insert 130 drill energy=40 record=25"
-  never_rejoins | "plan insert 20 unstow moves-arm=raised"
-  withdraws     | "plan withdraw 150 drive"
-  moves         | "plan amend -" | "withdraw 150 drive\ninsert 490 drive energy=90\ninsert 900 nap\n"
 }
 
 test "after a kill, a power cut or a disk error, an amendment and its snapshots are all there or all missing"
     with scenarios {
-  amendment = each(Amendment.all)
-  with_plan(() => check_all_or_nothing(amendment.arguments, input: amendment.input, reads: reads))
+  editor = each(Editor.all)
+  with_plan(drives, () => check_all_or_nothing(editor.arguments, input: editor.input, reads: reads))
 }
 
-test "the same holds while an amendment cuts off a longer one that was never published"
+test "after a kill, a power cut or a disk error, an amendment that cuts off a longer one is all there or all missing"
     with scenarios {
-  with_plan(() => {
+  with_plan(drives, () => {
     leave_out_an_amendment()
-    check_all_or_nothing(Amendment.withdraws.arguments, reads: reads)
+    check_all_or_nothing(Editor.withdraw.arguments, reads: reads)
   })
-}
-
-table Editor | arguments: Str {
-  insert     | "plan insert 5 nap"
-  withdraw   | "plan withdraw 150 drive"
-  amend      | "plan amend edits"
-  fit        | "plan fit edits --save"
-  undo       | "plan undo 1"
-}
-
-fn kept_files() -> List<List<u8>?> {
-  [1, 2, 3, 4].map(number => read_file_bytes("plan/left-out-{number}"))
 }
 
 test "every kind of edit keeps just the bytes that it removes, under the lowest free number" (
@@ -502,8 +565,7 @@ test "every kind of edit keeps just the bytes that it removes, under the lowest 
   left_out: List<u8>,
   is_taken: [Bool; 3],
 ) with scenarios {
-  with_plan(() => {
-    write_file("edits", "insert 5 nap\n")
+  with_plan(drives, () => {
     for at, taken in is_taken {
       if taken { write_file("plan/left-out-{at + 1}", "earlier") }
     }
@@ -511,37 +573,30 @@ test "every kind of edit keeps just the bytes that it removes, under the lowest 
     published = saved_log()
     write_file("plan/amendments", published + left_out)
 
-    var kept = kept_files(), notice = ""
-    expect refused("plan withdraw 151 drive").exit_code == 1 and kept_files() == kept
+    var kept = files_in("plan").left_out, notice = ""
+    expect refused("plan withdraw 151 drive").exit_code == 1 and files_in("plan").left_out == kept
     if not left_out.is_empty() {
       free = is_taken.find(false) else 3
       kept[free] = left_out
       notice = kept_notice("left-out-{free + 1}", published.size)
     }
 
-    result = run_command(editor.arguments)
-    expect result.exit_code == 0 and result.stderr == notice and kept_files() == kept
+    result = run_command(editor.arguments, input: editor.input)
+    expect result.exit_code == 0 and result.stderr == notice and files_in("plan").left_out == kept
     expect saved_log().starts_with(published) and printed("plan verify").size == 1
   })
 }
 
-// Leaves a saved amendment in the log, and puts back the snapshots from before it.
-fn leave_out_an_amendment() {
-  head = saved_snapshots()
-  _ = printed(Amendment.moves.arguments, input: Amendment.moves.input)
-  write_file("plan/snapshots", head)
-}
-
 test "whatever fails, the bytes that an edit found are in the log or in a file of their own"
     with scenarios {
-  with_plan(() => {
+  with_plan(drives, () => {
     start = saved_log().size
     leave_out_an_amendment()
     log = saved_log()
     result = simulate(() => run_command("plan insert 5 nap"))
     power_loss()
 
-    expect kept_files().all(kept => kept is none or kept == log[start..])
+    expect files_in("plan").left_out.all(kept => kept is none or kept == log[start..])
     if saved_log() != log {
       expect read_file_bytes("plan/left-out-1") == log[start..]
       expect result.stderr.starts_with(kept_notice("left-out-1", start))
@@ -550,60 +605,43 @@ test "whatever fails, the bytes that an edit found are in the log or in a file o
 }
 
 test "an edit that can't keep the left-out bytes leaves the log alone" with scenarios {
-  with_plan(() => {
+  with_plan(drives, () => {
     leave_out_an_amendment()
     main_host().edit_disk(disk => { disk.free_bytes = 10 })
     result = refused("plan insert 5 nap")
     expect result.exit_code == 3 and result.stderr.contains("plan/left-out-1")
-    expect kept_files().all(kept => kept is none)
+    expect files_in("plan").left_out.all(kept => kept is none)
   })
 }
 
 test "whatever fails in init, it leaves an empty plan or can be run again" with scenarios {
-  scenarios.run(main, autostart: false, () => check_all_or_nothing("plan init", reads: [
-    "plan verify",
-  ]))
+  with_no_plan(() => check_all_or_nothing("plan init", reads: ["plan verify"]))
 }
 
-// Runs a command, and calls `meanwhile` just before one of its file operations. The test is run for
-// each of those. Returns none, in place of the command's result, once there are no more.
-fn run_with_pause(arguments: Str, meanwhile: concurrent fn()) -> CommandResult? {
-  operation = each(1..=max_operations)
-  (result, paused) =
-    sim.pause_at_file_operation(operation, 1m, () => run_command(arguments), _ => meanwhile())
-  if paused is none { return none }
-  expect operation < max_operations
-  result
-}
-
-const max_operations = 100
-
-table Concurrent | arguments: Str {
-  insert         | "plan insert 130 drill energy=40 record=25"
-  withdraw       | "plan withdraw 150 drive"
-  list           | "plan list --from 140"
-  totals         | "plan totals"
-}
-
-test "two commands at once act as if one ran after the other" (
-  first: Concurrent,
-  second: Concurrent,
-) with scenarios {
-  with_plan(() => check_concurrent(first.arguments, second.arguments, reads: reads))
+test "two commands at once act as if one ran after the other" with scenarios {
+  set_time_limit(120s)
+  commands = [
+    Editor.rejoining_insert.arguments,
+    Editor.withdraw.arguments,
+    "plan list --from 140",
+    print_totals,
+  ]
+  (first, second) = (each(commands), each(commands))
+  with_plan(drives, () => check_concurrent(first, second, reads: reads))
 }
 
 test "verify doesn't count as left out what's published while it runs" with scenarios {
-  with_plan(() => {
+  with_plan(drives, () => {
     if each(false, true) { leave_out_an_amendment() }
-    check_concurrent("plan verify", Concurrent.insert.arguments, reads: reads)
+    check_concurrent("plan verify", Editor.rejoining_insert.arguments, reads: reads)
   })
 }
 
 test "verify doesn't wait for an edit, and counts its bytes until they're published"
     with scenarios {
-  with_plan(() => {
+  with_plan(drives, () => {
     (head, published_size) = (saved_snapshots(), saved_log().size)
-    _ = run_with_pause(Concurrent.insert.arguments, () => {
+    _ = run_with_pause(Editor.rejoining_insert.arguments, () => {
       var expected: List<Text> = ["ok: amendments=1 activities=4 snapshots=4"]
       if saved_snapshots() != head {
         expected = ["ok: amendments=2 activities=5 snapshots=4"]
@@ -614,19 +652,6 @@ test "verify doesn't wait for an edit, and counts its bytes until they're publis
       expect printed("plan verify") == expected
     })
   })
-}
-
-// The two files of the plan in a folder, and the first two that an edit may add.
-fn files_in(folder: Str) -> List<List<u8>?> {
-  ["amendments", "snapshots", "left-out-1", "left-out-2"].map(name => {
-    read_file_bytes("{folder}/{name}")
-  })
-}
-
-fn copy_plan(from: Str, to: Str) {
-  for name in ["amendments", "snapshots"] {
-    write_file("{to}/{name}", read_file_bytes("{from}/{name}") else panic("a plan has both files"))
-  }
 }
 
 type Switch = relink | rename
@@ -648,9 +673,8 @@ fn Switch.make(self) {
 test "whenever a folder is switched, a command acts on just one plan, as it would have alone"
     with scenarios {
   switch = each(Switch.all)
-  command = each("insert 5 nap", "undo 1", "fit edits --save", "recover", "verify", "list")
-  with_plan(() => {
-    write_file("edits", "insert 5 nap\n")
+  command = each("insert 5 nap", "undo 1", "fit nap --save", "recover", "verify", "list")
+  with_plan(drives, () => {
     leave_out_an_amendment()
     _ = printed("other init --battery 77")
     _ = printed("other insert 7 keep")
@@ -704,7 +728,8 @@ fn check_restore_during(command: Str, activity: Str) {
   is_in_place = each(true, false)
   result = run_with_pause("plan {command}", () => restore_backup(is_in_place)) else return
   if result.exit_code != 0 { expect result.exit_code == 3 and result.stdout == "" }
-  if saved_files() == files_in("backup")[..2] { return }
+  (plan, backup) = (files_in("plan"), files_in("backup"))
+  if plan.log == backup.log and plan.snapshots == backup.snapshots { return }
   if result.exit_code == 0 {
     expect printed("plan verify").size == 1 and printed("plan list").has(activity)
   } else {
@@ -720,15 +745,16 @@ fn make_backup(backup: Backup) {
 
 test "whenever a backup is restored, an edit leaves it whole, is really saved or says to restore again"
     with scenarios {
-  with_plan(() => {
+  with_plan(drives, () => {
     make_backup(each(Backup.all))
     if each(false, true) { leave_out_an_amendment() }
     check_restore_during("insert 5 nap", "5 nap")
   })
 }
 
-test "the same holds of recover" with scenarios {
-  with_plan(() => {
+test "whenever a backup is restored, recover leaves it whole, really recovers or says to restore again"
+    with scenarios {
+  with_plan(drives, () => {
     head = saved_snapshots()
     make_backup(each(Backup.all))
     write_file("plan/snapshots", head)
@@ -737,13 +763,13 @@ test "the same holds of recover" with scenarios {
 }
 
 test "of two plans created at once in one folder, one is refused" with scenarios {
-  scenarios.run(main, autostart: false, () => {
+  with_no_plan(() => {
     check_concurrent("plan init --battery 1", "plan init --battery 2", reads: ["plan state 0"])
   })
 }
 
 test "several planners edit at once, and no edit is lost" with scenarios {
-  with_plan(() => {
+  with_plan(drives, () => {
     _ = tasks.map_index(6, i => printed("plan insert {100 + 20 * i} image record=1"))
     expect printed("plan verify") == ["ok: amendments=7 activities=10 snapshots=5"]
     expect printed("plan state 200") == ["charge=60 stored=6 arm=stowed"]
@@ -751,7 +777,7 @@ test "several planners edit at once, and no edit is lost" with scenarios {
 }
 
 test "a reader that several writers overtake isn't refused" with scenarios {
-  with_plan(() => simulate(only: [], () => {
+  with_plan(drives, () => simulate(only: [], () => {
     sim.set_max_delay(4s)
     _ = tasks.map_index(6, i => {
       printed(if i < 3 { "plan verify" } else { "plan insert {i} image record=1" })
@@ -760,24 +786,16 @@ test "a reader that several writers overtake isn't refused" with scenarios {
 }
 
 test "no series of kills, power cuts and disk errors leaves the snapshots too old" with scenarios {
-  with_plan(() => {
+  with_plan(drives, () => {
     simulate(() => for time in 1..=3 { _ = run_command("plan insert {time} nap") })
     power_loss()
     _ = printed("plan verify")
   })
 }
 
-// Saves two more amendments, and then puts back the snapshots from before them.
-fn restore_old_snapshots() {
-  first = saved_snapshots()
-  _ = printed("plan insert 510 drill record=25")
-  _ = printed("plan withdraw 350 drive")
-  write_file("plan/snapshots", first)
-}
-
 test "after a kill, a power cut or a disk error, a plan is as it was or fully recovered"
     with scenarios {
-  with_plan(() => {
+  with_plan(drives, () => {
     restore_old_snapshots()
     has_snapshots = each(true, false)
     if not has_snapshots { remove_file("plan/snapshots") }
@@ -787,9 +805,9 @@ test "after a kill, a power cut or a disk error, a plan is as it was or fully re
 
 test "recover takes its turn among other commands" with scenarios {
   set_time_limit(120s)
-  with_plan(() => {
+  with_plan(drives, () => {
     if each(false, true) { restore_old_snapshots() }
-    other = each(Concurrent.insert.arguments, Concurrent.totals.arguments, "plan recover")
+    other = each(Editor.rejoining_insert.arguments, print_totals, "plan recover")
     (first, second) = each(("plan recover", other), (other, "plan recover"))
     check_concurrent(first, second, reads: reads)
   })
@@ -797,7 +815,7 @@ test "recover takes its turn among other commands" with scenarios {
 
 test "making a damaged amendment again doesn't bring back those that were left out after it"
     with scenarios {
-  with_plan(() => {
+  with_plan(drives, () => {
     published_size = saved_log().size
     restore_old_snapshots()
     var log = saved_log()
@@ -810,7 +828,7 @@ test "making a damaged amendment again doesn't bring back those that were left o
 
 test "a plan outlasts input that's cut short, damaged snapshots and two wrong tries at recovery"
     with scenarios {
-  scenarios.run(main, autostart: false, () => {
+  with_no_plan(() => {
     _ = printed("plan init --battery 100 --memory 50")
     edits = """
       insert 130 drill energy=40 record=25
@@ -844,16 +862,8 @@ test "a plan outlasts input that's cut short, damaged snapshots and two wrong tr
   })
 }
 
-const sample = """
-  insert 120 unstow energy=5 moves-arm=placed
-  insert 130 drill energy=40 record=25 needs-arm=placed
-  insert 140 stow energy=5 moves-arm=stowed
-
-  """
-
-const move = "withdraw 150 drive\ninsert 1 drive energy=90 needs-arm=stowed\n"
-
 const crowded = """
+  # amendment 1
   insert 150 drive energy=90 needs-arm=stowed
   insert 160 photo energy=30 record=5
   insert 260 downlink energy=10 send=50
@@ -861,28 +871,20 @@ const crowded = """
 
   """
 
-// Runs a test's commands on a plan whose photo is impossible, with the files "sample" and "move".
-fn with_crowded_plan(scene: fn()) {
-  scenarios.run(
-    main_with_totals,
-    autostart: false,
-    files: [("sample", sample), ("move", move)],
-    () => {
-      expect run_command("plan init --battery 100 --memory 50") == CommandResult {}
-      expect printed("plan amend -", input: crowded) == [
-        "saved amendment 1",
-        "replayed: 3 of 3 snapshots",
-        "changed: ticks 150 to 439",
-        "now impossible: 160 photo (not enough charge)",
-      ]
-      scene()
-    },
-  )
+test "the crowded plan's photo is impossible" with scenarios {
+  with_plan("", () => {
+    expect printed("plan amend -", input: crowded) == [
+      "saved amendment 1",
+      "replayed: 3 of 3 snapshots",
+      "changed: ticks 150 to 439",
+      "now impossible: 160 photo (not enough charge)",
+    ]
+  })
 }
 
 test "fit gives the earliest start and what it would change, and saves nothing" with scenarios {
-  with_crowded_plan(() => {
-    before = saved_files()
+  with_plan(crowded, () => {
+    before = files_in("plan")
     expect printed("plan fit - --to 400", input: sample)
       == ["fits at 175", "changed: ticks 175 to 299"]
     expect printed("plan fit - --to 400 --reserve 20", input: sample)
@@ -891,12 +893,12 @@ test "fit gives the earliest start and what it would change, and saves nothing" 
       == ["fits at 180", "changed: ticks 150 to 289", "possible again: 160 photo"]
     expect printed("plan fit - --reserve 101", input: "insert 5 nap\n")
       == ["fits at 5", "changed: nothing"]
-    expect saved_files() == before
+    expect files_in("plan") == before
   })
 }
 
 test "if no start fits, fit says what stops the first" with scenarios {
-  with_crowded_plan(() => {
+  with_plan(crowded, () => {
     expect refused("plan fit sample {each("", "--save")}")
       == refusal(1, "the sequence doesn't fit at 120: 150 drive (not enough charge)")
     expect refused("plan fit sample --from 175 --to 194 --reserve 20") == refusal(
@@ -909,7 +911,7 @@ test "if no start fits, fit says what stops the first" with scenarios {
 }
 
 test "fit refuses what amend would, and a range that it can't search" with scenarios {
-  with_crowded_plan(() => {
+  with_plan(crowded, () => {
     save = each("", "--save")
     twice = "withdraw 150 drive\n{move}"
     for input in ["", "insert 5 a", "insert 0 a\n", "withdraw 151 drive\ninsert 5 a\n", twice] {
@@ -934,7 +936,7 @@ test "fit refuses what amend would, and a range that it can't search" with scena
 }
 
 test "fit --save moves an activity in one ordinary amendment" with scenarios {
-  with_crowded_plan(() => {
+  with_plan(crowded, () => {
     first = saved_snapshots()
     expect printed("plan fit - --from 161 --to 300 --save", input: move) == [
       "fits at 180",
@@ -944,18 +946,18 @@ test "fit --save moves an activity in one ordinary amendment" with scenarios {
       "possible again: 160 photo",
     ]
     expect printed("plan history")
-      == "# amendment 1\n{crowded}# amendment 2".lines().map(line => "{line}")
-        + ["withdraw 150 drive", "insert 180 drive energy=90 needs-arm=stowed"]
+      == lines_of(crowded)
+        + ["# amendment 2", "withdraw 150 drive", "insert 180 drive energy=90 needs-arm=stowed"]
 
-    files = saved_files()
+    files = files_in("plan")
     write_file("plan/snapshots", first)
     _ = printed("plan recover")
-    expect saved_files() == files
+    expect files_in("plan") == files
   })
 }
 
 test "a fit that's refused leaves unpublished bytes in the log" with scenarios {
-  with_crowded_plan(() => {
+  with_plan(crowded, () => {
     write_file("plan/amendments", concat([saved_log(), "torn"]))
     expect refused("plan fit sample --save").exit_code == 1
   })
@@ -963,7 +965,7 @@ test "a fit that's refused leaves unpublished bytes in the log" with scenarios {
 
 test "after a kill, a power cut or a disk error, a fitted move is all there or all missing"
     with scenarios {
-  with_crowded_plan(() => {
+  with_plan(crowded, () => {
     check_all_or_nothing("plan fit move --from 161 --to 300 --save", reads: reads)
   })
 }
@@ -971,7 +973,7 @@ test "after a kill, a power cut or a disk error, a fitted move is all there or a
 test "no edit comes between a search and its save, and a search sees one version of the plan"
     with scenarios {
   set_time_limit(120s)
-  with_crowded_plan(() => {
+  with_plan(crowded, () => {
     saving = "plan fit sample --to 500 --save"
     other = each("plan insert 170 climb energy=25", "plan fit sample --to 500")
     (first, second) = each((saving, other), (other, saving))
@@ -980,7 +982,7 @@ test "no edit comes between a search and its save, and a search sees one version
 }
 
 test "several planners fit at once, and nothing becomes impossible" with scenarios {
-  with_plan(() => {
+  with_plan(drives, () => {
     found = tasks.map_index(4, i => {
       printed("plan fit - --from 500 --to 999 --save", input: "insert 1 climb{i} energy=100\n")[0]
     })
@@ -1006,20 +1008,8 @@ const three_amendments = """
 
   """
 
-// Runs a test's commands on a plan that has that history.
-fn with_amended_plan(scene: fn()) {
-  scenarios.run(main_with_totals, autostart: false, () => {
-    _ = printed("plan init --battery 100 --memory 50")
-    for amendment in three_amendments.split('#').list()[1..] {
-      _ = printed("plan amend -", input: "#{amendment}")
-    }
-
-    scene()
-  })
-}
-
 test "an undo is saved as the next amendment, with just the edits that are needed" with scenarios {
-  with_amended_plan(() => {
+  with_plan(three_amendments, () => {
     expect refused("plan undo 1") == refusal(1, "260 downlink has changed since amendment 1")
     expect printed("plan undo 2") == [
       "saved amendment 4",
@@ -1030,7 +1020,7 @@ test "an undo is saved as the next amendment, with just the edits that are neede
     ]
     expect refused("plan undo 5") == refusal(1, "there is no amendment 5")
     expect printed("plan history")
-      == three_amendments.lines().map(line => "{line}") + [
+      == lines_of(three_amendments) + [
         "# amendment 4",
         "insert 130 drill energy=40 record=25",
         "withdraw 260 beep",
@@ -1042,7 +1032,7 @@ test "an undo is saved as the next amendment, with just the edits that are neede
 
 test "a drill outlasts being left out, and the undo of its first move says what it skipped"
     with scenarios {
-  scenarios.run(main, autostart: false, () => {
+  with_no_plan(() => {
     expect printed("plan init --battery 100 --memory 50") == []
     write_file("plan/amendments", "insert 110 drill energy=40\n")
     expect printed("plan verify")
@@ -1096,7 +1086,7 @@ test "whatever an amendment changed, its undo either edits it or names it at the
     }
   }
 
-  scenarios.run(main, autostart: false, () => {
+  with_no_plan(() => {
     _ = printed("plan init --battery 3")
     for input in inputs { _ = printed("plan amend -", input: input) }
     copy_plan("plan", "twin")
@@ -1106,21 +1096,21 @@ test "whatever an amendment changed, its undo either edits it or names it at the
 }
 
 test "an undo can be undone but not repeated, and recover finds both" with scenarios {
-  with_amended_plan(() => {
+  with_plan(three_amendments, () => {
     (third, list) = (saved_snapshots(), printed("plan list"))
     _ = printed("plan undo 2")
     expect refused("plan undo 2") == refusal(1, "there is nothing to undo in amendment 2")
     expect printed("plan undo 4")[0] == "saved amendment 5" and printed("plan list") == list
 
-    files = saved_files()
+    files = files_in("plan")
     write_file("plan/snapshots", third)
     _ = printed("plan recover")
-    expect saved_files() == files
+    expect files_in("plan") == files
   })
 }
 
 test "undo's number has to be from 1 to 10^18" with scenarios {
-  with_amended_plan(() => {
+  with_plan(three_amendments, () => {
     expect refused("plan undo 1000000000000000000")
       == refusal(1, "there is no amendment 1000000000000000000")
     for number in [
@@ -1134,7 +1124,7 @@ test "undo's number has to be from 1 to 10^18" with scenarios {
 
 test "an unpublished amendment isn't undone or taken for a later change, and a refusal leaves it"
     with scenarios {
-  with_amended_plan(() => {
+  with_plan(three_amendments, () => {
     (third, third_size) = (saved_snapshots(), saved_log().size)
     _ = printed("plan withdraw 260 downlink")
     write_file("plan/snapshots", third)
@@ -1146,12 +1136,12 @@ test "an unpublished amendment isn't undone or taken for a later change, and a r
 
 test "after a kill, a power cut or a disk error, an undo is all there or all missing"
     with scenarios {
-  with_amended_plan(() => check_all_or_nothing("plan undo 2", reads: reads))
+  with_plan(three_amendments, () => check_all_or_nothing("plan undo 2", reads: reads))
 }
 
 test "no edit comes between an undo's checks and its save" with scenarios {
   set_time_limit(120s)
-  with_amended_plan(() => {
+  with_plan(three_amendments, () => {
     write_file("retune", "withdraw 260 downlink\ninsert 260 downlink energy=5\n")
     (first, second) = each(
       ("plan undo 2", "plan amend retune"),
@@ -1164,7 +1154,7 @@ test "no edit comes between an undo's checks and its save" with scenarios {
 
 test "several planners edit and undo at once, and each takes back just their own edit"
     with scenarios {
-  with_plan(() => {
+  with_plan(drives, () => {
     list = printed("plan list")
     _ = tasks.map_index(4, i => {
       saved = printed("plan insert 150 image{i} record=1")[0]
