@@ -110,6 +110,7 @@ fn Writer.publish(take self, take edits: List<Edit>) -> Receipt {
   published_size = @head.index.size
   published_ending = @head.index.ending_in(@log.file)
   prepared = @head.amend(@log.file, edit edits)
+  _ = take edits  // There may be millions, and reading the amendment back needs the room.
   append_at(@folder, edit @log, published_size, prepared.appended)
   save_head(@folder, @head)
 
