@@ -1,11 +1,18 @@
 # replan
 
-An event store for rover plans that can be edited in the past. It tracks battery charge, stored data
-and the arm's position. Each edit is appended to a log as an amendment. The engine then replays from
-the last unaffected snapshot, stops at the first later one that still matches, and reports what
-changed.
+`replan` is for people who plan a rover's work. A plan is a long timeline of activities, such as drives,
+drillings and downlinks, which use the battery, fill the memory and move the arm. Planners keep inserting
+and withdrawing activities in the middle of that timeline, and one edit can spoil something much later.
 
-Build it with `stet build -o replan`.
+`replan` keeps the plan in a folder. After each edit, it tells you the period in which the rover's state
+changed, and which activities became impossible. It can also find where a sequence of activities fits,
+and undo an earlier edit.
+
+## Editing a plan
+
+Build the program with `stet build -o replan`. This example makes a plan in the folder `plan`, with three
+drives and a downlink. It then inserts a drilling that leaves too little charge for the first drive, and
+withdraws it again.
 
 ```console
 $ ./replan plan init --battery 100 --memory 50
@@ -34,21 +41,12 @@ $ ./replan plan verify
 ok: amendments=3 activities=4 snapshots=4
 ```
 
-## Commands
+Time is counted in *ticks*. Each saved change is an *amendment*, which is added to a log. The plan also
+keeps *snapshots* of the rover's state at intervals. An edit replays the plan from the last snapshot that
+it doesn't affect, and stops at the first later one that still matches, as when the battery has filled
+again. The `replayed` line says how much that took.
 
-| `replan FOLDER …` | |
-|-|-|
-| `init` | Creates an empty plan. Its options, with their defaults, are `--battery 1000`, `--memory 1000`, `--recharge 1` (each tick), `--charge` (at tick 0; full) and `--interval 100` (ticks between snapshots). |
-| `insert TIME NAME [EFFECT...]` | Adds an activity. Its time and name identify it. |
-| `withdraw TIME NAME` | Removes one. |
-| `amend FILE` | Makes all of a file's `insert` and `withdraw` lines, in order, or none. `-` is standard input. The last line has to end with a line break too. |
-| `fit FILE [--from TIME] [--to TIME] [--reserve N] [--save]` | Finds the earliest start at which a file's insertions fit, and with `--save`, saves them there. |
-| `undo N` | Puts back what amendment N changed, in a new amendment. |
-| `state TIME` | Prints the state after that tick's activities. |
-| `list [--from TIME] [--to TIME]` | Prints the activities, and marks the impossible ones. |
-| `history` | Prints every amendment, in a form that `amend` reads. |
-| `verify` | Reads the whole log, and checks every snapshot against a full replay. If bytes follow the published amendments, it adds `left out: bytes=N`, and still exits 0. |
-| `recover [OPTION...]` | Publishes every whole amendment in the log, up to the first that's partial or damaged. If `snapshots` is missing or damaged, it needs all five of `init`'s options. Otherwise it takes none. |
+### Activities
 
 An activity happens at one tick, and has no duration. Of two at one tick, the one whose name sorts first
 goes first. Its effects are any of these, where a position is `stowed`, `raised` or `placed`:
@@ -68,11 +66,27 @@ refused, and so is withdrawing one that isn't. To change or move an activity, wi
 in one amendment. Numbers are whole, up to 10^18. Tick 0 is the starting state, so activities begin at
 tick 1.
 
+### Commands
+
+| `replan FOLDER …` | What it does |
+|-|-|
+| `init` | Creates an empty plan. Its options, with their defaults, are `--battery 1000`, `--memory 1000`, `--recharge 1` (each tick), `--charge` (at tick 0; full) and `--interval 100` (ticks between snapshots). |
+| `insert TIME NAME [EFFECT...]` | Adds an activity. Its time and name identify it. |
+| `withdraw TIME NAME` | Removes one. |
+| `amend FILE` | Makes all of a file's `insert` and `withdraw` lines, in order, or none. `-` is standard input. The last line has to end with a line break too. |
+| `fit FILE [--from TIME] [--to TIME] [--reserve N] [--save]` | Finds the earliest start at which a file's insertions fit, and with `--save`, saves them there. |
+| `undo N` | Puts back what amendment N changed, in a new amendment. |
+| `state TIME` | Prints the state after that tick's activities. |
+| `list [--from TIME] [--to TIME]` | Prints the activities, and marks the impossible ones. |
+| `history` | Prints every amendment, in a form that `amend` reads. |
+| `verify` | Reads the whole log, and checks every snapshot against a full replay. If bytes follow the published amendments, it adds `left out: bytes=N`, and still exits 0. |
+| `recover [OPTION...]` | Publishes every whole amendment in the log, up to the first that's partial or damaged. If `snapshots` is missing or damaged, it needs all five of `init`'s options. Otherwise it takes none. |
+
+**Keep your `init` line.** No command prints a plan's settings, and `recover` needs all five if the
+snapshots are lost.
+
 The exit code is 1 if the plan refuses the command, 2 for bad input, 3 if the plan's files are
 missing, damaged or can't be written, and 4 if the command succeeded but its output was lost.
-
-`amend` refuses input that stops partway through a line. A cut just after a line's end isn't noticed,
-and the lines before it are saved.
 
 ## Finding where a sequence fits
 
@@ -128,15 +142,6 @@ start breaks. The file needs an insertion, and no two with one time and name. A 
 Without `--save`, it changes no file and never waits. With it, the search and the save are one writer's
 turn, and the result is an ordinary amendment.
 
-A search remembers the states from which each part of the plan turns out the same way, and jumps over
-those parts. With a million activities, it takes 350 MB, and half a second for 10,000 starts of a short
-sequence. **Two kinds of search can take minutes,** and with `--save`, other writers wait for them.
-REVIEWS.md has a script for each, with 10,000 starts on a million activities:
-
-- A long sequence that's spread over the plan took 7 s with 1,000 insertions, and 3 minutes with 10,000.
-- One whose starts each make a different set of impossible activities possible, all through the plan,
-  took over 2 minutes.
-
 ## Undoing an amendment
 
 `undo` takes an amendment's number from `history`. It puts each time and name that the amendment added,
@@ -170,12 +175,10 @@ impossible and can itself be undone.
 one activity that moved. If you move a drill from 110 to 130, then to 150, and undo the first move, you
 have a drill at both 110 and 150. The only sign is `already back: 130 drill`. So undo later moves first.
 
-With a million activities and 250,000 snapshots, undoing a small, recent amendment takes 40 ms, and
-undoing one that inserted them all takes a second and 200 MB. As with `amend`, that grows with the
-history of the intervals that it edits: 0.8 s more for each million edits. With a snapshot for every
-activity, it takes two or three times as long.
-
 ## Restoring a plan
+
+A plan's folder has two files. `amendments` is the log, and `snapshots` has the snapshots and the plan's
+settings. To back up a plan that's in use, copy `snapshots` first and then `amendments`.
 
 **Stop all edits before restoring,** and any `recover`, since a copy takes no turn. An edit says `saved`
 only if the log still has its amendment once `snapshots` has been replaced. Otherwise it exits 3, and says
@@ -199,14 +202,15 @@ recovered: amendments=3 activities=4 snapshots=4
   It refuses an interval only if the log's records don't fit it.
 - It never changes the log, and doesn't repair it. If it prints `left out: bytes=N`, the next edit
   moves those bytes out of the log, with any amendments that follow a damaged one.
-- An amendment whose only damage is in its fingerprint counts as whole, if a later amendment's fingerprint
-  covers it. That goes for refusing an old `snapshots` too.
+- Each amendment ends with a *fingerprint* of the log so far, which shows that it's whole. One whose only
+  damage is in its fingerprint still counts as whole, if a later amendment's fingerprint covers it. That
+  goes for refusing an old `snapshots` too.
 - It exits 3 if the log is missing, if `snapshots` belongs to another log, or if a record that
   `snapshots` describes is damaged.
 - The program's first version wrote no fingerprints. Its amendments are left out, and don't stop an
   edit, unless `snapshots` describes them or a later version has amended the plan since.
 
-## Left-out bytes
+### Left-out bytes
 
 The log may have bytes after its published amendments. They can be what a killed edit left, or saved
 amendments that `snapshots` doesn't describe. So before an edit removes them, it keeps them in a new
@@ -238,48 +242,22 @@ insert 500 photo record=5
 - No command reads or removes these files by itself. An edit that's killed just after making one may not
   have named it. The log is then as it was, and the next edit makes another.
 
-## How it's stored
+## What is proved
 
-`FOLDER/amendments` is the log. Each record links to the previous one for the same interval, so an
-edit reads just the intervals that it replays. An undo also looks for its amendment in the intervals
-that have been edited since. `FOLDER/snapshots` has the snapshots and an index of the log, under a
-checksum. Replacing that one file publishes an amendment and its snapshots together. Writers take
-turns, and readers never wait. To back up a plan that's in use, copy `snapshots` first and then
-`amendments`. Only `snapshots` has the plan's settings.
+Stet's compiler proves the statements in this section for every input. The proofs assume that the log
+gives back the bytes that were written to it, that `snapshots` was saved with that log, and that nothing
+else replaces the folder's files during a command. They rest on these definitions, so read those as part
+of the claims.
 
-`FOLDER` may be a symbolic link, but commands exit 3 if one of the two files is. To change a plan, you have
-to be allowed to list its folder. A command stays with the folder that it opened, even
-if that's renamed or the link is switched meanwhile.
-
-Each amendment ends with a fingerprint of the log so far. By that, every command refuses a
-`snapshots` that was saved with other records than this log has. Fingerprints also show which of the
-amendments after the published ones are whole.
-
-Every command reads the whole of `snapshots`, and an edit rewrites it, so choose an interval that
-holds tens or hundreds of activities. With a million activities, an edit that soon rejoins takes under
-10 ms with 2,500 snapshots, and 50 ms with 250,000. Loading them all, or an edit that never rejoins,
-takes about a second. Recovering them takes one or two, and with 250,000 snapshots, 3 ms more for each
-amendment. Every command also reads any unpublished bytes of the log, which takes 0.2 s if a killed
-edit left a million activities there. If one of their records is damaged, it may try the fingerprint of
-every amendment after that, at 1 ms each with 250,000 snapshots.
-
-## What's proved
-
-The proofs are against these definitions, so read them as part of the claims. The lemmas are in
-src/proofs/.
-
-The proofs assume that the log gives back the bytes that were written to it, that `snapshots` was saved
-with that log, and that nothing else replaces the folder's files during a command.
-
-| Definition | Says |
+| Definition | What it says |
 |-|-|
 | `is_plan_of` in src/edits.stet | A plan has an activity just if the last edit of its time and name inserted it. Activities run by time, and then by name. |
-| `full_replay` in src/replay.stet | A plan's state, tick by tick. |
-| `Report.is_exact` in src/report.stet | The changed period, and the activities that became impossible or possible, from a full replay of each plan. |
+| `full_replay` in src/replay.stet | It gives a plan's state, tick by tick. |
+| `Report.is_exact` in src/report.stet | A report has the changed period, and the activities that became impossible or possible, by a full replay of each plan. |
 | `fits` in src/fit.stet | A start keeps `fit`'s three rules, by a full replay of the present plan and the amended one. |
 | `is_undo_of` in src/undo.stet | Some edits are just those that an undo needs, by time and then name, and no later change is in the way. |
 | `is_already_back_of` in src/undo.stet | A list has just the times and names that an amendment changed, and that are now as it found them. |
-| `Head.is_right` in src/store.stet | The two files agree: the log's bytes hold the edits where the index says, every edit applies, and the snapshots equal a full replay and reach the last activity. |
+| `Head.is_right` in src/store/head.stet | The two files agree: the log's bytes hold the edits where the index says, every edit applies, and the snapshots equal a full replay and reach the last activity. |
 
 **The rover.** A possible activity changes the charge, the data and the arm by exactly its effects,
 and an impossible one changes nothing. It's impossible just for the three reasons above. Charge and
@@ -331,30 +309,91 @@ later edits of the same activities. Finding them is only tested.
 - `recover` never cuts the log or adds to it. It replaces `snapshots` at most once, after it has run
   `verify`'s check on the result and synced the log.
 
-## Where the proofs stop
+## What is only tested
 
-They cover what a command works out and the file calls that it makes, and not what a disk does with
-those in a crash. They don't say that a command succeeds. So these are only tested:
+The proofs cover what a command works out and the file calls that it makes, and not what a disk does with
+those in a crash. They don't say that a command succeeds. So only tests check the following.
 
-- That valid commands succeed and use the right files, and what `history` returns. Generated
+- Valid commands succeed and use the right files, and `history` returns what was saved. Generated
   amendments are compared with a slow model.
-- That a failure leaves the old plan or the new one, and a saved amendment is never lost: a simulated
-  kill, power cut or disk error at each file operation, and real kills on a million activities.
-- That left-out bytes are kept through those failures too, their file's name, and that the old log can be
-  put together again.
-- Which amendments are whole, and so that an edit removes at most one, and that `recover` gives back the
-  same two files from any older `snapshots` or none. Also that it never creates a log, and that a
-  failure leaves the plan as it was or fully recovered.
-- Commands that run at once, and so that no other edit comes between `fit`'s search or `undo`'s checks
-  and the save.
-- A restore during an edit or `recover`, at each of their file operations.
-- That an open folder stays the same one when it's renamed, or a link to it is switched.
-- That an edit reads only the intervals that it needs.
-- `verify`, damaged files, two files that don't belong together, and files that the first version wrote.
-- The command line, the syntax of edits, and all that's printed, including the text of a state or a
-  report and which conflict is named.
-- Which rule and offender `fit` names, which of its inputs are bad, and its speed.
-- Which edits `undo` finds before, in and after an amendment, and its speed.
+- A failure leaves the old plan or the new one, and a saved amendment is never lost. The tests simulate a
+  kill, a power cut or a disk error at each file operation, and really kill the program on a million
+  activities.
+- Left-out bytes are kept through those failures too, under the right name, and the old log can be put
+  together again.
+- The right amendments count as whole. So an edit removes at most one, and `recover` gives back the same
+  two files from any older `snapshots` or none. It never creates a log, and a failure leaves the plan as
+  it was or fully recovered.
+- Commands that run at once act as if they took turns, so no other edit comes between `fit`'s search or
+  `undo`'s checks and the save.
+- After a restore at any file operation of an edit or `recover`, the plan is whole or you're told to
+  restore again.
+- An open folder stays the same one when it's renamed, or a link to it is switched.
+- An edit reads only the intervals that it needs.
+- `verify` gives the right answer. Damage is noticed, two files that don't belong together are refused,
+  and files that the first version wrote still open.
+- The command line and the edits are read correctly, and all that's printed is right. That includes the
+  text of a state or a report, and which conflict is named.
+- `fit` names the right rule and offender, and refuses the inputs that are bad.
+- `undo` finds the right edits before, in and after an amendment.
+- `fit` and `undo` finish within a minute on several plans of a million activities.
 
-Every command that opens a plan checks that `snapshots` belongs to the log, and checks the checksum
-of whatever it reads. Every read and edit checks that `snapshots` isn't too old.
+Some rules are also checked each time that a command runs. Every command that opens a plan checks that
+`snapshots` belongs to the log, and checks the checksum of whatever it reads. Every read and edit checks
+that `snapshots` isn't too old.
+
+## Limits and timings
+
+- **Don't copy a plan by hard links,** as `cp -al` does. The copy shares the log, so editing both plans
+  breaks one of them.
+- **The two files may not be symbolic links,** or commands exit 3. An earlier version's `recover` overwrote
+  the log if `snapshots` was a link to it, but this one refuses. The folder itself may be a link. To change
+  a plan, you have to be allowed to list its folder.
+- **`recover` may publish an edit that failed on a full disk,** even though `history` didn't show it.
+- **Retrying `fit --save` after exit 4 can save the sequence twice,** since the first try has succeeded.
+- **Input that's cut just after a line's end isn't noticed,** and `amend` saves the lines before the cut.
+  It does refuse input that stops partway through a line.
+
+Every command reads the whole of `snapshots`, and an edit rewrites it, so choose an interval that holds
+tens or hundreds of activities. These times are for a million activities and 250,000 snapshots.
+
+| Job | Time |
+|-|-|
+| An edit that soon matches a snapshot again | 50 ms, or under 10 ms with 2,500 snapshots |
+| Loading all the activities, or an edit that never matches again | About a second |
+| `fit`, with 10,000 starts of a short sequence | Under a second, in up to 350 MB |
+| `undo` of a small, recent amendment | 40 ms |
+| `undo` of the amendment that inserted them all | A second, in 200 MB |
+| `recover` | One or two seconds, and 3 ms more for each amendment |
+
+An edit or an undo takes 0.8 s more for each million earlier edits of the intervals that it edits. With a
+snapshot for every activity, an undo takes two or three times as long. Every command also reads any
+left-out bytes of the log, which takes 0.2 s for a million activities. If one of their records is damaged,
+it may spend 1 ms on each amendment after that.
+
+**Two kinds of search can take minutes,** and with `--save`, other writers wait for them. With 10,000
+starts on a million activities, a long sequence that's spread over the plan took 7 s with 1,000 insertions,
+and 3 minutes with 10,000. One whose starts each make a different set of impossible activities possible,
+all through the plan, took over 2 minutes. **`recover` can take minutes too.** It took nearly 3 minutes on
+200,000 amendments that each had an interval of their own.
+
+## How it works
+
+Each record of the log links to the previous one for the same interval, so an edit reads just the
+intervals that it replays. `snapshots` also has an index of the log, under a checksum. Replacing that one
+file publishes an amendment and its snapshots together. Writers take turns, and readers never wait. By
+the log's fingerprints, every command refuses a `snapshots` that was saved with other records. A command
+stays with the folder that it opened, even if that's renamed or a link to it is switched meanwhile.
+
+| To read about | Start with |
+|-|-|
+| The command line, and what's printed | src/main.stet, src/syntax.stet and src/output.stet |
+| The rover, replays and reports | src/rover.stet, src/replay.stet, src/timeline.stet and src/report.stet |
+| The search and the undo | src/fit.stet and src/undo.stet |
+| The plan's folder | src/store.stet, which has a part for each job in src/store/ |
+| The log's format | src/amendments.stet and src/tail.stet |
+| The lemmas that the proofs use | src/proofs/ |
+| The tests | src/commands/ for whole commands, each module's .tests file, and test/ for the built program |
+
+NOTES.md has the rules that must always hold, and the finer ones that this page leaves out. To check a
+change, run `stet prove --thorough` and then `stet test --thorough --scripts`.
